@@ -1,0 +1,32 @@
+// The piano's keys, as things to reach for.
+
+// A key's MIDI number. Middle C is 60.
+pub type Key = Int where 0 <= it <= 127
+
+pub fn is_on_piano(key: Key) -> Bool { 21 <= key <= 108 }
+
+// How far along the keyboard a key's middle is, in halves of a white key. A hand feels this and not
+// semitones: E to F is as far as C to D.
+pub fn position(key: Key) -> Int {
+  semitone = key % 12
+  key / 12 * 14 + semitone + (if semitone >= 5 { 1 } else { 0 })
+}
+
+pub fn is_black(key: Key) -> Bool {
+  claim result == (key % 12 is 1 | 3 | 6 | 8 | 10)
+
+  position(key) % 2 == 1
+}
+
+// A distance in words, such as "2½ keys".
+pub fn distance_text(half_keys: Int) -> Text {
+  match half_keys {
+    1 => "½ key"
+    2 => "1 key"
+    else => if half_keys % 2 == 1 { "{half_keys / 2}½ keys" } else { "{half_keys / 2} keys" }
+  }
+}
+
+expect position(65) - position(64) == position(62) - position(60)
+expect position(72) - position(60) == 14
+expect [0, 1, 2, 3, 8].map(distance_text) == ["0 keys", "½ key", "1 key", "1½ keys", "4 keys"]
