@@ -1,0 +1,63 @@
+// A note, with what the editions and the teacher say about its finger.
+import ../music/pitch { Pitch }
+import ./hand { Finger }
+import ./moves { Touch }
+import ./tracks { Edition }
+
+pub type Pin = free | edition(Edition) | own(Finger)
+
+pub data Note {
+  pitch: Pitch,
+  a: Finger?,
+  b: Finger?,
+  pin: Pin = :free,
+  // This is false if the hand lifts before the note.
+  is_connected: Bool = true,
+}
+  where (a is not none or b is not none)
+    and (pin != :edition(:a) or a is not none)
+    and (pin != :edition(:b) or b is not none)
+
+pub type Source = edition(Edition) | own
+
+// The one finger that a note gets.
+pub data Choice { finger: Finger, source: Source }
+
+pub fn Note.printed(self, edition: Edition) -> Finger? {
+  if edition == :a { @a } else { @b }
+}
+
+pub fn Note.is_shared(self) -> Bool { @a == @b }
+
+pub fn Note.touch(self, finger: Finger) -> Touch { Touch { key: @pitch.key(), finger } }
+
+// The finger really is from where the choice says, and a pinned note has what was pinned.
+pub spec fn Note.allows(self, choice: Choice) -> Bool {
+  match choice.source {
+    :own => @pin == :own(choice.finger)
+    :edition(:a) => @a == choice.finger and (@pin == :free or @pin == :edition(:a))
+    :edition(:b) => @b == choice.finger and (@pin == :free or @pin == :edition(:b))
+  }
+}
+
+// What the note gets on an edition's track. A pin holds on both tracks, and where one edition is
+// blank the other stands in.
+pub fn Note.choice(self, track: Edition) -> Choice {
+  claim @allows(result)
+
+  wanted = match @pin {
+    :own(finger) => return Choice { finger, source: :own }
+    :edition(edition) => edition
+    :free => track
+  }
+
+  edition = if @printed(wanted) is none { wanted.other } else { wanted }
+  finger = @printed(edition) else panic("a note has a finger in one edition at least")
+  Choice { finger, source: :edition(edition) }
+}
+
+// A note can't be pinned to an edition that gives it no finger, so that leaves it as it was.
+pub fn Note.set_pin(edit self, pin: Pin) {
+  if pin is :edition(edition) and @printed(edition) is none { return }
+  @pin = pin
+}

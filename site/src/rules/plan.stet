@@ -1,0 +1,165 @@
+// Combines two editions' fingers for one hand. The claims here are the page's main promises.
+import ./hand { Finger, Hand }
+import ./moves { Move, is_in_reach, judge }
+import ./note { Choice, Note }
+import ./route { easiest, is_marked }
+import ./tracks { Blockage, Edition, Link, Step, can_arrive, find_blockages }
+
+// The fingering changes to this edition at this note.
+pub data Join { key note: Int, to: Edition }
+
+pub data Plan { choices: List<Choice>, joins: List<Join>, blockages: List<Blockage> }
+
+// Whether the pupil can get from one note to the next with these fingers.
+pub spec fn can_play(hand: Hand, from: Note, first: Finger, to: Note, second: Finger) -> Bool {
+  not to.is_connected or is_in_reach(hand, from.touch(first), to.touch(second))
+}
+
+spec fn can_take_step(hand: Hand, notes: [Note], choices: [Choice], at: Int) -> Bool {
+  0 <= at < notes.size - 1
+    and choices.size == notes.size
+    and can_play(hand, notes[at], choices[at].finger, notes[at + 1], choices[at + 1].finger)
+}
+
+pub fn combine(hand: Hand, notes: [Note]) -> Plan {
+  // Every note gets exactly one finger, from an edition or the teacher, and every pin is kept.
+  claim result.choices.size == notes.size
+  claim every at in 0..notes.size { notes[at].allows(result.choices[at]) }
+
+  // A suggested join is never beyond the pupil's reach.
+  claim every join in result.joins { can_take_step(hand, notes, result.choices, join.note - 1) }
+
+  // Nor is any other step, unless its notes are marked.
+  claim every at in 0..notes.size - 1 {
+    can_take_step(hand, notes, result.choices, at)
+      or (any marked in result.blockages { marked.first <= at and at + 1 <= marked.last })
+  }
+
+  claim result.blockages == blockages_in(hand, notes)
+
+  blockages = blockages_in(hand, notes)
+  route = easiest(steps_through(hand, notes), blockages)
+  choices = List.filled_by(notes.size, at => notes[at].choice(route[at]))
+  Plan { joins: joins_in(hand, notes, choices), choices, blockages }
+}
+
+pub fn blockages_in(hand: Hand, notes: [Note]) -> List<Blockage> {
+  find_blockages(steps_through(hand, notes))
+}
+
+pub fn move_between(hand: Hand, from: Note, first: Finger, to: Note, second: Finger) -> Move {
+  claim result.is_playable == can_play(hand, from, first, to, second)
+
+  if to.is_connected { judge(hand, from.touch(first), to.touch(second)) } else { :lift }
+}
+
+fn joins_in(hand: Hand, notes: [Note], choices: [Choice]) -> List<Join> {
+  require choices.size == notes.size
+  claim every join in result { can_take_step(hand, notes, choices, join.note - 1) }
+
+  var joins = List<Join>()
+  for at in 1..notes.size {
+    (before, here) = (choices[at - 1], choices[at])
+    :edition(to) = here.source else continue
+    if before.source != :edition(to.other) { continue }
+    if move_between(hand, notes[at - 1], before.finger, notes[at], here.finger).is_playable {
+      joins.push(Join { note: at, to })
+    }
+  }
+
+  joins
+}
+
+fn steps_through(hand: Hand, notes: [Note]) -> List<Step> {
+  claim result.size == max(notes.size - 1, 0)
+  claim every at in 0..result.size {
+    every from: Edition {
+      every to: Edition {
+        result[at].link(from, to).is_open == can_play(
+          hand,
+          notes[at],
+          notes[at].choice(from).finger,
+          notes[at + 1],
+          notes[at + 1].choice(to).finger,
+        )
+      }
+    }
+  }
+
+  List.filled_by(max(notes.size - 1, 0), at => {
+    (from, to) = (notes[at], notes[at + 1])
+    Step {
+      a_to_a: link(hand, from, :a, to, :a),
+      a_to_b: link(hand, from, :a, to, :b),
+      b_to_a: link(hand, from, :b, to, :a),
+      b_to_b: link(hand, from, :b, to, :b),
+    }
+  })
+}
+
+const awkward_key_effort = 6
+
+// A change of edition has to earn its place, and more so if no edition prints that move.
+const change_effort = 1
+const unprinted_effort = 2
+
+// Where the line has to break whatever is done, it's better to break within one edition.
+const broken_change_effort = 1000
+
+fn link(hand: Hand, from: Note, from_track: Edition, to: Note, to_track: Edition) -> Link {
+  claim result.is_open
+    == can_play(hand, from, from.choice(from_track).finger, to, to.choice(to_track).finger)
+
+  (first, second) = (from.choice(from_track), to.choice(to_track))
+  move = move_between(hand, from, first.finger, to, second.finger)
+  var effort: u32 = move.effort
+
+  // An awkward key is shared between the step to it and the step from it.
+  if from.touch(first.finger).is_awkward() { effort += awkward_key_effort / 2 }
+  if to.touch(second.finger).is_awkward() { effort += awkward_key_effort / 2 }
+  if first.source != second.source {
+    effort += if move.is_playable { change_effort } else { broken_change_effort }
+    if to.is_connected and not from.is_shared() and not to.is_shared() {
+      effort += unprinted_effort
+    }
+  }
+
+  Link { is_open: move.is_playable, effort }
+}
+
+// There are no false alarms. However the fingers are chosen from the editions and the pins, each
+// marked run of notes has a step that's beyond the pupil.
+pub proof fn marks_are_deserved(hand: Hand, notes: [Note], choices: [Choice], marked: Blockage) {
+  require choices.size == notes.size
+  require every at in 0..notes.size { notes[at].allows(choices[at]) }
+  require blockages_in(hand, notes).has(marked)
+  claim 0 <= marked.first < marked.last < notes.size
+  claim any at in marked.first..marked.last { not can_take_step(hand, notes, choices, at) }
+
+  if every at in marked.first..marked.last { can_take_step(hand, notes, choices, at) } {
+    playing_arrives(hand, notes, choices, marked.first, marked.last)
+  }
+}
+
+spec fn track_of(choice: Choice) -> Edition {
+  if choice.source == :edition(:b) { :b } else { :a }
+}
+
+proof fn is_on_its_track(note: Note, choice: Choice) {
+  require note.allows(choice)
+  claim note.choice(track_of(choice)) == choice
+}
+
+proof fn playing_arrives(hand: Hand, notes: [Note], choices: [Choice], first: Int, last: Int) {
+  require choices.size == notes.size and 0 <= first <= last < notes.size
+  require every at in 0..notes.size { notes[at].allows(choices[at]) }
+  require every at in first..last { can_take_step(hand, notes, choices, at) }
+  claim can_arrive(steps_through(hand, notes), first, last, track_of(choices[last]))
+  decreases last
+
+  if first < last {
+    playing_arrives(hand, notes, choices, first, last - 1)
+    is_on_its_track(notes[last - 1], choices[last - 1])
+    is_on_its_track(notes[last], choices[last])
+  }
+}

@@ -1,0 +1,59 @@
+import ../music/pitch { Letter, Pitch }
+import ./hand { Preset }
+
+const child = Hand { side: :right, reach: Preset.medium.reach }
+
+// White keys upward from middle C.
+fn scale(a: [Finger], b: [Finger]) -> List<Note> {
+  List.filled_by(a.size, at => Note {
+    pitch: Pitch { letter: Letter.all[at], octave: 4 },
+    a: a[at],
+    b: b[at],
+  })
+}
+
+fn fingers(plan: Plan) -> List<Int> { plan.choices.map(choice => Int(choice.finger)) }
+
+expect combine(child, []) == Plan { choices: [], joins: [], blockages: [] }
+expect fingers(combine(child, scale([2], [3]))) == [2]
+
+test "it leaves an edition before that runs out of fingers" {
+  plan = combine(child, scale([1, 2, 3, 4, 5, 5], [2, 2, 2, 1, 2, 3]))
+  expect fingers(plan) == [1, 2, 3, 1, 2, 3]
+  expect plan.joins == [Join { note: 3, to: :b }] and plan.blockages == []
+}
+
+test "two pins with no join between them are marked, along with the notes that they trap" {
+  var notes = scale([1, 2, 3, 4, 5], [1, 1, 2, 3, 4])
+  notes[1].set_pin(:edition(:a))
+  notes[3].set_pin(:edition(:b))
+  plan = combine(child, notes)
+  expect plan.blockages == [Blockage { first: 1, last: 3 }] and plan.joins == []
+
+  notes[3].is_connected = false
+  lifted = combine(child, notes)
+  expect lifted.blockages == [] and lifted.joins == [Join { note: 3, to: :b }]
+}
+
+test "the teacher's own finger wins, and one edition fills the other's blank" {
+  var notes = scale([1, 2, 3], [1, 2, 4])
+  notes[1].set_pin(:own(3))
+  notes[2].a = none
+  notes[2].set_pin(:edition(:a))
+  expect combine(child, notes).choices == [
+    Choice { finger: 1, source: :edition(:a) },
+    Choice { finger: 3, source: :own },
+    Choice { finger: 4, source: :edition(:b) },
+  ]
+}
+
+test "it keeps the thumb off a black key if it can" {
+  var notes = scale([1, 2, 3], [2, 3, 4])
+  notes[0].pitch.accidental = :sharp
+  expect fingers(combine(child, notes)) == [2, 3, 4]
+}
+
+test "where nothing fits, it doesn't invent a change of edition" {
+  plan = combine(child, scale([3, 2], [4, 3]))
+  expect fingers(plan) == [3, 2] and plan.blockages == [Blockage { first: 0, last: 1 }]
+}
