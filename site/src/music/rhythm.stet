@@ -1,0 +1,26 @@
+// Note lengths, rests and bar lines. They shape the score and the sound, and not the fingering.
+
+// The number is how many fill a semibreve.
+pub table Value | number: Int | beams: Int {
+  semibreve     | 1           | 0
+  minim         | 2           | 0
+  crotchet      | 4           | 0
+  quaver        | 8           | 1
+  semiquaver    | 16          | 2
+}
+
+pub data Length { value: Value = :crotchet, is_dotted: Bool = false }
+
+pub const ticks_in_crotchet = 8
+
+pub fn Length.ticks(self) -> Int {
+  plain = 4 * ticks_in_crotchet / @value.number
+  if @is_dotted { plain * 3 / 2 } else { plain }
+}
+
+pub type Symbol = note(Length) | rest(Length) | bar
+
+pub fn count_notes(rhythm: [Symbol]) -> Int { rhythm.count(symbol => symbol is :note(_)) }
+
+expect Length { value: :semiquaver, is_dotted: true }.ticks() == 3
+expect Length { value: :minim }.ticks() == 16
