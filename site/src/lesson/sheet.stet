@@ -1,0 +1,42 @@
+// One passage, fingered for one pupil.
+import ../rules/hand { Hand }
+import ../rules/note { Note }
+import ../rules/tracks { Edition }
+import ./phrase { Phrase }
+
+pub data Sheet {
+  title: Text = "",
+  pupil: Text = "",
+  name_of_a: Text = "",
+  name_of_b: Text = "",
+  hand: Hand,
+  phrases: List<Phrase> = [],
+}
+
+pub fn Sheet.heading(self) -> Text {
+  if @title.is_blank() { "Untitled passage" } else { @title }
+}
+
+pub fn Sheet.pupil_name(self) -> Text {
+  if @pupil.is_blank() { "your pupil" } else { @pupil.trim() }
+}
+
+pub fn Sheet.name_of(self, edition: Edition) -> Text {
+  name = if edition == :a { @name_of_a } else { @name_of_b }
+  if name.is_blank() { "Edition {edition.letter}" } else { name.trim() }
+}
+
+// The whole passage. Elsewhere, a note is known by its place in this list.
+pub fn Sheet.notes(self) -> List<Note> { @phrases.flat_map(phrase => phrase.notes) }
+
+pub fn Sheet.first_note_of(self, phrase: Int) -> Int {
+  @phrases[..min(phrase, @phrases.size)].sum(earlier => earlier.notes.size)
+}
+
+pub fn Sheet.change_note(edit self, at: Int, change: fn(edit Note)) {
+  var first = 0
+  for edit phrase in @phrases {
+    if first <= at < first + phrase.notes.size { return change(edit phrase.notes[at - first]) }
+    first += phrase.notes.size
+  }
+}
