@@ -73,6 +73,9 @@ pub fn judge(hand: Hand, from: Touch, to: Touch) -> Move {
   // At rest, each finger lies over a white key of its own.
   resting = 2 * (to.finger - from.finger).abs()
   if width > span { return :too_wide }
-  if width > resting and width >= span - 1 { return :stretch }
+  if width == span and width > resting { return :stretch }
+
+  // Half a key from the limit counts too, unless it's only a black key that opens the hand.
+  if width == span - 1 and width > resting + 1 { return :stretch }
   if width < resting - 1 { :squeeze } else { :easy }
 }

@@ -16,6 +16,7 @@ test "a spread is easy, then a stretch at the edge of the reach, and then too wi
 test "a five-finger position is no stretch, even for a hand that reaches no further" {
   small = Hand { side: :right, reach: Preset.small.reach }
   expect judge(small, on(62, 2), on(67, 5)) == :easy
+  expect judge(right, on(64, 2), on(66, 3)) == :easy
   expect judge(small, on(62, 2), on(64, 5)) == :squeeze
 }
 

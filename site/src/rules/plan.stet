@@ -97,7 +97,8 @@ fn steps_through(hand: Hand, notes: [Note]) -> List<Step> {
   })
 }
 
-const awkward_key_effort = 6
+// It's worth crossing over the thumb and back to keep it off a black key.
+const awkward_key_effort = 12
 
 // A change of edition has to earn its place, and more so if no edition prints that move.
 const change_effort = 1

@@ -1,0 +1,2 @@
+.finger { fill: var(--tone); font-size: 19px; font-weight: 700; text-anchor: middle; pointer-events: none }
+.slur { fill: var(--faint-ink); pointer-events: none }
