@@ -1,7 +1,9 @@
 // A line of music with the combined fingering above it, for the screen and for paper.
 import ../drawing/engraving { Staff }
+import ../rules/compare { mark_for }
 import ../rules/note { Choice, Note }
 import ../state/desk
+import ./marks { MarkSign }
 import ./staff { StaffDrawing }
 
 // The fingers take this much room above the staff's top.
@@ -28,6 +30,13 @@ pub view FingeredStaff(staff: Staff, first: Int) {
     note = desk.notes.get(first + i) else continue
     choice = desk.combined.choices[first + i]
     <text class="finger {tone_of(note, choice)}" x={head.x} y={@top - 16.0}>"{choice.finger}"</text>
+    if note.touch(choice.finger).is_awkward() {
+      <MarkSign mark={:black_key} x={head.x + 10.0} y={@top - 31.0}/>
+    }
+    if mark_for(desk.move_to(first + i)) is some(mark) {
+      before = staff.heads.get(i - 1)?.x else (head.x - staff.spacing)
+      <MarkSign mark={mark} x={(before + head.x) / 2.0} y={@top - 22.0}/>
+    }
   }
 }
 

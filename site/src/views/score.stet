@@ -2,8 +2,10 @@
 import ../drawing/engraving { Staff, clef_width, engrave }
 import ../drawing/lines { break_lines }
 import ../lesson/phrase { Phrase }
+import ../rules/note { Note }
 import ../state/desk
 import ./fingered { FingeredStaff, headroom }
+import ./tracks_map { TracksMap }
 
 const least_spacing = 40.0
 const widest_spacing = 64.0
@@ -48,16 +50,22 @@ view PhraseCard(index: Int, phrase: Phrase) {
     </header>
     for i, line in break_lines(phrase.rhythm, (@music_width - clef_width) / least_spacing) key i {
       staff = engrave(line, @pitches, desk.sheet.hand.side, @music_width, widest_spacing)
-      <System staff={staff} first={@first + line.first}/>
+      notes = phrase.notes[line.first..line.first + staff.heads.size]
+      <System staff={staff} first={@first + line.first} notes={notes}/>
     }
   </section>
 }
 
-view System(staff: Staff, first: Int) {
+view System(staff: Staff, first: Int, notes: List<Note>) {
   live top = staff.top() - headroom
-  live height = staff.bottom() - @top
+  live tracks_top = staff.bottom() + 34.0
+  live height = @tracks_top + tracks_map.height_for(notes) + 18.0 - @top
 
   <svg class="system" viewBox="-1 {@top} {@music_width + 2.0} {@height}">
+    for i, head in staff.heads key i {
+      <text class="note-name" x={head.x} y={@tracks_top - 22.0}>{notes[i].pitch.name()}</text>
+    }
     <FingeredStaff staff={staff} first={first}/>
+    <TracksMap staff={staff} first={first} y={@tracks_top}/>
   </svg>
 }

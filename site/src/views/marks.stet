@@ -1,0 +1,28 @@
+// The signs for what's hard to play. Each has its own shape, so none depends on color.
+import ../rules/compare { Mark }
+
+pub view MarkSign(mark: Mark, x: F64, y: F64) {
+  <g class="mark {mark.name}" transform="translate({x} {y})">
+    match mark {
+      :beyond => {
+        <circle r="7.5"/>
+        <path d="M-3-3l6 6M3-3l-6 6"/>
+      }
+      :stretch => {
+        <rect x="-9.5" y="-6" width="19" height="12" rx="6"/>
+        <path d="M-6 0H6M-3.5-2.5L-6 0l2.5 2.5M3.5-2.5L6 0L3.5 2.5"/>
+      }
+      :crossing => {
+        <circle r="7.5"/>
+        <path d="M-4.2-2C-4 4.5 3 4.5 3-2.5M0.6-0.8L3-3L5-0.5"/>
+      }
+      :black_key => <rect x="-3.5" y="-7" width="7" height="14" rx="1.5"/>
+    }
+  </g>
+}
+
+pub view MarkIcon(mark: Mark) {
+  <svg class="mark-icon" viewBox="-11 -9 22 18" aria-hidden="true">
+    <MarkSign mark={mark} x={0.0} y={0.0}/>
+  </svg>
+}

@@ -1,0 +1,35 @@
+import test_tabs { BrowserTab, css, open_tab }
+
+with test_tabs
+
+// The numbers of the notes whose step has a match for the selector.
+fn steps_with(tab: BrowserTab, selector: Str) -> List<Int> {
+  List
+    .filled_by(32, at => at + 1)
+    .filter(note => tab.count(css(".step[data-to='{note}'] {selector}")) > 0)
+}
+
+test "each edition's fingers are on its own track, and those they share are drawn once" {
+  tab = open_tab("/")
+  expect tab.texts(css("#phrase-1 .station.from-a")).join("") == "5453123451"
+  expect tab.texts(css("#phrase-1 .station.from-b")).join("") == "4135312342"
+  expect tab.texts(css("#phrase-1 .station.from-both")).join("") == "123111"
+}
+
+test "what's hard is marked on the edition that asks for it" {
+  tab = open_tab("/")
+  expect steps_with(tab, ".from-a .beyond") == [9]
+  expect steps_with(tab, ".from-b .beyond") == [7]
+  expect steps_with(tab, ".from-a .stretch") == [13]
+  expect steps_with(tab, ".from-b .stretch") == [2]
+  expect steps_with(tab, ".from-b .crossing") == [5, 11, 27, 28]
+  expect tab.count(css(".station .black_key")) == 1
+  expect tab.count(css("#phrase-2 .station.from-a .black_key")) == 1
+}
+
+test "crossovers are drawn only where the hand can make them" {
+  tab = open_tab("/")
+  expect steps_with(tab, ".to-a.smooth") == [13, 17]
+  expect steps_with(tab, ".to-b.smooth") == [17]
+  expect steps_with(tab, ".to-b.effortful") == [18, 22, 24, 25, 26, 31]
+}
