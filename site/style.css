@@ -26,3 +26,7 @@
 .from-b { --tone: var(--edition-b) }
 .from-both { --tone: var(--ink) }
 .from-own { --tone: var(--own) }
+
+.segmented > button { padding-inline: 10px; white-space: nowrap }
+.segmented > .toned { color: var(--tone) }
+.segmented > .toned[aria-pressed="true"] { background: var(--tone); color: var(--paper) }

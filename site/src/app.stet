@@ -1,9 +1,16 @@
-import ./state/desk
+import widgets/tooltips { Tooltips }
+import ./state/commands
+import ./views/dock { Dock }
 import ./views/score { Score }
+import ./views/top_bar { TopBar }
 
 view Page() {
-  <div class="app">
-    <header><h1>{desk.sheet.heading()}</h1></header>
-    <main><Score/></main>
+  <div on.keydown={commands.press(event)}>
+    <div class="app">
+      <TopBar/>
+      <main><Score/></main>
+      <Dock/>
+    </div>
+    <Tooltips/>
   </div>
 }

@@ -1,12 +1,61 @@
 import test_tabs { css, open_tab }
-import ./helpers { fingers_in }
+import ./helpers { fingers_in, pick, select_note }
 
 with test_tabs
 
 test "the page opens on a passage that takes fingers from both editions" {
   tab = open_tab("/")
   expect tab.texts(css("h1")) == ["Minuet in G"]
-  expect fingers_in(tab, 1) == "51234511" + "53123412"
+  expect fingers_in(tab, 1) == "51234511" + "53123411"
   expect fingers_in(tab, 2) == "4543234321212312"
   expect tab.count(css("#phrase-1 .head")) == 16 and tab.count(css("#phrase-1 .slur")) == 2
+}
+
+test "each phrase can be picked from either edition, and given back" {
+  tab = open_tab("/")
+  pick(tab, 1, "All from B")
+  pick(tab, 2, "All from A")
+  expect fingers_in(tab, 1) == "4123131153123411"
+  expect fingers_in(tab, 2) == "3432145432123423"
+  expect tab.texts(css(".phrase button[aria-pressed=true]")) == ["All from B", "All from A"]
+  pick(tab, 1, "Best fit")
+  expect fingers_in(tab, 1) == "5123451153123411"
+}
+
+test "pinning one finger reroutes its neighbours, and a second click frees it" {
+  tab = open_tab("/")
+  tab.click("Note 14: A’s finger 5")
+  expect fingers_in(tab, 1).starts_with("512345115312" + "45")
+  expect tab.texts(css(".station[aria-pressed=true]")) == ["5"]
+  expect tab.texts(css(".dock h2")) == ["G5 note 14 of 32"]
+  tab.click("Note 14: A’s finger 5")
+  expect fingers_in(tab, 1) == "5123451153123411"
+}
+
+test "the teacher's own finger outlasts a pick, and Undo takes back each in turn" {
+  tab = open_tab("/")
+  select_note(tab, 7)
+  tab.click("Own finger 2")
+  pick(tab, 1, "All from A")
+  expect fingers_in(tab, 1) == "5123452131234511"
+  tab.click("Undo")
+  expect fingers_in(tab, 1) == "5123452153123411"
+  tab.press("ctrl+z")
+  expect fingers_in(tab, 1) == "5123451153123411" and tab.is_disabled("Undo")
+  tab.click("Redo")
+  expect tab.texts(css(".station.from-own")) == ["2"]
+}
+
+test "the keys step through the notes and pin them, and stop at either end" {
+  tab = open_tab("/")
+  tab.press("left")
+  tab.press("b")
+  expect fingers_in(tab, 1).starts_with("41")
+  tab.press("0")
+  tab.press("right")
+  tab.press("2")
+  expect fingers_in(tab, 1).starts_with("52")
+  select_note(tab, 32)
+  tab.click("Next note")
+  expect tab.texts(css(".dock h2")) == ["A4 note 32 of 32"]
 }

@@ -5,3 +5,9 @@ import test_tabs { BrowserTab, css }
 pub fn fingers_in(tab: BrowserTab, phrase: Int) -> Text {
   tab.texts(css("#phrase-{phrase} .finger")).join("")
 }
+
+pub fn select_note(tab: BrowserTab, note: Int) { tab.fire_event(css("#note-{note}"), "click") }
+
+pub fn pick(tab: BrowserTab, phrase: Int, label: Str) {
+  tab.click(css("#phrase-{phrase} button", text: label))
+}

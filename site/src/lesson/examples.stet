@@ -19,7 +19,7 @@ pub fn minuet() -> Sheet {
       phrase(
         "D5 G4/8 A B C | D/4 G4 G | E5 C/8 D E F# | G/4 G4 G |",
         "5 1234 | 5 1 1 | 3 1234 | 5 1 1",
-        "4 1231 | 3 1 1 | 5 3123 | 4 1 2",
+        "4 1231 | 3 1 1 | 5 3123 | 4 1 1",
         lifts: [14],
       ),
       phrase(

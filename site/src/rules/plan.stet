@@ -57,14 +57,17 @@ fn joins_in(hand: Hand, notes: [Note], choices: [Choice]) -> List<Join> {
   require choices.size == notes.size
   claim every join in result { can_take_step(hand, notes, choices, join.note - 1) }
 
-  var joins = List<Join>()
-  for at in 1..notes.size {
-    (before, here) = (choices[at - 1], choices[at])
+  // A finger that both editions give belongs to neither, so a join is where they part again.
+  var joins = List<Join>(), following: Edition? = none
+  for at, here in choices {
     :edition(to) = here.source else continue
-    if before.source != :edition(to.other) { continue }
-    if move_between(hand, notes[at - 1], before.finger, notes[at], here.finger).is_playable {
-      joins.push(Join { note: at, to })
+    if notes[at].is_shared() { continue }
+    if at > 0 and following == to.other {
+      move = move_between(hand, notes[at - 1], choices[at - 1].finger, notes[at], here.finger)
+      if move.is_playable { joins.push(Join { note: at, to }) }
     }
+
+    following = to
   }
 
   joins
@@ -118,11 +121,11 @@ fn link(hand: Hand, from: Note, from_track: Edition, to: Note, to_track: Edition
   // An awkward key is shared between the step to it and the step from it.
   if from.touch(first.finger).is_awkward() { effort += awkward_key_effort / 2 }
   if to.touch(second.finger).is_awkward() { effort += awkward_key_effort / 2 }
-  if first.source != second.source {
+
+  // A change is free where the hand lifts, so that picking one phrase doesn't disturb another.
+  if to.is_connected and first.source != second.source {
     effort += if move.is_playable { change_effort } else { broken_change_effort }
-    if to.is_connected and not from.is_shared() and not to.is_shared() {
-      effort += unprinted_effort
-    }
+    if not from.is_shared() and not to.is_shared() { effort += unprinted_effort }
   }
 
   Link { is_open: move.is_playable, effort }

@@ -1,11 +1,19 @@
 // The sheet that's open, and all that follows from it.
+import extra/undo { History }
 import ../lesson/examples
+import ../lesson/phrase { Pick }
+import ../lesson/sheet { Sheet }
 import ../rules/moves { Move }
+import ../rules/note { Pin }
 import ../rules/plan { combine, move_between }
 
 pub var sheet = examples.minuet()
 pub live notes = @sheet.notes()
 pub live combined = combine(@sheet.hand, @notes)
+
+var history = History<Sheet>.new(max_steps: 200)
+pub live can_undo = @history.can_undo()
+pub live can_redo = @history.can_redo()
 
 // How the combined fingering gets to a note from the one before.
 pub fn move_to(at: Int) -> Move {
@@ -13,3 +21,16 @@ pub fn move_to(at: Int) -> Move {
   (first, second) = (@combined.choices[at - 1].finger, @combined.choices[at].finger)
   move_between(@sheet.hand, @notes[at - 1], first, @notes[at], second)
 }
+
+pub fn change(make_change: fn(edit Sheet)) { @history.change(edit @sheet, make_change) }
+
+pub fn undo_change() { @history.undo(edit @sheet) }
+pub fn redo_change() { @history.redo(edit @sheet) }
+
+pub fn set_pin(at: Int, pin: Pin) { change(it => it.change_note(at, note => note.set_pin(pin))) }
+
+pub fn set_connected(at: Int, is_connected: Bool) {
+  change(it => it.change_note(at, note => note.is_connected = is_connected))
+}
+
+pub fn pick_phrase(index: Int, pick: Pick) { change(it => it.phrases[index].pick(pick)) }

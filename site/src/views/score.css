@@ -7,7 +7,10 @@
 .phrase > header { display: flex; flex-wrap: wrap; align-items: center; gap: 8px }
 h2 { margin: 0 auto 0 0; font-size: 17px }
 .system { display: block; width: 100%; margin-top: 6px; user-select: none }
-.note-name { fill: var(--muted-foreground); font-size: 11px; text-anchor: middle }
+.note-name { fill: var(--muted-foreground); font-size: 11px; text-anchor: middle; pointer-events: none }
+.column { fill: var(--ink); fill-opacity: 0; cursor: pointer; scroll-margin: 56px 0 16px }
+.column:hover { fill-opacity: 0.04 }
+.column.current { fill-opacity: 0.09 }
 
 @media (width < 960px) {
   .phrase { padding: 10px }

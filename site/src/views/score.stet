@@ -1,8 +1,10 @@
 // The passage on the screen, a phrase at a time.
 import ../drawing/engraving { Staff, clef_width, engrave }
 import ../drawing/lines { break_lines }
-import ../lesson/phrase { Phrase }
+import ../lesson/phrase { Phrase, Pick }
 import ../rules/note { Note }
+import ../rules/tracks { Edition }
+import ../state/cursor
 import ../state/desk
 import ./fingered { FingeredStaff, headroom }
 import ./tracks_map { TracksMap }
@@ -47,6 +49,7 @@ view PhraseCard(index: Int, phrase: Phrase) {
   <section class="phrase" id="phrase-{index + 1}" aria-label="Phrase {index + 1}">
     <header>
       <h2>"Phrase {index + 1}"</h2>
+      <PhrasePicker index={index} picked={phrase.picked()}/>
     </header>
     for i, line in break_lines(phrase.rhythm, (@music_width - clef_width) / least_spacing) key i {
       staff = engrave(line, @pitches, desk.sheet.hand.side, @music_width, widest_spacing)
@@ -56,6 +59,23 @@ view PhraseCard(index: Int, phrase: Phrase) {
   </section>
 }
 
+view PhrasePicker(index: Int, picked: Pick?) {
+  <div class="segmented" role="group" aria-label="Fingering for phrase {index + 1}">
+    <button aria-pressed={picked == :best_fit} on.click={desk.pick_phrase(index, :best_fit)}>
+      "Best fit"
+    </button>
+    for edition in Edition.all {
+      <button
+        class="from-{edition.name} toned"
+        aria-pressed={picked == :edition(edition)}
+        on.click={desk.pick_phrase(index, :edition(edition))}
+      >
+        "All from {edition.letter}"
+      </button>
+    }
+  </div>
+}
+
 view System(staff: Staff, first: Int, notes: List<Note>) {
   live top = staff.top() - headroom
   live tracks_top = staff.bottom() + 34.0
@@ -63,6 +83,18 @@ view System(staff: Staff, first: Int, notes: List<Note>) {
 
   <svg class="system" viewBox="-1 {@top} {@music_width + 2.0} {@height}">
     for i, head in staff.heads key i {
+      <rect
+        id="note-{first + i + 1}"
+        class="column"
+        role="presentation"
+        class.current={first + i == cursor.at}
+        x={head.x - 18.0}
+        y={@top}
+        width="36"
+        height={@height}
+        rx="8"
+        on.click={cursor.go_to(first + i)}
+      />
       <text class="note-name" x={head.x} y={@tracks_top - 22.0}>{notes[i].pitch.name()}</text>
     }
     <FingeredStaff staff={staff} first={first}/>

@@ -8,4 +8,9 @@ path { fill: none; stroke-linecap: round; pointer-events: none }
 .crossover { stroke: var(--smooth); stroke-width: 2 }
 .effortful { stroke-width: 1; stroke-dasharray: 3 4; opacity: 0.75 }
 
-.station circle { fill: var(--paper); stroke: var(--tone); stroke-width: 2 }
+.station { cursor: pointer; outline: none }
+.target { fill: transparent }
+.ring { fill: var(--paper); stroke: var(--tone); stroke-width: 2; transition: scale 120ms }
+.station:hover .ring { scale: 1.2 }
+.station[aria-pressed="true"] .ring { fill: var(--tone) }
+.station[aria-pressed="true"] text { fill: var(--paper) }

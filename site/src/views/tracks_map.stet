@@ -2,9 +2,10 @@
 // same finger, green links show where else to cross, and the combined route is highlighted.
 import ../drawing/engraving { Staff }
 import ../rules/compare { crossover, mark_for }
-import ../rules/note { Choice, Note, Source }
+import ../rules/note { Choice, Note, Pin, Source }
 import ../rules/plan { move_between }
 import ../rules/tracks { Edition }
+import ../state/cursor
 import ../state/desk
 import ./fingered { tone_of }
 import ./marks { MarkSign }
@@ -121,12 +122,38 @@ view Stations(stop: Stop) {
   if stop.choice.source == :own { <Station stop={stop} offer={stop.choice}/> }
 }
 
+// A click pins the finger, and another frees it. The keyboard does this from the note's controls.
 view Station(stop: Stop, offer: Choice) {
+  live is_pinned = stop.note.pin != :free and stop.y(stop.choice.source) == stop.y(offer.source)
+  live owner = match offer.source {
+    :own => "your own"
+    :edition(_) if stop.note.is_shared() => "the shared"
+    :edition(edition) => "{edition.letter}’s"
+  }
+
+  fn toggle() {
+    pin: Pin = if offer.source is :edition(edition) and not @is_pinned {
+      :edition(edition)
+    } else {
+      :free
+    }
+
+    desk.set_pin(stop.at, pin)
+    cursor.go_to(stop.at)
+  }
+
   <g
     class="station {tone_of(stop.note, offer)}"
+    role="button"
+    aria-label="Note {stop.at + 1}: {@owner} finger {offer.finger}"
+    aria-pressed={@is_pinned}
     transform="translate({stop.x} {stop.y(offer.source)})"
+    tabindex="-1"
+    on.click={toggle()}
+    on.keydown.enter={toggle()}
   >
-    <circle r="10.5"/>
+    <circle class="target" r="17"/>
+    <circle class="ring" r="10.5"/>
     <text y="4.5">"{offer.finger}"</text>
     if stop.note.touch(offer.finger).is_awkward() {
       <MarkSign mark={:black_key} x={11.0} y={-8.0}/>

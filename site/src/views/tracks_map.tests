@@ -11,9 +11,9 @@ fn steps_with(tab: BrowserTab, selector: Str) -> List<Int> {
 
 test "each edition's fingers are on its own track, and those they share are drawn once" {
   tab = open_tab("/")
-  expect tab.texts(css("#phrase-1 .station.from-a")).join("") == "5453123451"
-  expect tab.texts(css("#phrase-1 .station.from-b")).join("") == "4135312342"
-  expect tab.texts(css("#phrase-1 .station.from-both")).join("") == "123111"
+  expect tab.texts(css("#phrase-1 .station.from-a")).join("") == "545312345"
+  expect tab.texts(css("#phrase-1 .station.from-b")).join("") == "413531234"
+  expect tab.texts(css("#phrase-1 .station.from-both")).join("") == "1231111"
 }
 
 test "what's hard is marked on the edition that asks for it" {
@@ -29,7 +29,7 @@ test "what's hard is marked on the edition that asks for it" {
 
 test "crossovers are drawn only where the hand can make them" {
   tab = open_tab("/")
-  expect steps_with(tab, ".to-a.smooth") == [13, 17]
-  expect steps_with(tab, ".to-b.smooth") == [17]
+  expect steps_with(tab, ".to-a.smooth") == [13]
+  expect steps_with(tab, ".to-b.smooth") == []
   expect steps_with(tab, ".to-b.effortful") == [18, 22, 24, 25, 26, 31]
 }

@@ -1,0 +1,34 @@
+// The page's keyboard shortcuts.
+import widgets/shortcuts { Command, Listener }
+import ../rules/note { Pin }
+import ./cursor
+import ./desk
+
+pub type Action = step(Int) | pin(Pin) | undo | redo
+
+pub const all: List<Command<Action>> = [
+  Command { id: Action.step(1), label: "Next note", keys: "right" },
+  Command { id: Action.step(-1), label: "Previous note", keys: "left" },
+  Command { id: Action.pin(:edition(:a)), label: "Pin A’s finger", keys: "a" },
+  Command { id: Action.pin(:edition(:b)), label: "Pin B’s finger", keys: "b" },
+  Command { id: Action.pin(:own(1)), label: "Your own finger 1", keys: "1" },
+  Command { id: Action.pin(:own(2)), label: "Your own finger 2", keys: "2" },
+  Command { id: Action.pin(:own(3)), label: "Your own finger 3", keys: "3" },
+  Command { id: Action.pin(:own(4)), label: "Your own finger 4", keys: "4" },
+  Command { id: Action.pin(:own(5)), label: "Your own finger 5", keys: "5" },
+  Command { id: Action.pin(:free), label: "Back to the best fit", keys: "0" },
+  Command { id: Action.undo, label: "Undo", keys: "mod+z" },
+  Command { id: Action.redo, label: "Redo", keys: "mod+shift+z" },
+]
+
+var listener = Listener()
+
+pub fn press(key: KeyEvent) {
+  action = @listener.press(key, all) else return
+  match action {
+    :step(notes) => cursor.step(notes)
+    :pin(pin) => cursor.pin(pin)
+    :undo => desk.undo_change()
+    :redo => desk.redo_change()
+  }
+}

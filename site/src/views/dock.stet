@@ -1,0 +1,88 @@
+// The panel for stepping through the passage, and for changing the note that's been reached.
+import icons { Icon }
+import ../rules/note { Note, Pin }
+import ../rules/tracks { Edition }
+import ../state/cursor
+import ../state/desk
+
+pub view Dock() {
+  note = desk.notes.get(cursor.at) else return
+
+  <section class="dock" aria-label="Step through">
+    <div class="controls">
+      <Stepper note={note}/>
+      <PinButtons note={note}/>
+      <label class="lift">
+        <input
+          type="checkbox"
+          checked={cursor.at == 0 or not note.is_connected}
+          disabled={cursor.at == 0}
+          on.change={desk.set_connected(cursor.at, not checked)}
+        />
+        "Lift the hand before this note"
+      </label>
+    </div>
+  </section>
+}
+
+view Stepper(note: Note) {
+  <div class="stepper">
+    <button
+      class="icon"
+      aria-label="Previous note"
+      data-tip="Previous note"
+      data-tip-keys="←"
+      on.click={cursor.step(-1)}
+    >
+      <Icon name={icons.chevron_left}/>
+    </button>
+    <button
+      class="icon"
+      aria-label="Next note"
+      data-tip="Next note"
+      data-tip-keys="→"
+      on.click={cursor.step(1)}
+    >
+      <Icon name={icons.chevron_right}/>
+    </button>
+    <h2>"{note.pitch.name()} " <small>"note {cursor.at + 1} of {desk.notes.size}"</small></h2>
+  </div>
+}
+
+view PinButtons(note: Note) {
+  <div class="pins">
+    <div class="segmented" role="group" aria-label="An edition’s finger">
+      <PinButton note={note} pin={:free}>"Best fit"</PinButton>
+      for edition in Edition.all {
+        finger = note.printed(edition)
+        <PinButton
+          note={note}
+          pin={:edition(edition)}
+          class="toned from-{edition.name}"
+          disabled={finger is none}
+        >
+          if finger is some(number) { "{edition.letter}: {number}" } else { "{edition.letter}: –" }
+        </PinButton>
+      }
+    </div>
+    <div class="own" role="group" aria-label="Your own finger">
+      <span class="muted">"Own"</span>
+      <div class="segmented">
+        for finger in 1..=5 {
+          <PinButton
+            note={note}
+            pin={:own(finger)}
+            class="toned from-own"
+            aria-label="Own finger {finger}"
+          >
+            "{finger}"
+          </PinButton>
+        }
+      </div>
+    </div>
+  </div>
+}
+
+view PinButton(note: Note, pin: Pin, children: view(), ...button) {
+  <button aria-pressed={note.pin == pin} on.click={cursor.pin(pin)} ...>children()</button>
+}
