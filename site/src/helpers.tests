@@ -11,3 +11,5 @@ pub fn select_note(tab: BrowserTab, note: Int) { tab.fire_event(css("#note-{note
 pub fn pick(tab: BrowserTab, phrase: Int, label: Str) {
   tab.click(css("#phrase-{phrase} button", text: label))
 }
+
+pub fn text_of(tab: BrowserTab, selector: Str) -> Text { tab.texts(css(selector)).join(" / ") }

@@ -33,6 +33,16 @@ pub fn Sheet.first_note_of(self, phrase: Int) -> Int {
   @phrases[..min(phrase, @phrases.size)].sum(earlier => earlier.notes.size)
 }
 
+pub fn Sheet.phrase_of(self, note: Int) -> Int {
+  var end = 0
+  for index, phrase in @phrases {
+    end += phrase.notes.size
+    if note < end { return index }
+  }
+
+  @phrases.size
+}
+
 pub fn Sheet.change_note(edit self, at: Int, change: fn(edit Note)) {
   var first = 0
   for edit phrase in @phrases {

@@ -10,3 +10,4 @@ test "a note is known by its place in the whole passage" {
 
 expect examples.minuet().first_note_of(1) == 16
 expect examples.all().map(example => example.notes().size) == [32, 17, 15]
+expect [0, 15, 16, 31].map(note => examples.minuet().phrase_of(note)) == [0, 0, 1, 1]

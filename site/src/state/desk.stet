@@ -3,7 +3,7 @@ import extra/undo { History }
 import ../lesson/examples
 import ../lesson/phrase { Pick }
 import ../lesson/sheet { Sheet }
-import ../rules/moves { Move }
+import ../rules/moves { Move, Touch }
 import ../rules/note { Pin }
 import ../rules/plan { combine, move_between }
 
@@ -14,6 +14,8 @@ pub live combined = combine(@sheet.hand, @notes)
 var history = History<Sheet>.new(max_steps: 200)
 pub live can_undo = @history.can_undo()
 pub live can_redo = @history.can_redo()
+
+pub fn touch_at(at: Int) -> Touch { @notes[at].touch(@combined.choices[at].finger) }
 
 // How the combined fingering gets to a note from the one before.
 pub fn move_to(at: Int) -> Move {

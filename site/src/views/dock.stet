@@ -1,16 +1,26 @@
 // The panel for stepping through the passage, and for changing the note that's been reached.
 import icons { Icon }
+import ../lesson/wording { describe_step }
+import ../music/keys { Key }
+import ../rules/moves { Touch }
 import ../rules/note { Note, Pin }
 import ../rules/tracks { Edition }
 import ../state/cursor
 import ../state/desk
+import ./fingered { tone_of }
+import ./keyboard { Keyboard }
 
 pub view Dock() {
   note = desk.notes.get(cursor.at) else return
+  playing = desk.touch_at(cursor.at)
+  held: Touch? = if desk.move_to(cursor.at) == :lift { none } else { desk.touch_at(cursor.at - 1) }
 
   <section class="dock" aria-label="Step through">
     <div class="controls">
       <Stepper note={note}/>
+      <p class="commentary" class.trouble={not desk.move_to(cursor.at).is_playable} role="status">
+        {describe_step(desk.sheet.hand, held, playing)}
+      </p>
       <PinButtons note={note}/>
       <label class="lift">
         <input
@@ -22,7 +32,22 @@ pub view Dock() {
         "Lift the hand before this note"
       </label>
     </div>
+    <Keyboard
+      class={tone_of(note, desk.combined.choices[cursor.at])}
+      aria-label="Finger {playing.finger} on {note.pitch.name()}"
+      played={keys_in_view()}
+      side={desk.sheet.hand.side}
+      playing={playing}
+      held={held}
+    />
   </section>
+}
+
+// The keyboard holds still for a phrase, and has the note that leads into that.
+fn keys_in_view() -> List<Key> {
+  phrase = desk.sheet.phrase_of(cursor.at)
+  (first, end) = (desk.sheet.first_note_of(phrase), desk.sheet.first_note_of(phrase + 1))
+  desk.notes[max(first - 1, 0)..end].map(note => note.pitch.key())
 }
 
 view Stepper(note: Note) {

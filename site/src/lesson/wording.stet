@@ -1,0 +1,43 @@
+// Puts the page's findings into a teacher's words.
+import ../music/keys { distance_text }
+import ../rules/hand { Hand, thumb }
+import ../rules/moves { Touch, distance, judge, limit }
+
+// `held` is the note before, unless the hand lifts.
+pub fn describe_step(hand: Hand, held: Touch?, to: Touch) -> Text {
+  move = if held is some(from) {
+    describe_move(hand, from, to)
+  } else {
+    "The hand lands on finger {to.finger}."
+  }
+
+  if not to.is_awkward() { return move }
+  short_finger = if to.finger == thumb { "thumb" } else { "little finger" }
+  "{move} The {short_finger} is on a black key."
+}
+
+pub fn describe_move(hand: Hand, from: Touch, to: Touch) -> Text {
+  fingers = "{from.finger} to {to.finger}"
+  width = distance_text(distance(from, to))
+  reach = if limit(hand, from, to) is some(span) {
+    "The reach is {distance_text(span)}."
+  } else {
+    ""
+  }
+
+  match judge(hand, from, to) {
+    :lift | :easy => if from.key == to.key {
+      "The same key again."
+    } else {
+      "{fingers} lies under the hand."
+    }
+    :squeeze => "{fingers} draws the hand in."
+    :stretch => "{fingers} stretches {width}. {reach}"
+    :thumb_under => "The thumb passes under {from.finger}, by {width}."
+    :over_thumb => "Finger {to.finger} crosses over the thumb, by {width}."
+    :too_wide => "{fingers} would span {width}. {reach}"
+    :crosses_too_far => "{fingers} would cross by {width}. {reach}"
+    :same_finger => "Finger {to.finger} can’t connect two different keys."
+    :tangled => "Fingers {from.finger} and {to.finger} can’t cross."
+  }
+}

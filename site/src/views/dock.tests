@@ -1,0 +1,46 @@
+import test_tabs { BrowserTab, css, open_tab }
+import ../helpers { pick, select_note, text_of }
+
+with test_tabs
+
+fn key_of(tab: BrowserTab, selector: Str) -> Text? { tab.attribute(css(selector), "data-key") }
+
+test "the keyboard shows each note's key and finger, and the key that it leaves" {
+  tab = open_tab("/")
+  expect key_of(tab, ".playing") == "74" and text_of(tab, ".pressing") == "5"
+  expect tab.count(css(".held")) == 0
+  tab.click("Next note")
+  expect key_of(tab, ".playing") == "67" and key_of(tab, ".held") == "74"
+  expect tab.name_of(css(".keyboard")) == "Finger 1 on G4"
+  select_note(tab, 13)
+  expect key_of(tab, ".black.playing") == "78" and text_of(tab, ".pressing") == "3"
+  select_note(tab, 15)
+  expect tab.count(css(".held")) == 0
+}
+
+test "each step is described" {
+  tab = open_tab("/")
+  pick(tab, 1, "All from B")
+  pick(tab, 2, "All from A")
+  for (note, words) in [
+    (1, "The hand lands on finger 4."),
+    (2, "4 to 1 stretches 4 keys. The reach is 4½ keys."),
+    (5, "The thumb passes under 3, by 1 key."),
+    (7, "3 to 1 would span 4 keys. The reach is 3½ keys."),
+    (8, "The same key again."),
+    (27, "2 to 1 lies under the hand. The thumb is on a black key."),
+  ] {
+    select_note(tab, note)
+    expect text_of(tab, ".commentary") == words
+  }
+}
+
+test "a lift breaks the slur at that note alone" {
+  tab = open_tab("/")
+  select_note(tab, 9)
+  tab.click("Lift the hand before this note")
+  expect text_of(tab, ".commentary") == "The hand lands on finger 5."
+  expect tab.count(css("#phrase-1 .slur")) == 3
+  tab.click("Previous note")
+  expect not tab.is_checked("Lift the hand before this note")
+}
