@@ -2,6 +2,7 @@ import widgets/tooltips { Tooltips }
 import ./state/commands
 import ./views/dock { Dock }
 import ./views/score { Score }
+import ./views/sidebar { Sidebar }
 import ./views/top_bar { TopBar }
 
 view Page() {
@@ -10,6 +11,7 @@ view Page() {
       <TopBar/>
       <main><Score/></main>
       <Dock/>
+      <Sidebar/>
     </div>
     <Tooltips/>
   </div>

@@ -26,6 +26,10 @@ pub fn Sheet.name_of(self, edition: Edition) -> Text {
   if name.is_blank() { "Edition {edition.letter}" } else { name.trim() }
 }
 
+pub fn Sheet.rename(edit self, edition: Edition, name: Str) {
+  if edition == :a { @name_of_a = name } else { @name_of_b = name }
+}
+
 // The whole passage. Elsewhere, a note is known by its place in this list.
 pub fn Sheet.notes(self) -> List<Note> { @phrases.flat_map(phrase => phrase.notes) }
 

@@ -27,6 +27,21 @@ pub fn distance_text(half_keys: Int) -> Text {
   }
 }
 
+const names: List<Text> = ["C", "C♯", "D", "E♭", "E", "F", "F♯", "G", "A♭", "A", "B♭", "B"]
+
+// Two keys that are this far apart, such as "C–G". A prime marks the next octave.
+pub fn example_of(half_keys: Int) -> Text {
+  for low in [0, 2] {
+    for high in low + 1..24 {
+      if position(high) - position(low) != half_keys { continue }
+      return "{names[low]}–{names[high % 12]}" + (if high < 12 { "" } else { "′" })
+    }
+  }
+
+  ""
+}
+
+expect [0, 4, 5, 13, 14, 22].map(example_of) == ["", "C–E", "D–F♯", "D–C♯′", "C–C′", "C–G′"]
 expect position(65) - position(64) == position(62) - position(60)
 expect position(72) - position(60) == 14
 expect [0, 1, 2, 3, 8].map(distance_text) == ["0 keys", "½ key", "1 key", "1½ keys", "4 keys"]

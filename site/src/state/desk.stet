@@ -12,6 +12,7 @@ pub live notes = @sheet.notes()
 pub live combined = combine(@sheet.hand, @notes)
 
 var history = History<Sheet>.new(max_steps: 200)
+var last_field = ""
 pub live can_undo = @history.can_undo()
 pub live can_redo = @history.can_redo()
 
@@ -24,10 +25,24 @@ pub fn move_to(at: Int) -> Move {
   move_between(@sheet.hand, @notes[at - 1], first, @notes[at], second)
 }
 
-pub fn change(make_change: fn(edit Sheet)) { @history.change(edit @sheet, make_change) }
+// Changes in a row to the same `field` are one step to undo, as in typing or dragging a slider.
+pub fn change(make_change: fn(edit Sheet), field: Str = "") {
+  before = @sheet
+  make_change(edit @sheet)
+  if @sheet == before { return }
+  if field.is_empty() or field != @last_field { @history.record(before) }
+  @last_field = field
+}
 
-pub fn undo_change() { @history.undo(edit @sheet) }
-pub fn redo_change() { @history.redo(edit @sheet) }
+pub fn undo_change() {
+  @history.undo(edit @sheet)
+  @last_field = ""
+}
+
+pub fn redo_change() {
+  @history.redo(edit @sheet)
+  @last_field = ""
+}
 
 pub fn set_pin(at: Int, pin: Pin) { change(it => it.change_note(at, note => note.set_pin(pin))) }
 

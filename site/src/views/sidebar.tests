@@ -1,0 +1,52 @@
+import test_tabs { css, open_tab }
+import ../helpers { fingers_in, pick, text_of }
+
+with test_tabs
+
+test "the table counts the hard places in each fingering" {
+  tab = open_tab("/")
+  expect tab.texts(css(".tally tbody tr"))
+    == ["Out of reach 1 1 0", "Stretch 1 1 0", "Thumb crossing 0 4 3", "Awkward black key 1 0 0"]
+}
+
+test "the joins are listed, and each leads to its note" {
+  tab = open_tab("/")
+  pick(tab, 2, "All from A")
+  expect tab.texts(css(".joins li"))
+    == ["A → B Note 9, E5, smoothly", "B → A Note 17, C5, as the hand lifts"]
+  tab.click(css(".joins li:last-child button"))
+  expect text_of(tab, ".dock h2") == "C5 note 17 of 32"
+}
+
+test "a wider reach makes the join needless, and Undo takes back a whole drag" {
+  tab = open_tab("/")
+  tab.click("Pupil’s hand")
+  tab.type("3 to 4", "4")
+  tab.type("1 to 3", "9")
+  expect fingers_in(tab, 1) == "5123451153123411"
+  tab.type("1 to 3", "12")
+  expect text_of(tab, "#spread_1_3 .reading") == "6 keys C–B"
+  expect fingers_in(tab, 1) == "5123451131234511"
+  tab.click("Undo")
+  expect tab.value("1 to 3") == "7" and tab.value("3 to 4") == "4"
+}
+
+test "an age sets every slider, and a slider keeps its arrow keys" {
+  tab = open_tab("/")
+  tab.click("Pupil’s hand")
+  tab.click("Teen")
+  expect tab.value("1 to 5") == "16" and tab.value("Under 4") == "4"
+  tab.press_in("1 to 5", "right")
+  expect text_of(tab, ".dock h2") == "D5 note 1 of 32"
+}
+
+test "the heading says whose hand it is" {
+  tab = open_tab("/")
+  tab.click("Pupil’s hand")
+  tab.type("Pupil", "陳小明")
+  tab.click("Left")
+  expect text_of(tab, "hgroup p") == "Two fingerings, combined for 陳小明’s left hand"
+  tab.click("Undo")
+  tab.click("Undo")
+  expect tab.value("Pupil") == "Hei Tung"
+}
