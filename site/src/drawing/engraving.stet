@@ -83,6 +83,14 @@ pub fn Head.ledger_lines(self) -> List<F64> {
     + List.filled_by(below, n => bottom_line + F64(n + 1) * line_gap)
 }
 
+// The left and right of the strip that belongs to a note, which meets its neighbours'.
+pub fn Staff.column_of(self, at: Int) -> (F64, F64) {
+  x = @heads[at].x
+  before = @heads.get(at - 1)?.x else (x - @spacing)
+  after = @heads.get(at + 1)?.x else (x + @spacing)
+  ((before + x) / 2.0, (x + after) / 2.0)
+}
+
 // Everything that's drawn on the staff lies between these two.
 pub fn Staff.top(self) -> F64 { (@heights().min() else 0.0) - line_gap }
 pub fn Staff.bottom(self) -> F64 { (@heights().max() else 0.0) + line_gap }

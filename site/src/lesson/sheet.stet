@@ -47,10 +47,16 @@ pub fn Sheet.phrase_of(self, note: Int) -> Int {
   @phrases.size
 }
 
-pub fn Sheet.change_note(edit self, at: Int, change: fn(edit Note)) {
-  var first = 0
+pub fn Sheet.change_notes(edit self, change: fn(Int, edit Note)) {
+  var at = 0
   for edit phrase in @phrases {
-    if first <= at < first + phrase.notes.size { return change(edit phrase.notes[at - first]) }
-    first += phrase.notes.size
+    for i in 0..phrase.notes.size {
+      change(at, edit phrase.notes[i])
+      at += 1
+    }
   }
+}
+
+pub fn Sheet.change_note(edit self, wanted: Int, change: fn(edit Note)) {
+  @change_notes((at, note) => if at == wanted { change(edit note) })
 }

@@ -2,6 +2,8 @@
 import ../music/keys { distance_text }
 import ../rules/hand { Hand, thumb }
 import ../rules/moves { Touch, distance, judge, limit }
+import ../rules/remedies { Remedy }
+import ../rules/tracks { Blockage }
 
 // `held` is the note before, unless the hand lifts.
 pub fn describe_step(hand: Hand, held: Touch?, to: Touch) -> Text {
@@ -41,3 +43,29 @@ pub fn describe_move(hand: Hand, from: Touch, to: Touch) -> Text {
     :tangled => "Fingers {from.finger} and {to.finger} can’t cross."
   }
 }
+
+pub fn describe_blockage(blockage: Blockage, blamed: [Int]) -> Text {
+  span = "from note {blockage.first + 1} to note {blockage.last + 1}"
+  match blamed.size {
+    0 => "Neither edition gets {span}, and nor does a mix of them."
+    1 => "Your pin on {name_notes(blamed)} leaves no playable way {span}."
+    else => "Your pins on {name_notes(blamed)} leave no playable join between them."
+  }
+}
+
+pub fn describe_remedy(remedy: Remedy) -> Text {
+  match remedy {
+    :unpin(places) => "Unpin {name_notes(places)}"
+    :own(at, finger) => "Use finger {finger} on note {at + 1}"
+    :lift(at) => "Lift before note {at + 1}"
+  }
+}
+
+// People count notes from 1.
+fn name_notes(places: [Int]) -> Text {
+  numbers = places.map(at => "{at + 1}")
+  if numbers.size == 1 { return "note {numbers[0]}" }
+  "notes {numbers[..numbers.size - 1].join(", ")} and {numbers[numbers.size - 1]}"
+}
+
+expect name_notes([0, 1, 4]) == "notes 1, 2 and 5"

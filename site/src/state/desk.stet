@@ -6,15 +6,21 @@ import ../lesson/sheet { Sheet }
 import ../rules/moves { Move, Touch }
 import ../rules/note { Pin }
 import ../rules/plan { combine, move_between }
+import ../rules/remedies { Remedy, pins_to_blame }
 
 pub var sheet = examples.minuet()
 pub live notes = @sheet.notes()
 pub live combined = combine(@sheet.hand, @notes)
 
+pub live blamed =
+  @combined.blockages.flat_map(blockage => pins_to_blame(@sheet.hand, @notes, blockage))
+
 var history = History<Sheet>.new(max_steps: 200)
 var last_field = ""
 pub live can_undo = @history.can_undo()
 pub live can_redo = @history.can_redo()
+
+pub fn is_blocked(at: Int) -> Bool { @combined.blockages.any(blockage => blockage.has_note(at)) }
 
 pub fn touch_at(at: Int) -> Touch { @notes[at].touch(@combined.choices[at].finger) }
 
@@ -51,3 +57,7 @@ pub fn set_connected(at: Int, is_connected: Bool) {
 }
 
 pub fn pick_phrase(index: Int, pick: Pick) { change(it => it.phrases[index].pick(pick)) }
+
+pub fn apply(remedy: Remedy) {
+  change(it => it.change_notes((at, note) => remedy.apply_to(at, edit note)))
+}

@@ -8,6 +8,9 @@
 h2 { margin: 0 auto 0 0; font-size: 17px }
 .system { display: block; width: 100%; margin-top: 6px; user-select: none }
 .note-name { fill: var(--muted-foreground); font-size: 11px; text-anchor: middle; pointer-events: none }
+.marked { fill: var(--trouble); font-weight: 700 }
+.wash { fill: var(--trouble-wash); shape-rendering: crispEdges }
+.blocked { background: var(--trouble-wash); color: var(--trouble) }
 .column { fill: var(--ink); fill-opacity: 0; cursor: pointer; scroll-margin: 56px 0 16px }
 .column:hover { fill-opacity: 0.04 }
 .column.current { fill-opacity: 0.09 }

@@ -7,6 +7,7 @@ import ../rules/tracks { Edition }
 import ../state/cursor
 import ../state/desk
 import ./fingered { FingeredStaff, headroom }
+import ./sidebar
 import ./tracks_map { TracksMap }
 
 const least_spacing = 40.0
@@ -45,10 +46,15 @@ pub view Score() {
 view PhraseCard(index: Int, phrase: Phrase) {
   live first = desk.sheet.first_note_of(index)
   live pitches = phrase.melody().pitches
+  live first_blocked =
+    List.filled_by(phrase.notes.size, i => @first + i).first_where(at => desk.is_blocked(at))
 
   <section class="phrase" id="phrase-{index + 1}" aria-label="Phrase {index + 1}">
     <header>
       <h2>"Phrase {index + 1}"</h2>
+      if @first_blocked is some(at) {
+        <button class="small blocked" on.click={explain(at)}>"Not playable yet"</button>
+      }
       <PhrasePicker index={index} picked={phrase.picked()}/>
     </header>
     for i, line in break_lines(phrase.rhythm, (@music_width - clef_width) / least_spacing) key i {
@@ -57,6 +63,11 @@ view PhraseCard(index: Int, phrase: Phrase) {
       <System staff={staff} first={@first + line.first} notes={notes}/>
     }
   </section>
+}
+
+fn explain(note: Int) {
+  cursor.go_to(note)
+  sidebar.show_findings()
 }
 
 view PhrasePicker(index: Int, picked: Pick?) {
@@ -83,21 +94,41 @@ view System(staff: Staff, first: Int, notes: List<Note>) {
 
   <svg class="system" viewBox="-1 {@top} {@music_width + 2.0} {@height}">
     for i, head in staff.heads key i {
-      <rect
-        id="note-{first + i + 1}"
-        class="column"
-        role="presentation"
-        class.current={first + i == cursor.at}
-        x={head.x - 18.0}
-        y={@top}
-        width="36"
-        height={@height}
-        rx="8"
-        on.click={cursor.go_to(first + i)}
-      />
-      <text class="note-name" x={head.x} y={@tracks_top - 22.0}>{notes[i].pitch.name()}</text>
+      at = first + i
+      if desk.is_blocked(at) {
+        (left, right) = staff.column_of(i)
+        <rect
+          class="wash"
+          data-note={at + 1}
+          x={left}
+          y={@top}
+          width={right - left}
+          height={@height}
+        />
+      }
+      <Column at={at} x={head.x} top={@top} height={@height}/>
+      <text class="note-name" x={head.x} y={@tracks_top - 22.0}>
+        // The findings speak of a marked note by its number.
+        if desk.is_blocked(at) { <tspan class="marked">"{at + 1} "</tspan> }
+        {notes[i].pitch.name()}
+      </text>
     }
     <FingeredStaff staff={staff} first={first}/>
     <TracksMap staff={staff} first={first} y={@tracks_top}/>
   </svg>
+}
+
+view Column(at: Int, x: F64, top: F64, height: F64) {
+  <rect
+    id="note-{at + 1}"
+    class="column"
+    class.current={at == cursor.at}
+    role="presentation"
+    x={x - 18.0}
+    y={top}
+    width="36"
+    height={height}
+    rx="8"
+    on.click={cursor.go_to(at)}
+  />
 }

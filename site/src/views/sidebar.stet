@@ -2,17 +2,24 @@ import widgets/tabs
 import ./findings { Findings }
 import ./hand_panel { HandPanel }
 import ./legend { Legend }
+import ./trouble { Verdict }
 
 table Topic | label: Str {
   findings  | "Findings"
   hand      | "Pupil’s hand"
 }
 
-pub view Sidebar() {
-  var topic = Topic.findings
+var topic = Topic.findings
 
+pub fn show_findings() {
+  @topic = :findings
+  Window.scroll_to("sidebar-top")
+}
+
+pub view Sidebar() {
   // Here the arrow keys belong to the tabs and the sliders, and don't step through the notes.
   <aside on.keydown={if event.key.starts_with("Arrow") { event.stop_propagation() }}>
+    <div id="sidebar-top"></div>
     <tabs.Tabs
       id="topics"
       aria-label="Topics"
@@ -25,6 +32,7 @@ pub view Sidebar() {
     <tabs.Panel id="topics" class="panel">
       match @topic {
         :findings => {
+          <Verdict/>
           <Findings/>
           <Legend/>
         }

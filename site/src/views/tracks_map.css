@@ -10,6 +10,7 @@ path { fill: none; stroke-linecap: round; pointer-events: none }
 
 .station { cursor: pointer; outline: none }
 .target { fill: transparent }
+.blamed { stroke: var(--trouble); stroke-width: 2.5 }
 .ring { fill: var(--paper); stroke: var(--tone); stroke-width: 2; transition: scale 120ms }
 .station:hover .ring { scale: 1.2 }
 .station[aria-pressed="true"] .ring { fill: var(--tone) }

@@ -152,7 +152,7 @@ view Station(stop: Stop, offer: Choice) {
     on.click={toggle()}
     on.keydown.enter={toggle()}
   >
-    <circle class="target" r="17"/>
+    <circle class="target" class.blamed={@is_pinned and desk.blamed.has(stop.at)} r="15"/>
     <circle class="ring" r="10.5"/>
     <text y="4.5">"{offer.finger}"</text>
     if stop.note.touch(offer.finger).is_awkward() {

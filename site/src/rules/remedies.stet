@@ -1,0 +1,98 @@
+// Works out which pins cause a blockage, and what the teacher could do about it.
+import ./compare { marks_in }
+import ./hand { Finger, Hand }
+import ./note { Note }
+import ./plan { blockages_in, combine, move_between }
+import ./tracks { Blockage, Edition }
+
+pub type Remedy = unpin(notes: List<Int>) | own(note: Int, finger: Finger) | lift(note: Int)
+
+// What the remedy does to the note at this place.
+pub fn Remedy.apply_to(self, at: Int, edit note: Note) {
+  match self {
+    :unpin(places) => if places.has(at) { note.set_pin(:free) }
+    :own(place, finger) => if place == at { note.set_pin(:own(finger)) }
+    :lift(place) => if place == at { note.is_connected = false }
+  }
+}
+
+fn Remedy.tried_on(self, take notes: List<Note>) -> List<Note> {
+  for at in 0..notes.size { @apply_to(at, edit notes[at]) }
+  notes
+}
+
+// This is empty if the editions couldn't get through these notes even with no pins.
+pub fn pins_to_blame(hand: Hand, notes: [Note], blockage: Blockage) -> List<Int> {
+  trapped = notes[blockage.first..=blockage.last]
+  pinned = List.filled_by(trapped.size, at => Int(at)).filter(at => is_narrowed(trapped[at]))
+  if not blockages_in(hand, Remedy.unpin(pinned).tried_on(trapped)).is_empty() { return [] }
+  pinned.map(at => blockage.first + at)
+}
+
+// Whether the note's pin rules out a finger that an edition offers.
+fn is_narrowed(note: Note) -> Bool {
+  Edition.all.any(
+    edition => note.printed(edition) is some(finger) and finger != note.choice(edition).finger
+  )
+}
+
+// The note in a blockage that the combined fingering can't get to.
+pub fn breaking_note(hand: Hand, notes: [Note], blockage: Blockage) -> Int {
+  choices = combine(hand, notes).choices
+  for at in blockage.first + 1..=blockage.last {
+    move = move_between(hand, notes[at - 1], choices[at - 1].finger, notes[at], choices[at].finger)
+    if not move.is_playable { return at }
+  }
+
+  panic("marks_are_deserved proves that a blockage has a break")
+}
+
+// Each of these clears the blockage, and makes no new one.
+pub fn remedies_for(hand: Hand, notes: [Note], blockage: Blockage) -> List<Remedy> {
+  others = blockages_in(hand, notes).filter(other => other != blockage)
+  at = breaking_note(hand, notes, blockage)
+  found: List<Remedy?> = [
+    unpinning(hand, notes, blockage, others),
+    best_own_finger(hand, notes, at, others),
+    :lift(at),
+  ]
+  found.filter_map(remedy => remedy)
+}
+
+// A blockage that's there after the remedy, and isn't one of the `others`.
+fn left_by(remedy: Remedy, hand: Hand, notes: [Note], others: [Blockage]) -> Blockage? {
+  blockages_in(hand, remedy.tried_on(notes)).first_where(left => not others.has(left))
+}
+
+// Freeing a note may only move the blockage along to the next pin, so this follows it.
+fn unpinning(hand: Hand, notes: [Note], blockage: Blockage, others: [Blockage]) -> Remedy? {
+  var freed = List<Int>(), current = blockage
+  loop {
+    blamed = pins_to_blame(hand, Remedy.unpin(freed).tried_on(notes), current)
+    if blamed.is_empty() { return none }
+    for at in blamed {
+      remedy: Remedy = :unpin((freed + [at]).sorted())
+      if left_by(remedy, hand, notes, others) is none { return remedy }
+    }
+
+    freed.extend(blamed)
+    current = left_by(:unpin(freed), hand, notes, others) else return :unpin(freed.sorted())
+  }
+}
+
+fn best_own_finger(hand: Hand, notes: [Note], at: Int, others: [Blockage]) -> Remedy? {
+  var helpful = List<Remedy>()
+  for place in [at, at - 1] {
+    for finger in 1..=5 {
+      if notes[place].a == finger or notes[place].b == finger { continue }
+      remedy: Remedy = :own(place, finger)
+      if left_by(remedy, hand, notes, others) is none { helpful.push(remedy) }
+    }
+  }
+
+  helpful.min_by(remedy => count_marks(hand, remedy.tried_on(notes)))
+}
+
+fn count_marks(hand: Hand, notes: [Note]) -> Int {
+  marks_in(hand, notes, combine(hand, notes).choices.map(choice => some(choice.finger))).size
+}

@@ -1,0 +1,58 @@
+// Explains each place that the pupil can't play, and offers ways out of one at a time.
+import ../lesson/wording { describe_blockage, describe_move, describe_remedy }
+import ../rules/remedies { breaking_note, pins_to_blame, remedies_for }
+import ../state/cursor
+import ../state/desk
+
+pub view Verdict() {
+  live blockages = desk.combined.blockages
+  live current = @blockages.find_last_where(blockage => blockage.has_note(cursor.at)) else 0
+
+  if desk.notes.is_empty() { return }
+  if @blockages.is_empty() {
+    <p class="verdict fine" role="status">
+      "Every step is within {desk.sheet.pupil_name()}’s reach."
+    </p>
+  } else {
+    <section class="verdict blocked" tabindex="-1">
+      <h2>
+        "{@blockages.size.with_noun("place", "places")} beyond {desk.sheet.pupil_name()}’s hand"
+      </h2>
+      if @blockages.size > 1 {
+        <div class="places">
+          for i, blockage in @blockages key blockage.first {
+            <button
+              class="small"
+              aria-pressed={i == @current}
+              on.click={cursor.go_to(blockage.first)}
+            >
+              "Notes {blockage.first + 1}–{blockage.last + 1}"
+            </button>
+          }
+        </div>
+      }
+      <Explanation index={@current}/>
+    </section>
+  }
+}
+
+view Explanation(index: Int) {
+  blockage = desk.combined.blockages.get(index) else return
+  hand = desk.sheet.hand
+  at = breaking_note(hand, desk.notes, blockage)
+
+  <p class="cause" role="status">
+    {describe_blockage(blockage, pins_to_blame(hand, desk.notes, blockage))}
+  </p>
+  <p class="detail">
+    <button class="link" on.click={cursor.go_to(at)}>
+      "At note {at + 1}, {desk.notes[at].pitch.name()}"
+    </button>
+    ": {describe_move(hand, desk.touch_at(at - 1), desk.touch_at(at))}"
+  </p>
+  <div class="remedies">
+    for remedy in remedies_for(hand, desk.notes, blockage) key describe_remedy(remedy) {
+      <button class="small" on.click={desk.apply(remedy)}>{describe_remedy(remedy)}</button>
+    }
+  </div>
+}

@@ -1,0 +1,53 @@
+import test_tabs { BrowserTab, css, open_tab }
+import ../helpers { fingers_in, pick, select_note, text_of }
+
+with test_tabs
+
+fn marked_notes(tab: BrowserTab) -> List<Int> {
+  List.filled_by(32, at => at + 1).filter(note => tab.count(css(".wash[data-note='{note}']")) == 1)
+}
+
+test "two pins with no join between them are marked, until one is freed" {
+  tab = open_tab("/")
+  expect marked_notes(tab) == []
+  tab.click("Note 18: A’s finger 4")
+  tab.click("Note 21: B’s finger 2")
+  expect marked_notes(tab) == [18, 19, 20, 21]
+  expect tab.texts(css(".station:has(.blamed)")) == ["4", "2"]
+  expect text_of(tab, ".cause")
+    == "Your pins on notes 18 and 21 leave no playable join between them."
+  expect tab.count(css("#phrase-2 .blocked")) == 1 and tab.count(css("#phrase-1 .blocked")) == 0
+  expect tab.count(css(".broken-route")) == 1
+  for note in 19..=21 { expect not text_of(tab, ".joins").contains("Note {note}") }
+  tab.click("Unpin note 18")
+  expect marked_notes(tab) == []
+  expect text_of(tab, ".verdict") == "Every step is within Hei Tung’s reach."
+}
+
+test "a picked phrase that's too wide offers to free just the notes that it must" {
+  tab = open_tab("/")
+  tab.click("Pupil’s hand")
+  pick(tab, 1, "All from A")
+  tab.click("Not playable yet")
+  expect marked_notes(tab) == [8, 9]
+  expect text_of(tab, ".cause")
+    == "Your pin on note 9 leaves no playable way from note 8 to note 9."
+  expect text_of(tab, ".detail") == "At note 9, E5: 1 to 3 would span 5 keys. The reach is 3½ keys."
+  expect text_of(tab, ".remedies button") == "Unpin note 9 / Lift before note 9"
+  tab.click("Lift before note 9")
+  expect marked_notes(tab) == [] and fingers_in(tab, 1) == "5123451131234511"
+}
+
+test "with several places, it explains the one that's chosen" {
+  tab = open_tab("/")
+  pick(tab, 1, "All from B")
+  select_note(tab, 15)
+  tab.click("Lift the hand before this note")
+  expect marked_notes(tab) == [6, 7, 14, 15]
+  expect text_of(tab, ".verdict h2") == "2 places beyond Hei Tung’s hand"
+  expect text_of(tab, ".cause")
+    == "Neither edition gets from note 14 to note 15, and nor does a mix of them."
+  tab.click("Notes 6–7")
+  tab.click("Use finger 4 on note 6")
+  expect marked_notes(tab) == [14, 15] and fingers_in(tab, 1) == "4123141153123411"
+}
