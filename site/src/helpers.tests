@@ -13,3 +13,9 @@ pub fn pick(tab: BrowserTab, phrase: Int, label: Str) {
 }
 
 pub fn text_of(tab: BrowserTab, selector: Str) -> Text { tab.texts(css(selector)).join(" / ") }
+
+pub fn type_phrase(tab: BrowserTab, notes: Str, a: Str, b: Str) {
+  tab.type("Notes", notes)
+  tab.type("Fingers in A", a)
+  tab.type("Fingers in B", b)
+}

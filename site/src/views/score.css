@@ -5,7 +5,11 @@
   padding: 10px 16px;
 }
 .phrase > header { display: flex; flex-wrap: wrap; align-items: center; gap: 8px }
-h2 { margin: 0 auto 0 0; font-size: 17px }
+h2 { margin: 0; font-family: var(--font-heading); font-size: 19px }
+.revise { margin-right: auto }
+.add { justify-self: center }
+.welcome { padding: 56px 20px; text-align: center }
+.welcome p { max-width: 44ch; margin: 8px auto 0; color: var(--muted-foreground) }
 .system { display: block; width: 100%; margin-top: 6px; user-select: none }
 .note-name { fill: var(--muted-foreground); font-size: 11px; text-anchor: middle; pointer-events: none }
 .marked { fill: var(--trouble); font-weight: 700 }

@@ -1,4 +1,5 @@
 // The passage on the screen, a phrase at a time.
+import icons { Icon }
 import ../drawing/engraving { Staff, clef_width, engrave }
 import ../drawing/lines { break_lines }
 import ../lesson/phrase { Phrase, Pick }
@@ -6,6 +7,8 @@ import ../rules/note { Note }
 import ../rules/tracks { Edition }
 import ../state/cursor
 import ../state/desk
+import ../state/editing
+import ../state/screen
 import ./fingered { FingeredStaff, headroom }
 import ./sidebar
 import ./tracks_map { TracksMap }
@@ -13,34 +16,19 @@ import ./tracks_map { TracksMap }
 const least_spacing = 40.0
 const widest_spacing = 64.0
 
-// These follow app.css. If they're a little out, the music is just scaled to fit.
-const narrowest_with_sidebar = 960
-const beside_music = 420
-const beside_music_on_phone = 44
-
-var window_width = Window.size().0
-
-live music_width = F64(
-  max(
-    240,
-    @window_width
-      - (if @window_width >= narrowest_with_sidebar {
-        beside_music
-      } else {
-        beside_music_on_phone
-      }),
-  )
-)
-
-task follow_window {
-  loop {
-    await Window.wait_for(["resize"])
-    @window_width = Window.size().0
-  }
-}
-
 pub view Score() {
   for index, phrase in desk.sheet.phrases key index { <PhraseCard index={index} phrase={phrase}/> }
+  if desk.sheet.phrases.is_empty() {
+    <div class="phrase welcome">
+      <h2>"Begin with the first phrase"</h2>
+      <p>
+        "Type its notes and the fingers from both editions. Then set your pupil’s reach, and see where the two can be joined."
+      </p>
+    </div>
+  }
+  <button class="add" on.click={editing.add_phrase()}>
+    <Icon name={icons.plus}/>"Add a phrase"
+  </button>
 }
 
 view PhraseCard(index: Int, phrase: Phrase) {
@@ -52,13 +40,21 @@ view PhraseCard(index: Int, phrase: Phrase) {
   <section class="phrase" id="phrase-{index + 1}" aria-label="Phrase {index + 1}">
     <header>
       <h2>"Phrase {index + 1}"</h2>
+      <button
+        class="ghost small revise"
+        aria-label="Edit phrase {index + 1}"
+        on.click={editing.edit_phrase(index)}
+      >
+        <Icon name={icons.pencil}/>"Edit"
+      </button>
       if @first_blocked is some(at) {
         <button class="small blocked" on.click={explain(at)}>"Not playable yet"</button>
       }
       <PhrasePicker index={index} picked={phrase.picked()}/>
     </header>
-    for i, line in break_lines(phrase.rhythm, (@music_width - clef_width) / least_spacing) key i {
-      staff = engrave(line, @pitches, desk.sheet.hand.side, @music_width, widest_spacing)
+    for i, line in break_lines(phrase.rhythm, (screen.music_width - clef_width) / least_spacing)
+        key i {
+      staff = engrave(line, @pitches, desk.sheet.hand.side, screen.music_width, widest_spacing)
       notes = phrase.notes[line.first..line.first + staff.heads.size]
       <System staff={staff} first={@first + line.first} notes={notes}/>
     }
@@ -92,7 +88,7 @@ view System(staff: Staff, first: Int, notes: List<Note>) {
   live tracks_top = staff.bottom() + 34.0
   live height = @tracks_top + tracks_map.height_for(notes) + 18.0 - @top
 
-  <svg class="system" viewBox="-1 {@top} {@music_width + 2.0} {@height}">
+  <svg class="system" viewBox="-1 {@top} {screen.music_width + 2.0} {@height}">
     for i, head in staff.heads key i {
       at = first + i
       if desk.is_blocked(at) {

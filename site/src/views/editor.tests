@@ -1,0 +1,74 @@
+import test_tabs { css, open_tab }
+import ../helpers { fingers_in, pick, text_of, type_phrase }
+
+with test_tabs
+
+test "a phrase is previewed as it's typed, and carries on from the last note" {
+  tab = open_tab("/")
+  tab.click("Add a phrase")
+  type_phrase(tab, "b c# d", "1 2 3", "2 -")
+  expect text_of(tab, ".preview .from-a text") == "A / 1 / 2 / 3"
+  expect text_of(tab, ".preview .from-b text") == "B / 2 / – / ?"
+  expect tab.count(css(".problem")) == 0
+  tab.click("Save phrase")
+  expect text_of(tab, ".problem") == "That’s 2 fingers for 3 notes."
+  tab.type("Fingers in B", "2--")
+  tab.click("Fill in the implied fingers")
+  expect tab.value("Fingers in B") == "2 3 4"
+  tab.click("Save phrase")
+  expect text_of(tab, "#phrase-3 .note-name") == "B4 / C♯5 / D5"
+  expect fingers_in(tab, 3) == "123" and text_of(tab, ".dock h2") == "B4 note 33 of 35"
+}
+
+test "two connected phrases from different editions may have no join" {
+  tab = open_tab("/")
+  tab.click("Add a phrase")
+  type_phrase(tab, "B C", "45", "34")
+  tab.click("Connected to the phrase before, with no lift")
+  tab.click("Save phrase")
+  pick(tab, 2, "All from A")
+  pick(tab, 3, "All from B")
+  expect text_of(tab, ".cause")
+    == "Your pins on notes 32 and 33 leave no playable join between them."
+  expect text_of(tab, ".marked") == "32 / 33"
+}
+
+test "an edit keeps a pin on its note" {
+  tab = open_tab("/")
+  tab.click("Note 27: A’s finger 1")
+  tab.click("Edit phrase 2")
+  expect tab.value("Fingers in A") == "3 4 3 2 1 | 4 5 4 3 2 | 1 2 3 4 2 | 3 |"
+  type_phrase(tab, "F#4 G", "12", "21")
+  tab.press("enter")
+  expect fingers_in(tab, 2) == "12" and tab.count(css(".phrase")) == 2
+}
+
+test "Escape asks before it throws typing away" {
+  tab = open_tab("/")
+  tab.click("Edit phrase 1")
+  tab.press("escape")
+  expect tab.count(css("dialog")) == 0
+  tab.click("Edit phrase 1")
+  tab.type("Notes", "C D")
+  tab.press("escape")
+  tab.click("Keep typing")
+  expect tab.value("Notes") == "C D"
+  tab.click("Cancel")
+  tab.click("Discard")
+  expect tab.count(css("dialog")) == 0 and tab.is_disabled("Undo")
+}
+
+test "with every phrase deleted the page says how to begin, and Undo brings one back" {
+  tab = open_tab("/")
+  tab.click("Note 32: A’s finger 3")
+  for _ in 0..2 {
+    tab.click("Edit phrase 1")
+    tab.click("Delete phrase")
+  }
+
+  expect tab.is_visible("Begin with the first phrase") and tab.count(css(".dock")) == 0
+  tab.press("a")
+  tab.press("right")
+  tab.click("Undo")
+  expect fingers_in(tab, 1).ends_with("3") and tab.count(css(".phrase")) == 1
+}
