@@ -1,7 +1,9 @@
 import widgets/dialog { ConfirmDialog }
+import widgets/toasts { ToastList }
 import widgets/tooltips { Tooltips }
 import ./state/commands
 import ./state/editing
+import ./state/shelf
 import ./views/dock { Dock }
 import ./views/editor { Editor }
 import ./views/score { Score }
@@ -12,12 +14,20 @@ view Page() {
   <div on.keydown={commands.press(event)}>
     <div class="app">
       <TopBar/>
-      <main><Score/></main>
+      <main>
+        if shelf.is_unreadable {
+          <p class="alert warning">
+            "Your saved passages couldn’t be read, so these are the examples."
+          </p>
+        }
+        <Score/>
+      </main>
       <Dock/>
       <Sidebar/>
     </div>
     if editing.session is some(open) { <Editor opened_with={open.opened_with}/> }
     <ConfirmDialog/>
+    <ToastList/>
     <Tooltips/>
   </div>
 }

@@ -1,4 +1,5 @@
 // A phrase is what the teacher types in one go, and what she picks from an edition.
+import json { Json }
 import ../music/notation { Melody }
 import ../music/rhythm { Symbol, count_notes }
 import ../rules/note { Note }
@@ -6,6 +7,8 @@ import ../rules/tracks { Edition }
 
 pub data Phrase { notes: List<Note>, rhythm: List<Symbol> }
   where notes.size >= 1 and notes.size == count_notes(rhythm)
+
+pub Phrase is Json
 
 pub type Pick = best_fit | edition(Edition)
 

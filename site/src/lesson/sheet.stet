@@ -1,4 +1,5 @@
 // One passage, fingered for one pupil.
+import json { Json }
 import ../rules/hand { Hand }
 import ../rules/note { Note }
 import ../rules/tracks { Edition }
@@ -12,6 +13,8 @@ pub data Sheet {
   hand: Hand,
   phrases: List<Phrase> = [],
 }
+
+pub Sheet is Json
 
 pub fn Sheet.heading(self) -> Text {
   if @title.is_blank() { "Untitled passage" } else { @title }

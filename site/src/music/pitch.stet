@@ -1,4 +1,5 @@
 // A note's pitch as it's written, which tells F♯ from G♭.
+import json { Json }
 import ./keys { Key }
 
 pub table Letter | semitone: Int {
@@ -20,6 +21,7 @@ pub table Accidental | shift: Int | sign: Str | typed: Str {
 pub type Octave = Int where 0 <= it <= 8
 
 pub data Pitch { letter: Letter, accidental: Accidental = :natural, octave: Octave }
+pub Pitch is Json
 
 pub fn Pitch.key(self) -> Key { 12 * (@octave + 1) + @letter.semitone + @accidental.shift }
 

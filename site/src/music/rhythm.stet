@@ -1,4 +1,5 @@
 // Note lengths, rests and bar lines. They shape the score and the sound, and not the fingering.
+import json { Json }
 
 // The number is how many fill a semibreve.
 pub table Value | number: Int | beams: Int {
@@ -19,6 +20,7 @@ pub fn Length.ticks(self) -> Int {
 }
 
 pub type Symbol = note(Length) | rest(Length) | bar
+pub Symbol is Json
 
 pub fn count_notes(rhythm: [Symbol]) -> Int { rhythm.count(symbol => symbol is :note(_)) }
 

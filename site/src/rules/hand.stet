@@ -1,4 +1,5 @@
 // A pupil's hand, and how far its fingers reach.
+import json { Json }
 
 // The thumb is 1 in both hands.
 pub type Finger = Int where 1 <= it <= 5
@@ -68,3 +69,4 @@ pub table Preset | label: Str | reach: Reach {
 }
 
 pub data Hand { side: Side, reach: Reach }
+pub Hand is Json

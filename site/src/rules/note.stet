@@ -1,4 +1,5 @@
 // A note, with what the editions and the teacher say about its finger.
+import json { Json }
 import ../music/pitch { Pitch }
 import ./hand { Finger }
 import ./moves { Touch }
@@ -17,6 +18,8 @@ pub data Note {
   where (a is not none or b is not none)
     and (pin != :edition(:a) or a is not none)
     and (pin != :edition(:b) or b is not none)
+
+pub Note is Json
 
 pub type Source = edition(Edition) | own
 

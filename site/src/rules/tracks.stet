@@ -1,10 +1,14 @@
 // Two editions run through a passage like two railway tracks. This finds where both are blocked.
+import json { Json }
+
 // It knows nothing of fingers. Notes are numbered from 0, and step i leads from note i to the next.
 
 pub table Edition | letter: Str | other: Edition {
   a               | "A"         | :b
   b               | "B"         | :a
 }
+
+pub Edition is Json
 
 pub data Link { is_open: Bool, effort: u32 }
 

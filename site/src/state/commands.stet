@@ -2,7 +2,7 @@
 import widgets/shortcuts { Command, Listener }
 import ../rules/note { Pin }
 import ./cursor
-import ./desk
+import ./shelf
 
 pub type Action = step(Int) | pin(Pin) | undo | redo
 
@@ -28,7 +28,7 @@ pub fn press(key: KeyEvent) {
   match action {
     :step(notes) => cursor.step(notes)
     :pin(pin) => cursor.pin(pin)
-    :undo => desk.undo_change()
-    :redo => desk.redo_change()
+    :undo => shelf.undo_change()
+    :redo => shelf.redo_change()
   }
 }

@@ -4,6 +4,7 @@ import ../lesson/draft { Draft, with_choices_from }
 import ../music/pitch { Pitch }
 import ./cursor
 import ./desk
+import ./shelf
 
 // `index` is none for a new phrase.
 pub data Session { index: Int?, opened_with: Draft }
@@ -29,8 +30,9 @@ pub fn edit_phrase(index: Int) {
   @session = Session { index, opened_with: Draft.of(desk.sheet.phrases[index]) }
 }
 
-// A draft that has a problem stays open.
+// A draft that can't be saved yet stays open.
 pub fn save(typed: Draft) {
+  if shelf.catch_up() { return }
   phrase = typed.phrase() catch _ { return }
   index = @target else desk.sheet.phrases.size
   if @target is none {

@@ -8,6 +8,7 @@ pub view HandPanel() {
     <label>
       "Pupil"
       <input
+        id="pupil"
         value={desk.sheet.pupil}
         on.input={desk.change(it => it.pupil = copy value, field: "pupil")}
       />

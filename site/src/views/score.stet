@@ -63,7 +63,7 @@ view PhraseCard(index: Int, phrase: Phrase) {
 
 fn explain(note: Int) {
   cursor.go_to(note)
-  sidebar.show_findings()
+  sidebar.show(:findings)
 }
 
 view PhrasePicker(index: Int, picked: Pick?) {

@@ -4,15 +4,15 @@ import ./hand_panel { HandPanel }
 import ./legend { Legend }
 import ./trouble { Verdict }
 
-table Topic | label: Str {
-  findings  | "Findings"
-  hand      | "Pupil’s hand"
+pub table Topic | label: Str {
+  findings      | "Findings"
+  hand          | "Pupil’s hand"
 }
 
 var topic = Topic.findings
 
-pub fn show_findings() {
-  @topic = :findings
+pub fn show(wanted: Topic) {
+  @topic = wanted
   Window.scroll_to("sidebar-top")
 }
 

@@ -45,7 +45,7 @@ test "the heading says whose hand it is" {
   tab.click("Pupil’s hand")
   tab.type("Pupil", "陳小明")
   tab.click("Left")
-  expect text_of(tab, "hgroup p") == "Two fingerings, combined for 陳小明’s left hand"
+  expect text_of(tab, ".titles p") == "Two fingerings, combined for 陳小明’s left hand"
   tab.click("Undo")
   tab.click("Undo")
   expect tab.value("Pupil") == "Hei Tung"

@@ -8,7 +8,18 @@
   background: var(--paper);
   border-bottom: 1px solid var(--border);
 }
-hgroup { flex: 1 1 300px; display: flex; flex-flow: row wrap; align-items: baseline; gap: 0 14px; min-width: 0 }
-h1 { margin: 0; font-size: 25px; overflow-wrap: anywhere }
+.titles { flex: 1 1 300px; display: flex; flex-flow: row wrap; align-items: baseline; gap: 0 14px; min-width: 0 }
+#title {
+  width: auto;
+  min-width: 0;
+  max-width: 100%;
+  margin-left: -7px;
+  padding: 0 6px;
+  field-sizing: content;
+  font: 700 25px var(--font-heading);
+  background: none;
+  box-shadow: none;
+}
+#title:not(:hover, :focus) { border-color: transparent }
 p { margin: 0; color: var(--muted-foreground) }
 .tools { display: flex; align-items: center; gap: 4px }

@@ -1,21 +1,32 @@
 import icons { Icon }
 import ../state/desk
+import ../state/shelf
+import ./passages { PassagesMenu }
 
 pub view TopBar() {
   <header class="top-bar">
-    <hgroup>
-      <h1>{desk.sheet.heading()}</h1>
+    <div class="titles">
+      <h1 class="sr-only">{desk.sheet.heading()}</h1>
+      <input
+        id="title"
+        aria-label="Title"
+        placeholder="Untitled passage"
+        autocomplete="off"
+        value={desk.sheet.title}
+        on.input={desk.change(it => it.title = copy value, field: "title")}
+      />
       <p>
         "Two fingerings, combined for {desk.sheet.pupil_name()}’s {desk.sheet.hand.side.name} hand"
       </p>
-    </hgroup>
+    </div>
     <div class="tools">
+      <PassagesMenu/>
       <button
         class="ghost icon"
         aria-label="Undo"
         data-tip="Undo"
-        disabled={not desk.can_undo}
-        on.click={desk.undo_change()}
+        disabled={not shelf.can_undo}
+        on.click={shelf.undo_change()}
       >
         <Icon name={icons.undo_2}/>
       </button>
@@ -23,8 +34,8 @@ pub view TopBar() {
         class="ghost icon"
         aria-label="Redo"
         data-tip="Redo"
-        disabled={not desk.can_redo}
-        on.click={desk.redo_change()}
+        disabled={not shelf.can_redo}
+        on.click={shelf.redo_change()}
       >
         <Icon name={icons.redo_2}/>
       </button>

@@ -1,0 +1,30 @@
+// All of a teacher's sheets, one of which is open.
+import json { Json }
+import ./sheet { Sheet }
+
+pub data Notebook { sheets: List<Sheet>, open: Int = 0 } where 0 <= open < sheets.size
+pub Notebook is Json
+
+pub fn Notebook.add(edit self, take sheet: Sheet) {
+  self = Notebook { open: @sheets.size, sheets: @sheets + [sheet] }
+}
+
+// A new passage is usually for the same pupil.
+pub fn Notebook.add_blank(edit self) {
+  current = @sheets[@open]
+  @add(Sheet { pupil: current.pupil, hand: current.hand })
+}
+
+// The pins were chosen for someone else's hand, so the copy has none.
+pub fn Notebook.copy_for_another_pupil(edit self) {
+  var fresh = Sheet { ..@sheets[@open], pupil: "" }
+  fresh.change_notes((_, note) => note.set_pin(:free))
+  @add(fresh)
+}
+
+pub fn Notebook.delete_open(edit self) {
+  var sheets = @sheets
+  deleted = sheets.remove(@open)
+  if sheets.is_empty() { sheets.push(Sheet { hand: deleted.hand }) }
+  self = Notebook { sheets, open: max(@open - 1, 0) }
+}

@@ -1,0 +1,64 @@
+// Keeps the notebook in this browser, and the steps that can be undone.
+import storage
+import extra/undo { History }
+import widgets/toasts
+import ../lesson/examples
+import ../lesson/notebook { Notebook }
+
+var history = History<Notebook>.new(max_steps: 100)
+var last_field = ""
+
+// Undo would erase another tab's work, so that ends the history.
+live saved =
+  storage.slot("notebook", Notebook { sheets: examples.all() }, on.outside_change: forget_history())
+
+pub live notebook = @saved.value
+pub live is_unreadable = @saved.is_unreadable
+pub live can_undo = @history.can_undo()
+pub live can_redo = @history.can_redo()
+
+fn forget_history() {
+  @history.clear()
+  @last_field = ""
+}
+
+// A tab that was asleep may have missed another's changes. Returns true if this one had.
+pub fn catch_up() -> Bool {
+  shown = @saved.value
+  @saved.read_again()
+  if @saved.value == shown { return false }
+  forget_history()
+  toasts.show("Your passages were changed in another tab. This is the latest.", kind: :warning)
+  true
+}
+
+// Changes in a row to the same `field` are one step to undo, as in typing or dragging a slider.
+pub fn change(make_change: fn(edit Notebook), field: Str = "") {
+  if catch_up() { return }
+  var changed = copy @saved.value
+  make_change(edit changed)
+  if changed == @saved.value { return }
+  if field.is_empty() or field != @last_field { @history.record(@saved.value) }
+  save(changed, field: field)
+}
+
+pub fn open(index: Int) {
+  if not catch_up() { save(Notebook { ..@saved.value, open: index }) }
+}
+
+pub fn undo_change() {
+  if catch_up() { return }
+  var earlier = copy @saved.value
+  if @history.undo(edit earlier) { save(earlier) }
+}
+
+pub fn redo_change() {
+  if catch_up() { return }
+  var later = copy @saved.value
+  if @history.redo(edit later) { save(later) }
+}
+
+fn save(value: Notebook, field: Str = "") {
+  @last_field = field
+  @saved.set(value)
+}

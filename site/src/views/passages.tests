@@ -1,0 +1,77 @@
+import test_tabs { BrowserTab, css, open_blank_tab, open_tab }
+import ../helpers { fingers_in, pick, text_of, type_phrase }
+
+with test_tabs
+
+fn choose(tab: BrowserTab, item: Str) {
+  tab.click("Passages")
+  tab.click(item)
+}
+
+test "a new passage is for the same pupil, and is still there after a reload" {
+  tab = open_tab("/")
+  choose(tab, "New passage")
+  tab.type("Title", "茉莉花")
+  tab.type("Name of edition B", "Henle")
+  tab.click("Add a phrase")
+  type_phrase(tab, "E G A", "1 2 3", "1 3 4")
+  tab.click("Save phrase")
+  pick(tab, 1, "All from B")
+  tab.reload()
+  expect fingers_in(tab, 1) == "134" and tab.value("Name of edition B") == "Henle"
+  choose(tab, "Für Elise · Chun Yin")
+  expect text_of(tab, ".marked") == "4 / 5"
+  choose(tab, "茉莉花 · Hei Tung")
+  expect text_of(tab, ".note-name") == "E4 / G4 / A4"
+}
+
+test "a copy has no pins, and its own reach" {
+  tab = open_tab("/")
+  pick(tab, 2, "All from A")
+  choose(tab, "Copy for another pupil")
+  expect tab.is_focused("Pupil") and fingers_in(tab, 2).starts_with("454")
+  tab.click("Teen")
+  choose(tab, "Minuet in G · Hei Tung")
+  expect tab.value("1 to 5") == "12" and fingers_in(tab, 2).starts_with("343")
+}
+
+test "deleting every passage leaves a blank one, and can be undone" {
+  tab = open_tab("/")
+  for _ in 0..3 {
+    choose(tab, "Delete this passage")
+    tab.click("Delete")
+  }
+
+  expect tab.value("Title") == ""
+  tab.click("Undo")
+  expect tab.value("Title") == "B♭ major scale" and tab.count(css(".phrase .clef.bass")) == 1
+}
+
+test "a draft doesn't overwrite a different phrase after another tab deletes its own" {
+  (tab, other) = (open_tab("/"), open_tab("/"))
+  tab.click("Edit phrase 1")
+  type_phrase(tab, "C D", "12", "12")
+  other.click("Edit phrase 1")
+  other.click("Delete phrase")
+  tab.click("Save phrase")
+  expect fingers_in(other, 1) == "4543234321212312" and fingers_in(other, 2) == "12"
+  expect other.is_disabled("Undo")
+}
+
+test "a tab that missed a change catches up, and doesn't erase it" {
+  tab = open_tab("/")
+  pick(tab, 2, "All from A")
+  saved = tab.stored(:local, "notebook") else panic("nothing was saved")
+  tab.store(:local, "notebook", saved.replace("Minuet in G", "Menuett"), is_heard: false)
+  tab.click("Undo")
+  expect tab.value("Title") == "Menuett" and tab.has_text(css(".toast"), "another tab")
+}
+
+test "saved text that leaves a note with no finger is refused" {
+  tab = open_tab("/")
+  pick(tab, 2, "All from A")
+  saved = tab.stored(:local, "notebook") else panic("nothing was saved")
+  tab.store(:local, "notebook", saved.replace(`"a":5,"b":4,`, ""))
+  tab.reload()
+  expect tab.is_visible("Your saved passages couldn’t be read, so these are the examples.")
+}
