@@ -1,5 +1,6 @@
 // One passage, fingered for one pupil.
 import json { Json }
+import ../music/rhythm { Symbol }
 import ../rules/hand { Hand }
 import ../rules/note { Note }
 import ../rules/tracks { Edition }
@@ -35,6 +36,8 @@ pub fn Sheet.rename(edit self, edition: Edition, name: Str) {
 
 // The whole passage. Elsewhere, a note is known by its place in this list.
 pub fn Sheet.notes(self) -> List<Note> { @phrases.flat_map(phrase => phrase.notes) }
+
+pub fn Sheet.rhythm(self) -> List<Symbol> { @phrases.flat_map(phrase => phrase.rhythm) }
 
 pub fn Sheet.first_note_of(self, phrase: Int) -> Int {
   @phrases[..min(phrase, @phrases.size)].sum(earlier => earlier.notes.size)

@@ -24,5 +24,21 @@ pub Symbol is Json
 
 pub fn count_notes(rhythm: [Symbol]) -> Int { rhythm.count(symbol => symbol is :note(_)) }
 
+// For each note, the ticks that it's held for and those of the rests after it.
+pub fn timings(rhythm: [Symbol]) -> List<(Int, Int)> {
+  var found = List<(Int, Int)>()
+  for symbol in rhythm {
+    if symbol is :note(length) { found.push((length.ticks(), 0)) }
+    if symbol is :rest(length) and not found.is_empty() {
+      found[found.size - 1].1 += length.ticks()
+    }
+  }
+
+  found
+}
+
+expect timings([:rest(Length {}), :note(Length { value: :minim }), :bar, :rest(Length {})])
+  == [(16, 8)]
+
 expect Length { value: :semiquaver, is_dotted: true }.ticks() == 3
 expect Length { value: :minim }.ticks() == 16

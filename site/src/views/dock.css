@@ -16,3 +16,4 @@ h2 small { font-size: 13px; font-weight: 400; color: var(--muted-foreground) }
 .lift { font-weight: 400 }
 .commentary { margin: 0 }
 .trouble { color: var(--trouble) }
+select { width: auto }

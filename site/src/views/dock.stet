@@ -7,6 +7,7 @@ import ../rules/note { Note, Pin }
 import ../rules/tracks { Edition }
 import ../state/cursor
 import ../state/desk
+import ../state/player { Tempo }
 import ./fingered { tone_of }
 import ./keyboard { Keyboard }
 
@@ -57,7 +58,7 @@ view Stepper(note: Note) {
       aria-label="Previous note"
       data-tip="Previous note"
       data-tip-keys="←"
-      on.click={cursor.step(-1)}
+      on.click={player.step(-1)}
     >
       <Icon name={icons.chevron_left}/>
     </button>
@@ -66,12 +67,39 @@ view Stepper(note: Note) {
       aria-label="Next note"
       data-tip="Next note"
       data-tip-keys="→"
-      on.click={cursor.step(1)}
+      on.click={player.step(1)}
     >
       <Icon name={icons.chevron_right}/>
     </button>
     <h2>"{note.pitch.name()} " <small>"note {cursor.at + 1} of {desk.notes.size}"</small></h2>
+    <PlayButtons/>
   </div>
+}
+
+view PlayButtons() {
+  live label = if player.is_playing { "Pause" } else { "Play" }
+
+  <button
+    class="icon"
+    aria-label={@label}
+    data-tip={@label}
+    data-tip-keys="P"
+    on.click={player.toggle_play()}
+  >
+    <Icon name={if player.is_playing { icons.pause } else { icons.play }}/>
+  </button>
+  <select aria-label="Tempo" value={player.tempo} on.change={player.set_tempo(value)}>
+    for tempo in Tempo.all { <option value={tempo.name}>{tempo.label}</option> }
+  </select>
+  <button
+    class="ghost icon"
+    aria-label="Mute"
+    data-tip="Mute"
+    aria-pressed={player.is_muted}
+    on.click={player.toggle_mute()}
+  >
+    <Icon name={if player.is_muted { icons.volume_x } else { icons.volume_2 }}/>
+  </button>
 }
 
 view PinButtons(note: Note) {

@@ -1,4 +1,4 @@
-import test_tabs { BrowserTab, css, open_tab }
+import test_tabs { BrowserTab, css, open_tab, wait }
 import ../helpers { pick, select_note, text_of }
 
 with test_tabs
@@ -43,4 +43,31 @@ test "a lift breaks the slur at that note alone" {
   expect tab.count(css("#phrase-1 .slur")) == 3
   tab.click("Previous note")
   expect not tab.is_checked("Lift the hand before this note")
+}
+
+test "Play keeps the rhythm, stops at the end and then starts over" {
+  tab = open_tab("/")
+  tab.click("Play")
+  wait(2200ms)
+  expect text_of(tab, ".dock h2") == "B4 note 4 of 32"
+  tab.click("Pause")
+  wait(5s)
+  expect text_of(tab, ".dock h2") == "B4 note 4 of 32"
+  tab.type("Tempo", "Lively")
+  tab.click("Play")
+  wait(11s)
+  expect text_of(tab, ".dock h2") == "A4 note 32 of 32"
+  tab.click("Play")
+  expect text_of(tab, ".dock h2") == "D5 note 1 of 32"
+}
+
+test "playing goes on through a pick, and stops for the editor" {
+  tab = open_tab("/")
+  tab.press("p")
+  pick(tab, 2, "All from A")
+  wait(1200ms)
+  tab.click("Edit phrase 1")
+  wait(5s)
+  tab.click("Cancel")
+  expect text_of(tab, ".dock h2") == "G4 note 2 of 32" and tab.is_visible("Play")
 }
