@@ -30,3 +30,5 @@
 .segmented > button { padding-inline: 10px; white-space: nowrap }
 .segmented > .toned { color: var(--tone) }
 .segmented > .toned[aria-pressed="true"] { background: var(--tone); color: var(--paper) }
+
+@page { margin: 16mm }

@@ -13,3 +13,7 @@ main {
   padding: 12px 20px 20px;
   overflow-y: auto;
 }
+
+@media print {
+  .app { display: none }
+}

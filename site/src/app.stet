@@ -6,6 +6,7 @@ import ./state/editing
 import ./state/shelf
 import ./views/dock { Dock }
 import ./views/editor { Editor }
+import ./views/paper { Paper }
 import ./views/score { Score }
 import ./views/sidebar { Sidebar }
 import ./views/top_bar { TopBar }
@@ -25,6 +26,7 @@ view Page() {
       <Dock/>
       <Sidebar/>
     </div>
+    <Paper/>
     if editing.session is some(open) { <Editor opened_with={open.opened_with}/> }
     <ConfirmDialog/>
     <ToastList/>

@@ -1,4 +1,5 @@
 import icons { Icon }
+import widgets/dialog
 import ../state/desk
 import ../state/shelf
 import ./passages { PassagesMenu }
@@ -39,6 +40,27 @@ pub view TopBar() {
       >
         <Icon name={icons.redo_2}/>
       </button>
+      <button class="primary" disabled={desk.notes.is_empty()} on.click={print_sheet()}>
+        <Icon name={icons.printer}/>"Print"
+      </button>
     </div>
   </header>
+}
+
+action print_sheet() {
+  skip if running
+
+  if not desk.combined.blockages.is_empty() {
+    is_sure = await dialog.confirm(
+      "Some of this is beyond {desk.sheet.pupil_name()}’s hand",
+      detail: "The sheet will mark each place, and say to lift the hand there.",
+      accept: "Print anyway",
+    )
+    if not is_sure { return }
+
+    // A dialog that was still on the screen would be printed in place of the sheet.
+    await next_draw()
+  }
+
+  Window.print()
 }
