@@ -32,3 +32,13 @@
 .segmented > .toned[aria-pressed="true"] { background: var(--tone); color: var(--paper) }
 
 @page { margin: 16mm }
+
+@media print {
+  :root { color-scheme: light; background: white }
+  body { background: none; color: black }
+}
+
+/* On a narrow screen, the keyboard covers the bottom of the window. */
+@media (width < 960px) and (height >= 600px) {
+  :root { scroll-padding-bottom: 310px }
+}

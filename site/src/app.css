@@ -12,6 +12,16 @@ main {
   gap: 12px;
   padding: 12px 20px 20px;
   overflow-y: auto;
+  scroll-padding: 64px 0 12px;
+}
+
+@media (width < 1240px) {
+  .app { grid-template-areas: "top top" "score side" "dock dock" }
+}
+
+@media (width < 960px) {
+  .app { display: flex; flex-direction: column; height: auto; min-height: 100dvh }
+  main { padding: 10px; overflow: visible }
 }
 
 @media print {

@@ -59,3 +59,26 @@ test "the keys step through the notes and pin them, and stop at either end" {
   tab.click("Next note")
   expect tab.texts(css(".dock h2")) == ["A4 note 32 of 32"]
 }
+
+test "on a phone nothing spills over, and the lines keep their fingers" {
+  tab = open_tab("/")
+  tab.resize(360, 740)
+  expect not tab.overflows_horizontally(css("html"))
+  expect tab.count(css("#phrase-1 .system")) == 4 and fingers_in(tab, 1) == "5123451153123411"
+  for _ in 0..12 { tab.click("Next note") }
+  expect not tab.bounding_box(css(".column.current")).overlaps(tab.bounding_box(css(".dock")))
+}
+
+test "the help lists the shortcuts, which are off while it's open" {
+  tab = open_tab("/")
+  tab.click("Help")
+  expect tab.has_text(css("dialog"), "Pin B’s finger")
+  tab.press("b")
+  tab.click("Close")
+  expect tab.is_disabled("Undo")
+}
+
+test "random use doesn't break the page" {
+  set_time_limit(120s)
+  open_tab("/").run_random_steps(80)
+}

@@ -45,7 +45,7 @@ pub fn fur_elise() -> Sheet {
       phrase(
         "C4/16 E A | B/8 r/16 E4 G# B | C/8 r/4 |",
         "124 | 5 124 | 5",
-        "135 | 5 123 | 4",
+        "134 | 5 123 | 4",
         lifts: [4],
       ),
     ],

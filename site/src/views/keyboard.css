@@ -1,4 +1,4 @@
-.keyboard { display: block; width: 100%; height: 164px; user-select: none }
+.keyboard { display: block; width: 100%; height: var(--keyboard-height, 164px); user-select: none }
 .white { fill: #fffdf8; stroke: #9b9484 }
 .black { fill: #26231f; stroke: #000 }
 .felt { fill: #8f2b33 }

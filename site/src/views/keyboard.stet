@@ -18,7 +18,13 @@ pub view Keyboard(played: List<Key>, side: Side, playing: Touch, held: Touch?, .
   live left = middle_of(@shown[0]) - key_width / 2.0
   live width = middle_of(@shown[@shown.size - 1]) + key_width / 2.0 - @left
 
-  <svg class="keyboard" viewBox="{@left} 0 {@width} 160" role="img" ...>
+  <svg
+    class="keyboard"
+    viewBox="{@left} 0 {@width} 160"
+    preserveAspectRatio="xMidYMax"
+    role="img"
+    ...
+  >
     for key in @shown.sorted_by(key => is_black(key)) {
       breadth = if is_black(key) { black_width } else { key_width }
       <rect

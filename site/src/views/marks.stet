@@ -9,8 +9,8 @@ pub view MarkSign(mark: Mark, x: F64, y: F64) {
         <path d="M-3-3l6 6M3-3l-6 6"/>
       }
       :stretch => {
-        <rect x="-9.5" y="-6" width="19" height="12" rx="6"/>
-        <path d="M-6 0H6M-3.5-2.5L-6 0l2.5 2.5M3.5-2.5L6 0L3.5 2.5"/>
+        <rect x="-8.5" y="-6" width="17" height="12" rx="6"/>
+        <path d="M-5.5 0H5.5M-3-2.5L-5.5 0l2.5 2.5M3-2.5L5.5 0L3 2.5"/>
       }
       :crossing => {
         <circle r="7.5"/>

@@ -15,7 +15,7 @@ h2 { margin: 0; font-family: var(--font-heading); font-size: 19px }
 .marked { fill: var(--trouble); font-weight: 700 }
 .wash { fill: var(--trouble-wash); shape-rendering: crispEdges }
 .blocked { background: var(--trouble-wash); color: var(--trouble) }
-.column { fill: var(--ink); fill-opacity: 0; cursor: pointer; scroll-margin: 56px 0 16px }
+.column { fill: var(--ink); fill-opacity: 0; cursor: pointer }
 .column:hover { fill-opacity: 0.04 }
 .column.current { fill-opacity: 0.09 }
 

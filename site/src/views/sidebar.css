@@ -6,3 +6,4 @@ aside {
   overflow-y: auto;
 }
 .panel { display: grid; grid-template-columns: minmax(0, 1fr); gap: 16px; margin: 0; padding: 14px 0 0 }
+#sidebar-top { scroll-margin-top: 6px }

@@ -23,3 +23,9 @@
 #title:not(:hover, :focus) { border-color: transparent }
 p { margin: 0; color: var(--muted-foreground) }
 .tools { display: flex; align-items: center; gap: 4px }
+
+@media (width < 700px) {
+  .top-bar { padding-inline: 12px }
+  .tools { flex: 1 }
+  .primary { margin-left: auto }
+}

@@ -2,7 +2,9 @@ import icons { Icon }
 import widgets/dialog
 import ../state/desk
 import ../state/shelf
+import ./help { HelpButton }
 import ./passages { PassagesMenu }
+import ./sidebar
 
 pub view TopBar() {
   <header class="top-bar">
@@ -17,7 +19,10 @@ pub view TopBar() {
         on.input={desk.change(it => it.title = copy value, field: "title")}
       />
       <p>
-        "Two fingerings, combined for {desk.sheet.pupil_name()}’s {desk.sheet.hand.side.name} hand"
+        "Two fingerings, combined for "
+        <button class="link" on.click={sidebar.show(:hand)}>
+          "{desk.sheet.pupil_name()}’s {desk.sheet.hand.side.name} hand"
+        </button>
       </p>
     </div>
     <div class="tools">
@@ -40,6 +45,7 @@ pub view TopBar() {
       >
         <Icon name={icons.redo_2}/>
       </button>
+      <HelpButton/>
       <button class="primary" disabled={desk.notes.is_empty()} on.click={print_sheet()}>
         <Icon name={icons.printer}/>"Print"
       </button>
