@@ -82,3 +82,19 @@ test "random use doesn't break the page" {
   set_time_limit(120s)
   open_tab("/").run_random_steps(80)
 }
+
+test "a passage of 500 notes is fingered, with each of its hard places found" {
+  set_time_limit(120s)
+  tab = open_tab("/")
+  tab.click("Add a phrase")
+  tab.paste("Notes", "D5/4 G4/8 A B C | D/4 G4 G | E5 C/8 D E F# | G/4 r | ".repeat(36))
+  tab.paste("Fingers in A", "51234511312345".repeat(36))
+  tab.paste("Fingers in B", "41231311531234".repeat(36))
+  tab.click("Save phrase")
+  expect fingers_in(tab, 3) == "51234511531234".repeat(36)
+  tab.click("Next note")
+  pick(tab, 3, "All from A")
+  expect tab.count(css(".wash")) == 72
+  tab.click("Unpin note 41")
+  expect tab.count(css(".wash")) == 70
+}

@@ -16,9 +16,10 @@ pub fn Remedy.apply_to(self, at: Int, edit note: Note) {
   }
 }
 
-fn Remedy.tried_on(self, take notes: List<Note>) -> List<Note> {
-  for at in 0..notes.size { @apply_to(at, edit notes[at]) }
-  notes
+fn Remedy.tried_on(self, notes: [Note]) -> List<Note> {
+  var tried: List<Note> = copy notes
+  for at in 0..tried.size { @apply_to(at, edit tried[at]) }
+  tried
 }
 
 // This is empty if the editions couldn't get through these notes even with no pins.
@@ -68,7 +69,7 @@ fn left_by(remedy: Remedy, hand: Hand, notes: [Note], others: [Blockage]) -> Blo
 fn unpinning(hand: Hand, notes: [Note], blockage: Blockage, others: [Blockage]) -> Remedy? {
   var freed = List<Int>(), current = blockage
   loop {
-    blamed = pins_to_blame(hand, Remedy.unpin(freed).tried_on(notes), current)
+    blamed = pins_to_blame(hand, Remedy.unpin(copy freed).tried_on(notes), current)
     if blamed.is_empty() { return none }
     for at in blamed {
       remedy: Remedy = :unpin((freed + [at]).sorted())
@@ -76,7 +77,7 @@ fn unpinning(hand: Hand, notes: [Note], blockage: Blockage, others: [Blockage]) 
     }
 
     freed.extend(blamed)
-    current = left_by(:unpin(freed), hand, notes, others) else return :unpin(freed.sorted())
+    current = left_by(:unpin(copy freed), hand, notes, others) else return :unpin(freed.sorted())
   }
 }
 

@@ -27,6 +27,16 @@ test "what's hard is marked on the edition that asks for it" {
   expect tab.count(css("#phrase-2 .station.from-a .black_key")) == 1
 }
 
+test "the highlight follows the combined fingering from one track to the other" {
+  tab = open_tab("/")
+
+  // Each path ends at its note's track: 0 for A, 23 where the two meet, and 46 for B.
+  for (note, height) in [(2, 23), (5, 0), (6, 0), (8, 23), (9, 46), (14, 46)] {
+    path = tab.attribute(css("#phrase-1 .route:nth-of-type({note - 1})"), "d") else panic("no path")
+    expect path.cut_last(' ').1?.to_float() == F64(height)
+  }
+}
+
 test "crossovers are drawn only where the hand can make them" {
   tab = open_tab("/")
   expect steps_with(tab, ".to-a.smooth") == [13]
