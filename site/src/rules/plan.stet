@@ -164,6 +164,5 @@ proof fn playing_arrives(hand: Hand, notes: [Note], choices: [Choice], first: In
   if first < last {
     playing_arrives(hand, notes, choices, first, last - 1)
     is_on_its_track(notes[last - 1], choices[last - 1])
-    is_on_its_track(notes[last], choices[last])
   }
 }

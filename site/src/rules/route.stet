@@ -74,7 +74,10 @@ pub fn easiest(steps: [Step], blockages: [Blockage]) -> List<Edition> {
       (extend(on_a, on_b, step, :a, may_force), extend(on_a, on_b, step, :b, may_force))
   }
 
+  // The track that has been open for longest always has a route.
   proof one_is_longest_open(steps, steps.size)
+
+  // The claims would hold without this step, but only because giving up would be a panic.
   prove on_a is not none or on_b is not none
   best = cheaper(on_a, on_b) else panic("the step above proves that there's a route")
   best.tracks
@@ -115,8 +118,6 @@ proof fn arrives_from_later(steps: [Step], note: Int) {
 
 proof fn one_is_longest_open(steps: [Step], note: Int) {
   claim is_longest_open(steps, note, :a) or is_longest_open(steps, note, :b)
-
-  arrives_from_later(steps, note)
 }
 
 // Whatever was passable still is one step later, unless a blockage ends there.
@@ -128,6 +129,7 @@ proof fn stays_passable(steps: [Step], at: Int) {
   }
 
   arrives_from_later(steps, at)
+  // By induction backward: the first start that stopped being passable would begin a blockage.
   prove every back in 0..=at {
     every first in at - back..=at {
       if is_passable(steps, first, at) { is_passable(steps, first, at + 1) }
