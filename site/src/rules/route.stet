@@ -129,6 +129,7 @@ proof fn stays_passable(steps: [Step], at: Int) {
   }
 
   arrives_from_later(steps, at)
+
   // By induction backward: the first start that stopped being passable would begin a blockage.
   prove every back in 0..=at {
     every first in at - back..=at {

@@ -71,3 +71,17 @@ test "playing goes on through a pick, and stops for the editor" {
   tab.click("Cancel")
   expect text_of(tab, ".dock h2") == "G4 note 2 of 32" and tab.is_visible("Play")
 }
+
+fn is_thumb_leftmost(tab: BrowserTab) -> Bool {
+  tips = tab.bounding_boxes(css(".keyboard .tip"))
+  tips[0].x < tips[4].x
+}
+
+test "the drawn hand is the one that plays" {
+  tab = open_tab("/")
+  tab.set_reduced_motion(true)
+  expect is_thumb_leftmost(tab)
+  tab.click("Hei Tung’s right hand")
+  tab.click("Left")
+  expect not is_thumb_leftmost(tab)
+}

@@ -14,6 +14,7 @@ test "the printout has one finger for each note, and says where each came from" 
   expect tab.texts(css(".paper .finger")).join("") == "5123452153123411" + "3432145432123423"
   expect tab.texts(css(".source"))[..17].join(" ") == "A AB AB AB A A T AB B B B B B B AB AB A"
   expect tab.count(css(".warning-line")) == 0
+  expect tab.is_visible("A Blue book") and tab.is_visible("B Orange book")
 }
 
 test "a fingering that's out of reach is printed only after a question, and with a warning" {

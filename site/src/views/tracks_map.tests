@@ -43,3 +43,18 @@ test "crossovers are drawn only where the hand can make them" {
   expect steps_with(tab, ".to-b.smooth") == []
   expect steps_with(tab, ".to-b.effortful") == [18, 22, 24, 25, 26, 31]
 }
+
+test "a crossover to A runs from B's track up to A's" {
+  tab = open_tab("/")
+  path = tab.attribute(css(".step[data-to='13'] .to-a"), "d") else panic("no path")
+  expect path.cut('C').0.cut(' ').1?.to_float() == 46.0 and path.cut_last(' ').1?.to_float() == 0.0
+}
+
+test "the marks above the staff are those of the combined fingering" {
+  tab = open_tab("/")
+  expect tab.count(css("#phrase-2 .system > .crossing")) == 2
+    and tab.count(css(".system > .black_key")) == 0
+  tab.click("Note 27: A’s finger 1")
+  expect tab.count(css("#phrase-2 .system > .crossing")) == 0
+    and tab.count(css(".system > .black_key")) == 1
+}
