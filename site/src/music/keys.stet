@@ -18,6 +18,21 @@ pub fn is_black(key: Key) -> Bool {
   position(key) % 2 == 1
 }
 
+// The distance from one key up to another, counted a key at a time. Two white keys that touch are a
+// whole key apart, and a black key is half a key from each of its neighbours.
+pub spec fn half_keys_up(low: Int, high: Int) -> Int {
+  decreases high - low
+
+  if high <= low { return 0 }
+  is_from_b_or_e = high % 12 is 0 | 5
+  half_keys_up(low, high - 1) + (if is_from_b_or_e { 2 } else { 1 })
+}
+
+pub proof fn positions_measure_the_keyboard(low: Key, high: Key) {
+  require low <= high
+  claim position(high) - position(low) == half_keys_up(low, high)
+}
+
 // A distance in words, such as "2½ keys".
 pub fn distance_text(half_keys: Int) -> Text {
   match half_keys {

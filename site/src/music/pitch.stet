@@ -37,6 +37,20 @@ pub fn Pitch.nearest_octave(self, letter: Letter) -> Int {
   (@degree() - Int(letter) + 3).floor_div(7)
 }
 
+// A written note is on the key that a pianist would play for it.
+pub proof fn is_on_its_key(pitch: Pitch) {
+  spec natural = Pitch { ..pitch, accidental: :natural }.key()
+  spec steps_from_middle_c = pitch.degree() - Pitch { letter: :c, octave: 4 }.degree()
+
+  // Each line or space of the staff is one white key further along.
+  claim not keys.is_black(natural)
+  claim keys.position(natural) - keys.position(60) == 2 * steps_from_middle_c
+
+  // A sharp is the very next key up, and a flat the next one down.
+  claim if pitch.accidental == :sharp { pitch.key() == natural + 1 }
+  claim if pitch.accidental == :flat { pitch.key() == natural - 1 }
+}
+
 expect Pitch { letter: :c, octave: 4 }.key() == 60
 expect Pitch { letter: :c, accidental: :flat, octave: 4 }.key() == 59
 expect Pitch { letter: :f, accidental: :sharp, octave: 5 }.name() == "F♯5"

@@ -23,7 +23,12 @@ pub table Move    | is_playable: Bool | effort: u8 {
   tangled         | false             | 20
 }
 
-pub fn distance(from: Touch, to: Touch) -> Int { (position(to.key) - position(from.key)).abs() }
+pub fn distance(from: Touch, to: Touch) -> Int {
+  claim result == keys.half_keys_up(min(from.key, to.key), max(from.key, to.key))
+
+  proof keys.positions_measure_the_keyboard(min(from.key, to.key), max(from.key, to.key))
+  (position(to.key) - position(from.key)).abs()
+}
 
 // Whether the two fingers lie in the opposite order to the one that they have on the hand.
 pub fn is_crossed(side: Side, from: Touch, to: Touch) -> Bool {
@@ -60,6 +65,16 @@ pub fn judge(hand: Hand, from: Touch, to: Touch) -> Move {
   claim if result.is_playable {
     any pair: Pair { distance(from, to) <= hand.reach.span(pair) }
   }
+
+  // However wide the hand, one finger never connects two keys, and only the thumb crosses.
+  claim if result.is_playable and from.key != to.key { from.finger != to.finger }
+  claim if result.is_playable and is_crossed(hand.side, from, to) {
+    min(from.finger, to.finger) == 1 and max(from.finger, to.finger) <= 4
+  }
+
+  // Every crossing that can be played is called one, and no other move is.
+  claim (result is :thumb_under | :over_thumb)
+    == (result.is_playable and is_crossed(hand.side, from, to))
 
   if from.key == to.key { return :easy }
   if from.finger == to.finger { return :same_finger }
