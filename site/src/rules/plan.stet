@@ -21,6 +21,29 @@ spec fn can_take_step(hand: Hand, notes: [Note], choices: [Choice], at: Int) -> 
     and can_play(hand, notes[at], choices[at].finger, notes[at + 1], choices[at + 1].finger)
 }
 
+// A finger that both editions give belongs to neither, and nor does the teacher's own.
+spec fn edition_of(note: Note, choice: Choice) -> Edition? {
+  if note.pin is :own(_) or note.a == note.b { return none }
+  if note.a == choice.finger { Edition.a } else { Edition.b }
+}
+
+// The edition that the fingering was last following, before it came to this note.
+spec fn edition_before(notes: [Note], choices: [Choice], at: Int) -> Edition? {
+  decreases at
+
+  if not (0 < at <= min(notes.size, choices.size)) { return none }
+  last = edition_of(notes[at - 1], choices[at - 1])
+  if last is none { edition_before(notes, choices, at - 1) } else { last }
+}
+
+// The fingering was following the other edition, and takes this one's finger at this note.
+spec fn changes_to(notes: [Note], choices: [Choice], at: Int, to: Edition) -> Bool {
+  0 < at < min(notes.size, choices.size)
+    and edition_of(notes[at], choices[at]) == to
+    and edition_before(notes, choices, at) is some(from)
+    and from != to
+}
+
 pub fn combine(hand: Hand, notes: [Note]) -> Plan {
   // Every note gets exactly one finger, from an edition or the teacher, and every pin is kept.
   claim result.choices.size == notes.size
@@ -34,6 +57,21 @@ pub fn combine(hand: Hand, notes: [Note]) -> Plan {
     can_take_step(hand, notes, result.choices, at)
       or (any marked in result.blockages { marked.first <= at and at + 1 <= marked.last })
   }
+
+  // Each join is a change to the edition that it names.
+  claim every join in result.joins { changes_to(notes, result.choices, join.note, join.to) }
+
+  // Each change of edition that the pupil can play is listed, once and in order.
+  claim every at in 1..notes.size {
+    every to: Edition {
+      if changes_to(notes, result.choices, at, to)
+          and can_take_step(hand, notes, result.choices, at - 1) {
+        result.joins.has(Join { note: at, to })
+      }
+    }
+  }
+
+  claim every i in 1..result.joins.size { result.joins[i - 1].note < result.joins[i].note }
 
   claim result.blockages == blockages_in(hand, notes)
 
@@ -55,11 +93,25 @@ pub fn move_between(hand: Hand, from: Note, first: Finger, to: Note, second: Fin
 
 fn joins_in(hand: Hand, notes: [Note], choices: [Choice]) -> List<Join> {
   require choices.size == notes.size
+  proved require every at in 0..notes.size { notes[at].allows(choices[at]) }
   claim every join in result { can_take_step(hand, notes, choices, join.note - 1) }
+  claim every join in result { changes_to(notes, choices, join.note, join.to) }
+  claim every at in 1..notes.size {
+    every to: Edition {
+      if changes_to(notes, choices, at, to) and can_take_step(hand, notes, choices, at - 1) {
+        result.has(Join { note: at, to })
+      }
+    }
+  }
+
+  claim every i in 1..result.size { result[i - 1].note < result[i].note }
 
   // A finger that both editions give belongs to neither, so a join is where they part again.
   var joins = List<Join>(), following: Edition? = none
   for at, here in choices {
+    invariant following == edition_before(notes, choices, at)
+    invariant every join in joins { join.note < at }
+
     :edition(to) = here.source else continue
     if notes[at].is_shared() { continue }
     if at > 0 and following == to.other {

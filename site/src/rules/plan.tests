@@ -23,6 +23,19 @@ test "it leaves an edition before that runs out of fingers" {
   expect plan.joins == [Join { note: 3, to: :b }] and plan.blockages == []
 }
 
+test "a join is where the editions part, after any fingers that are shared or the teacher's" {
+  var notes = scale([1, 2, 3, 1, 2, 3, 4], [2, 2, 4, 1, 3, 4, 5])
+  notes[0].set_pin(:edition(:a))
+  notes[1].set_pin(:edition(:b))
+  notes[2].set_pin(:own(4))
+  notes[4].set_pin(:edition(:b))
+  notes[6].set_pin(:edition(:a))
+  notes[6].is_connected = false
+  plan = combine(child, notes)
+  expect fingers(plan) == [1, 2, 4, 1, 3, 4, 4]
+  expect plan.joins == [Join { note: 4, to: :b }, Join { note: 6, to: :a }]
+}
+
 test "two pins with no join between them are marked, along with the notes that they trap" {
   var notes = scale([1, 2, 3, 4, 5], [1, 1, 2, 3, 4])
   notes[1].set_pin(:edition(:a))
