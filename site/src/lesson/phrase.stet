@@ -23,6 +23,21 @@ pub fn Phrase.pick(edit self, pick: Pick) {
     if before.pin is :own(_) { @notes[at] == before }
   }
 
+  // Any other note is pinned to the edition if that numbers it, and is otherwise free.
+  claim every at, before in old @notes {
+    if before.pin is not :own(_) {
+      match pick {
+        :edition(:a) if before.a is not none => @notes[at].pin == :edition(:a)
+        :edition(:b) if before.b is not none => @notes[at].pin == :edition(:b)
+        else => @notes[at].pin == :free
+      }
+    }
+  }
+
+  // Only pins change, so the pitches, printed fingers, lifts and rhythm are as she left them.
+  claim every at, before in old @notes { @notes[at].is_same_but_for_pin(before) }
+  claim @rhythm == old @rhythm
+
   @notes = @notes.map(note => with_pick(note, pick))
 }
 
@@ -35,6 +50,17 @@ fn with_pick(take note: Note, pick: Pick) -> Note {
 
 // This is none if the notes have been pinned one by one.
 pub fn Phrase.picked(self) -> Pick? {
+  // The button that's shown as pressed is true of every note.
+  claim if result == :best_fit {
+    every note in @notes { note.pin is not :edition(_) }
+  }
+
+  claim if result is some(:edition(edition)) {
+    every note in @notes {
+      note.pin == :edition(edition) or note.pin is :own(_) or note.printed(edition) is none
+    }
+  }
+
   picks: List<Pick> = [:best_fit, :edition(:a), :edition(:b)]
   picks.first_where(pick => @notes.all(note => with_pick(note, pick) == note))
 }

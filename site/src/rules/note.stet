@@ -59,8 +59,16 @@ pub fn Note.choice(self, track: Edition) -> Choice {
   Choice { finger, source: :edition(edition) }
 }
 
+pub spec fn Note.is_same_but_for_pin(self, other: Note) -> Bool {
+  Note { ..self, pin: :free } == Note { ..other, pin: :free }
+}
+
 // A note can't be pinned to an edition that gives it no finger, so that leaves it as it was.
 pub fn Note.set_pin(edit self, pin: Pin) {
+  spec is_blank = (pin == :edition(:a) and old @a is none) or (pin == :edition(:b) and old @b is none)
+  claim @pin == if is_blank { old @pin } else { pin }
+  claim @is_same_but_for_pin(old self)
+
   if pin is :edition(edition) and @printed(edition) is none { return }
   @pin = pin
 }
