@@ -1,5 +1,6 @@
 import ../music/pitch { Letter, Pitch }
 import ./hand { Preset }
+import ./model { count_breaks, fewest_breaks, passages }
 
 const child = Hand { side: :right, reach: Preset.medium.reach }
 
@@ -69,4 +70,26 @@ test "it keeps the thumb off a black key if it can" {
 test "where nothing fits, it doesn't invent a change of edition" {
   plan = combine(child, scale([3, 2], [4, 3]))
   expect fingers(plan) == [3, 2] and plan.blockages == [Blockage { first: 0, last: 1 }]
+}
+
+test "no fingering breaks the line less often" (seed: u64) {
+  for (hand, notes) in passages(seed) {
+    chosen = combine(hand, notes).choices.map(choice => choice.finger)
+    expect count_breaks(hand, notes, chosen) == fewest_breaks(hand, notes)
+  }
+}
+
+test "the marked runs are the shortest that no fingering can play" (seed: u64) {
+  for (hand, notes) in passages(seed) {
+    var shortest = List<Blockage>()
+    for last in 1..notes.size {
+      for first in reverse (shortest.last()?.first else -1) + 1..last {
+        if fewest_breaks(hand, notes[first..=last]) == 0 { continue }
+        shortest.push(Blockage { first, last })
+        break
+      }
+    }
+
+    expect combine(hand, notes).blockages == shortest
+  }
 }

@@ -1,0 +1,104 @@
+// A slow model of a passage, written from README.md, which tries every fingering. It shares no code
+// with the rules that it checks.
+import random
+import ../music/pitch { Accidental, Letter, Pitch }
+import ./hand { Finger, Hand, Pair, Preset, Side }
+import ./note { Note, Pin }
+
+// Where the keys from C♭ up to B♯ lie, in halves of a white key from C.
+const places: [Int; 14] = [-2, 0, 1, 2, 3, 4, 6, 7, 8, 9, 10, 11, 12, 14]
+const white_keys: [Int; 7] = [1, 3, 5, 6, 8, 10, 12]
+
+fn place_of(pitch: Pitch) -> Int {
+  shift = match pitch.accidental { :flat => -1; :natural => 0; :sharp => 1 }
+  14 * pitch.octave + places[white_keys[Int(pitch.letter)] + shift]
+}
+
+pub fn reaches(hand: Hand, from: Pitch, first: Int, to: Pitch, second: Int) -> Bool {
+  rise = place_of(to) - place_of(from)
+  if rise == 0 { return true }
+  outward = if hand.side == :right { rise } else { -rise }
+  shape = if outward * (second - first) > 0 { "spread" } else { "crossed" }
+  pair = Pair.from_name("{shape}_{min(first, second)}_{max(first, second)}") else return false
+  rise.abs() <= hand.reach.span(pair)
+}
+
+fn fingers_for(note: Note) -> List<Finger> {
+  offered: List<Finger?> = match note.pin {
+    :free => [note.a, note.b]
+    :edition(:a) => [note.a]
+    :edition(:b) => [note.b]
+    :own(finger) => [finger]
+  }
+
+  offered.filter_map(finger => finger)
+}
+
+fn every_fingering(notes: [Note]) -> List<List<Finger>> {
+  var found: List<List<Finger>> = [[]]
+  for note in notes {
+    found = found.flat_map(start => fingers_for(note).map(finger => (copy start) + [finger]))
+  }
+
+  found
+}
+
+pub fn count_breaks(hand: Hand, notes: [Note], fingers: [Finger]) -> Int {
+  var breaks = 0
+  for at in 1..notes.size {
+    fits = reaches(hand, notes[at - 1].pitch, fingers[at - 1], notes[at].pitch, fingers[at])
+    if notes[at].is_connected and not fits { breaks += 1 }
+  }
+
+  breaks
+}
+
+pub fn fewest_breaks(hand: Hand, notes: [Note]) -> Int {
+  counts = every_fingering(notes).map(fingers => count_breaks(hand, notes, fingers))
+  counts.min() else panic("every note has a finger")
+}
+
+// Short passages for either hand, with black keys, blanks, lifts and every kind of pin.
+pub fn passages(seed: u64) -> List<(Hand, List<Note>)> {
+  var dice = random.new(seed)
+  List.filled_by(20, _ => {
+    hand = Hand { side: Side.all[dice.below(2)], reach: Preset.all[dice.below(4)].reach }
+    var notes: List<Note> = [Note { pitch: Pitch { letter: :b, octave: 3 }, a: 2, b: 3 }]
+    for at in 0..7 { notes.push(next_note(edit dice, hand, notes[at])) }
+    (hand, notes[1..].list())
+  })
+}
+
+fn next_note(edit dice: random.Rng, hand: Hand, last: Note) -> Note {
+  degree = last.pitch.degree() + dice.below(7) - 3
+  pitch = Pitch {
+    letter: Letter.all[degree % 7],
+    accidental: if dice.below(3) == 0 { Accidental.all[dice.below(3)] } else { :natural },
+    octave: degree / 7,
+  }
+
+  a = next_finger(edit dice, hand, last.pitch, last.a, pitch)
+  b = next_finger(edit dice, hand, last.pitch, last.b, pitch)
+  blank = dice.below(12)
+  pin: Pin = match dice.below(8) {
+    0 if blank != 0 => :edition(:a)
+    1 if blank != 1 => :edition(:b)
+    2 | 3 => :own(dice.below(5) + 1)
+    else => :free
+  }
+
+  Note {
+    pitch,
+    a: if blank == 0 { none } else { a },
+    b: if blank == 1 { none } else { b },
+    pin,
+    is_connected: dice.below(10) > 0,
+  }
+}
+
+// An edition mostly fits the hand. If it didn't, no blockage would be longer than two notes.
+fn next_finger(edit dice: random.Rng, hand: Hand, from: Pitch, last: Finger?, to: Pitch) -> Finger {
+  fitting = [1, 2, 3, 4, 5].filter(finger => reaches(hand, from, last else 3, to, finger))
+  if fitting.is_empty() or dice.below(5) == 0 { return dice.below(5) + 1 }
+  fitting[dice.below(fitting.size)]
+}
