@@ -10,7 +10,12 @@ const places: [Int; 14] = [-2, 0, 1, 2, 3, 4, 6, 7, 8, 9, 10, 11, 12, 14]
 const white_keys: [Int; 7] = [1, 3, 5, 6, 8, 10, 12]
 
 fn place_of(pitch: Pitch) -> Int {
-  shift = match pitch.accidental { :flat => -1; :natural => 0; :sharp => 1 }
+  shift = match pitch.accidental {
+    :flat => -1
+    :natural => 0
+    :sharp => 1
+  }
+
   14 * pitch.octave + places[white_keys[Int(pitch.letter)] + shift]
 }
 

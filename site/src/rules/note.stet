@@ -65,7 +65,8 @@ pub spec fn Note.is_same_but_for_pin(self, other: Note) -> Bool {
 
 // A note can't be pinned to an edition that gives it no finger, so that leaves it as it was.
 pub fn Note.set_pin(edit self, pin: Pin) {
-  spec is_blank = (pin == :edition(:a) and old @a is none) or (pin == :edition(:b) and old @b is none)
+  spec is_blank =
+    (pin == :edition(:a) and old @a is none) or (pin == :edition(:b) and old @b is none)
   claim @pin == if is_blank { old @pin } else { pin }
   claim @is_same_but_for_pin(old self)
 

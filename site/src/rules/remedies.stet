@@ -3,7 +3,7 @@ import ./compare { marks_in }
 import ./hand { Finger, Hand }
 import ./note { Note }
 import ./plan { blockages_in, combine, move_between }
-import ./tracks { Blockage, Edition }
+import ./tracks { Blockage }
 
 pub type Remedy = unpin(notes: List<Int>) | own(note: Int, finger: Finger) | lift(note: Int)
 
@@ -22,19 +22,22 @@ fn Remedy.tried_on(self, notes: [Note]) -> List<Note> {
   tried
 }
 
-// This is empty if the editions couldn't get through these notes even with no pins.
+// A pin is to blame if freeing it makes the run playable, either at once or after the other has
+// been freed in vain. Only the notes at a blockage's two ends can be pinned.
 pub fn pins_to_blame(hand: Hand, notes: [Note], blockage: Blockage) -> List<Int> {
-  trapped = notes[blockage.first..=blockage.last]
-  pinned = List.filled_by(trapped.size, at => Int(at)).filter(at => is_narrowed(trapped[at]))
-  if not blockages_in(hand, Remedy.unpin(pinned).tried_on(trapped)).is_empty() { return [] }
-  pinned.map(at => blockage.first + at)
+  (first, last) = (blockage.first, blockage.last)
+  without_first = plays_without(hand, notes, blockage, [first])
+  without_last = plays_without(hand, notes, blockage, [last])
+  without_both = plays_without(hand, notes, blockage, [first, last])
+  var blamed = List<Int>()
+  if without_first or (without_both and not without_last) { blamed.push(first) }
+  if without_last or (without_both and not without_first) { blamed.push(last) }
+  blamed
 }
 
-// Whether the note's pin rules out a finger that an edition offers.
-fn is_narrowed(note: Note) -> Bool {
-  Edition.all.any(
-    edition => note.printed(edition) is some(finger) and finger != note.choice(edition).finger
-  )
+fn plays_without(hand: Hand, notes: [Note], run: Blockage, freed: [Int]) -> Bool {
+  trapped = notes[run.first..=run.last]
+  blockages_in(hand, Remedy.unpin(freed.map(at => at - run.first)).tried_on(trapped)).is_empty()
 }
 
 // The note in a blockage that the combined fingering can't get to.

@@ -1,5 +1,5 @@
 import test_tabs { BrowserTab, css, open_tab }
-import ../helpers { fingers_in, pick, select_note, text_of }
+import ../helpers { fingers_in, pick, select_note, text_of, type_phrase }
 
 with test_tabs
 
@@ -22,6 +22,22 @@ test "two pins with no join between them are marked, until one is freed" {
   tab.click("Unpin note 18")
   expect marked_notes(tab) == []
   expect text_of(tab, ".verdict") == "Every step is within Hei Tung’s reach."
+}
+
+test "of two pins on a marked run, only the one that matters is named and ringed" {
+  tab = open_tab("/")
+  tab.click("Passages")
+  tab.click("New passage")
+  tab.click("Add a phrase")
+  type_phrase(tab, "C4 G4", "1 5", "2 5")
+  tab.click("Save phrase")
+  tab.click("Note 1: A’s finger 1")
+  select_note(tab, 2)
+  tab.click("Own finger 2")
+  expect marked_notes(tab) == [1, 2]
+  expect text_of(tab, ".cause")
+    == "Your pin on note 2 leaves no playable way from note 1 to note 2."
+  expect tab.name_of(css(".station:has(.blamed)")) == "Note 2: your own finger 2"
 }
 
 test "a picked phrase that's too wide offers to free just the notes that it must" {
