@@ -125,7 +125,7 @@ fn joins_in(hand: Hand, notes: [Note], choices: [Choice]) -> List<Join> {
   joins
 }
 
-fn steps_through(hand: Hand, notes: [Note]) -> List<Step> {
+pub fn steps_through(hand: Hand, notes: [Note]) -> List<Step> {
   claim result.size == max(notes.size - 1, 0)
   claim every at in 0..result.size {
     every from: Edition {

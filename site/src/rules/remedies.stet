@@ -1,4 +1,5 @@
-// Works out which pins cause a blockage, and what the teacher could do about it.
+// Works out what the teacher could do about a blockage.
+import ./blame { pins_to_blame }
 import ./compare { marks_in }
 import ./hand { Finger, Hand }
 import ./note { Note }
@@ -20,24 +21,6 @@ fn Remedy.tried_on(self, notes: [Note]) -> List<Note> {
   var tried: List<Note> = copy notes
   for at in 0..tried.size { @apply_to(at, edit tried[at]) }
   tried
-}
-
-// A pin is to blame if freeing it makes the run playable, either at once or after the other has
-// been freed in vain. Only the notes at a blockage's two ends can be pinned.
-pub fn pins_to_blame(hand: Hand, notes: [Note], blockage: Blockage) -> List<Int> {
-  (first, last) = (blockage.first, blockage.last)
-  without_first = plays_without(hand, notes, blockage, [first])
-  without_last = plays_without(hand, notes, blockage, [last])
-  without_both = plays_without(hand, notes, blockage, [first, last])
-  var blamed = List<Int>()
-  if without_first or (without_both and not without_last) { blamed.push(first) }
-  if without_last or (without_both and not without_first) { blamed.push(last) }
-  blamed
-}
-
-fn plays_without(hand: Hand, notes: [Note], run: Blockage, freed: [Int]) -> Bool {
-  trapped = notes[run.first..=run.last]
-  blockages_in(hand, Remedy.unpin(freed.map(at => at - run.first)).tried_on(trapped)).is_empty()
 }
 
 // The note in a blockage that the combined fingering can't get to.

@@ -1,10 +1,11 @@
 // The sheet that's open, and all that follows from it.
 import ../lesson/phrase { Pick }
 import ../lesson/sheet { Sheet }
+import ../rules/blame { pins_to_blame }
 import ../rules/moves { Move, Touch }
 import ../rules/note { Pin }
 import ../rules/plan { combine, move_between }
-import ../rules/remedies { Remedy, pins_to_blame }
+import ../rules/remedies { Remedy }
 import ./shelf
 
 pub live sheet = shelf.notebook.sheets[shelf.notebook.open]

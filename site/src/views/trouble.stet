@@ -1,6 +1,7 @@
 // Explains each place that the pupil can't play, and offers ways out of one at a time.
 import ../lesson/wording { describe_blockage, describe_move, describe_remedy }
-import ../rules/remedies { breaking_note, pins_to_blame, remedies_for }
+import ../rules/blame { pins_to_blame }
+import ../rules/remedies { breaking_note, remedies_for }
 import ../state/cursor
 import ../state/desk
 

@@ -1,0 +1,50 @@
+import ../lesson/examples
+import ./hand { Preset }
+import ./model { fewest_breaks, passages }
+import ./note { Pin }
+
+const child = Hand { side: :right, reach: Preset.medium.reach }
+
+fn blamed_in(typed: Str, a: Str, b: Str, first: Pin, last: Pin) -> List<Int> {
+  var notes = examples.phrase(typed, a, b).notes
+  notes[0].set_pin(first)
+  notes[1].set_pin(last)
+  blockages_in(child, notes).flat_map(blockage => pins_to_blame(child, notes, blockage))
+}
+
+test "a pin that makes no difference isn't blamed beside one that does" {
+  expect blamed_in("C4 G4", "1 5", "2 5", :edition(:a), :own(2)) == [1]
+}
+
+test "a pin is blamed for spoiling a run that the teacher's own finger had made playable" {
+  expect blamed_in("C4 A4", "1 3", "2 4", :edition(:b), :own(5)) == [0]
+}
+
+test "two pins are both to blame if each would block the run by itself" {
+  expect blamed_in("C4 G4", "1 5", "2 5", :own(4), :own(2)) == [0, 1]
+}
+
+// Each bit of `freed` stands for a note of the run.
+fn plays_with_freed(hand: Hand, run: [Note], freed: Int) -> Bool {
+  tried = List.filled_by(run.size, at => {
+    if (freed >> at) & 1 == 1 { Note { ..run[at], pin: :free } } else { run[at] }
+  })
+
+  fewest_breaks(hand, tried) == 0
+}
+
+test "a pin is blamed just if freeing it helps, with some set of the others freed" (seed: u64) {
+  for (hand, notes) in passages(seed) {
+    for blockage in blockages_in(hand, notes) {
+      run = notes[blockage.first..=blockage.last]
+      plays = List.filled_by(2.pow(run.size), freed => plays_with_freed(hand, run, freed))
+      var mattering = List<Int>()
+      for at in 0..run.size {
+        helps = List.filled_by(plays.size, freed => not plays[freed] and plays[freed | (1 << at)])
+        if helps.has(true) { mattering.push(blockage.first + at) }
+      }
+
+      expect pins_to_blame(hand, notes, blockage) == mattering
+    }
+  }
+}
