@@ -1,5 +1,4 @@
 // A phrase while it's being typed.
-import diff
 import ../music/notation { Melody }
 import ../music/pitch { Pitch }
 import ../music/rhythm { Symbol }
@@ -110,7 +109,7 @@ fn Draft.filled(self, edition: Edition, side: Side) -> Text? {
 }
 
 // Until the teacher says otherwise, the hand lifts only before a phrase and at a rest.
-fn connections(rhythm: [Symbol]) -> List<Bool> {
+pub fn connections(rhythm: [Symbol]) -> List<Bool> {
   var connected = List<Bool>(), is_sounding = false
   for symbol in rhythm {
     if symbol is :note(_) { connected.push(is_sounding) }
@@ -118,22 +117,4 @@ fn connections(rhythm: [Symbol]) -> List<Bool> {
   }
 
   connected
-}
-
-// Keeps the teacher's pins and lifts on the notes that an edit left in, wherever they now are.
-pub fn with_choices_from(before: Phrase, after: Phrase) -> Phrase {
-  var notes = after.notes
-  usual = connections(before.rhythm)
-  for change in diff.items(before.melody().pitches, after.melody().pitches) {
-    :same(was, now) = change else continue
-    earlier = before.notes[was]
-    notes[now].set_pin(earlier.pin)
-    if was > 0 and now > 0 and earlier.is_connected != usual[was] {
-      notes[now].is_connected = earlier.is_connected
-    }
-  }
-
-  var kept = Phrase { notes, rhythm: after.rhythm }
-  if before.picked() is some(pick) { kept.pick(pick) }
-  kept
 }

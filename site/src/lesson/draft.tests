@@ -1,5 +1,3 @@
-import ./examples
-
 fn typed(notes: Str, a: Str, b: Str) -> Draft {
   Draft { near: Pitch { letter: :c, octave: 4 }, notes, a, b }
 }
@@ -24,27 +22,3 @@ test "the hand lifts at a rest, and not at a bar line" {
 }
 
 expect typed("C D E/ F", "", "").melody_so_far().pitches.size == 2
-
-test "opening a phrase and saving it changes nothing" {
-  for example in examples.all() {
-    for tune in example.phrases {
-      expect with_choices_from(tune, Draft.of(tune).phrase()) == tune
-    }
-  }
-}
-
-test "pins and lifts follow their notes when others are added and removed" {
-  var before = typed("C D E F", "1234", "2345").phrase()
-  before.notes[1].set_pin(:own(4))
-  before.notes[3].set_pin(:edition(:b))
-  before.notes[3].is_connected = false
-  notes = with_choices_from(before, typed("A3 B C D F", "12124", "12235").phrase()).notes
-  expect notes.map(note => note.pin) == [:free, :free, :free, :own(4), :edition(:b)]
-  expect notes.map(note => note.is_connected) == [false, true, true, true, false]
-}
-
-test "a note that's added to a picked phrase is picked too" {
-  var before = typed("C D", "12", "23").phrase()
-  before.pick(:edition(:b))
-  expect with_choices_from(before, typed("C D E", "123", "2-4").phrase()).picked() == :edition(:b)
-}

@@ -1,6 +1,7 @@
 // The phrase that's being typed. Nothing reaches the sheet until it's saved.
 import widgets/dialog
-import ../lesson/draft { Draft, with_choices_from }
+import ../lesson/draft { Draft }
+import ../lesson/revision { with_choices_from }
 import ../music/pitch { Pitch }
 import ./cursor
 import ./desk

@@ -1,5 +1,5 @@
 import test_tabs { css, open_tab }
-import ../helpers { fingers_in, pick, text_of, type_phrase }
+import ../helpers { fingers_in, pick, select_note, text_of, type_phrase }
 
 with test_tabs
 
@@ -41,6 +41,23 @@ test "an edit keeps a pin on its note" {
   type_phrase(tab, "F#4 G", "12", "21")
   tab.press("enter")
   expect fingers_in(tab, 2) == "12" and tab.count(css(".phrase")) == 2
+}
+
+test "correcting an octave keeps the teacher's own fingers" {
+  tab = open_tab("/")
+  tab.click("Add a phrase")
+  type_phrase(tab, "D4 E F G", "1234", "1234")
+  tab.click("Save phrase")
+  for (note, finger) in [(35, 4), (36, 5)] {
+    select_note(tab, note)
+    tab.click("Own finger {finger}")
+  }
+
+  tab.click("Edit phrase 3")
+  tab.type("Notes", "D5 E F G")
+  tab.click("Save phrase")
+  expect text_of(tab, "#phrase-3 .note-name") == "D5 / E5 / F5 / G5"
+  expect fingers_in(tab, 3) == "1245"
 }
 
 test "Escape asks before it throws typing away" {

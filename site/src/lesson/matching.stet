@@ -1,0 +1,65 @@
+// Works out which of an edited phrase's notes were there before.
+import ../rules/note { Note }
+
+// A note is still itself after its pitch is corrected, or its printed fingers are. Octaves don't
+// count, since correcting one moves all the notes that were typed after it without their own.
+fn is_recognizable(earlier: Note, later: Note) -> Bool {
+  earlier.pitch.letter == later.pitch.letter or has_same_fingers(earlier, later)
+}
+
+fn has_same_fingers(earlier: Note, later: Note) -> Bool { earlier.a == later.a and earlier.b == later.b }
+
+// For each note after the edit, its place before it, or none if it's new.
+pub fn origins(before: [Note], after: [Note]) -> List<Int?> {
+  claim result.size == after.size
+
+  places = List.filled_by(after.size, at => Int(at))
+  if before.size == after.size and places.all(at => is_recognizable(before[at], after[at])) {
+    return places.map(at => some(at))
+  }
+
+  line_up(before, after)
+}
+
+// Any two notes score a little, so that a tie doesn't shift the neighbours of a replaced note.
+fn likeness(earlier: Note, later: Note) -> Int {
+  var score = 1
+  if earlier.pitch.letter == later.pitch.letter { score += 8 }
+  if has_same_fingers(earlier, later) { score += 6 }
+  if earlier.pitch == later.pitch { score += 1 }
+  score
+}
+
+// Pairs the notes off in order, so that the pairs are as alike as they can be.
+fn line_up(before: [Note], after: [Note]) -> List<Int?> {
+  claim result.size == after.size
+
+  best = best_scores(before, after)
+  var found: List<Int?> = List.filled(after.size, none)
+  var was: Int = 0, now: Int = 0
+  while was < before.size and now < after.size {
+    if best[was][now] == likeness(before[was], after[now]) + best[was + 1][now + 1] {
+      if is_recognizable(before[was], after[now]) { found[now] = was }
+      (was, now) = (was + 1, now + 1)
+    } else if best[was][now] == best[was + 1][now] {
+      was += 1
+    } else {
+      now += 1
+    }
+  }
+
+  found
+}
+
+// At [was][now] is the most that the notes from those two places on can score.
+fn best_scores(before: [Note], after: [Note]) -> List<List<Int>> {
+  var best: List<List<Int>> = List.filled(before.size + 1, List.filled(after.size + 1, 0))
+  for was in reverse 0..before.size {
+    for now in reverse 0..after.size {
+      paired = likeness(before[was], after[now]) + best[was + 1][now + 1]
+      best[was][now] = max(paired, max(best[was + 1][now], best[was][now + 1]))
+    }
+  }
+
+  best
+}

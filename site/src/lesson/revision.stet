@@ -1,0 +1,55 @@
+// Carries the teacher's pins and lifts through an edit of their phrase.
+import ../rules/note { Note }
+import ./draft { connections }
+import ./matching { origins }
+import ./phrase { Phrase }
+
+// The edit adds and removes no note, and leaves each one its letter or its printed fingers.
+spec fn only_corrects(before: [Note], after: [Note]) -> Bool {
+  before.size == after.size
+    and (every at, note in after {
+      note.pitch.letter == before[at].pitch.letter
+        or (note.a == before[at].a and note.b == before[at].b)
+    })
+}
+
+// Keeps the teacher's pins and lifts on the notes that an edit left in, wherever they now are.
+pub fn with_choices_from(before: Phrase, after: Phrase) -> Phrase {
+  // The music and the printed fingers are as she typed them.
+  claim result.rhythm == after.rhythm and result.notes.size == after.notes.size
+  claim every at, typed in after.notes {
+    Note { ..result.notes[at], pin: :free, is_connected: true }
+      == Note { ..typed, pin: :free, is_connected: true }
+  }
+
+  // A correction leaves each pin in its place, unless it takes away the finger that was pinned.
+  claim if only_corrects(before.notes, after.notes) {
+    every at, earlier in before.notes {
+      match earlier.pin {
+        :free => true
+        :own(_) => result.notes[at].pin == earlier.pin
+        :edition(edition) =>
+          result.notes[at].pin == earlier.pin or after.notes[at].printed(edition) is none
+      }
+    }
+  }
+
+  places = origins(before.notes, after.notes)
+  usual = connections(before.rhythm)
+  notes = List.filled_by(after.notes.size, now => {
+    var note = after.notes[now]
+    if places[now] is some(was) {
+      earlier = before.notes[was]
+      note.set_pin(earlier.pin)
+      if was > 0 and now > 0 and earlier.is_connected != usual[was] {
+        note.is_connected = earlier.is_connected
+      }
+    }
+
+    note
+  })
+
+  var kept = Phrase { notes, rhythm: after.rhythm }
+  if before.picked() is some(pick) { kept.pick(pick) }
+  kept
+}

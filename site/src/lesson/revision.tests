@@ -1,0 +1,110 @@
+import ../music/pitch { Letter, Octave, Pitch }
+import ../music/rhythm { Length, Symbol }
+import ../rules/note { Pin }
+import ./draft { Draft }
+import ./examples
+import ./fingering
+
+fn typed(notes: Str, a: Str, b: Str) -> Draft {
+  Draft { near: Pitch { letter: :c, octave: 4 }, notes, a, b }
+}
+
+test "opening a phrase and saving it changes nothing" {
+  for example in examples.all() {
+    for tune in example.phrases {
+      expect with_choices_from(tune, Draft.of(tune).phrase()) == tune
+    }
+  }
+}
+
+test "pins and lifts follow their notes when others are added and removed" {
+  var before = typed("C D E F", "1234", "2345").phrase()
+  before.notes[1].set_pin(:own(4))
+  before.notes[3].set_pin(:edition(:b))
+  before.notes[3].is_connected = false
+  notes = with_choices_from(before, typed("A3 B C D F", "12124", "12235").phrase()).notes
+  expect notes.map(note => note.pin) == [:free, :free, :free, :own(4), :edition(:b)]
+  expect notes.map(note => note.is_connected) == [false, true, true, true, false]
+}
+
+test "a note that's added to a picked phrase is picked too" {
+  var before = typed("C D", "12", "23").phrase()
+  before.pick(:edition(:b))
+  expect with_choices_from(before, typed("C D E", "123", "2-4").phrase()).picked() == :edition(:b)
+}
+
+// The pins after an edit, given the notes and fingers and then her own fingers, as in "--25".
+fn pins_after(before: (Str, Str), own: Str, after: (Str, Str)) -> Text {
+  var tune = typed(before.0, before.1, before.1).phrase()
+  for at, finger in fingering.read(own) {
+    if finger is some(chosen) { tune.notes[at].set_pin(:own(chosen)) }
+  }
+
+  kept = with_choices_from(tune, typed(after.0, after.1, after.1).phrase())
+  kept.notes.map(note => if note.pin is :own(finger) { "{finger}" } else { "-" }).join("")
+}
+
+test "correcting an octave keeps the pins on the notes that move with it" {
+  expect pins_after(("D4 E F G", "1234"), "--25", ("D5 E F G", "1234")) == "--25"
+  expect pins_after(("D4 E F G", "1234"), "--25", ("C5 D E F G", "12345")) == "---25"
+}
+
+test "a pin doesn't jump to the note that a corrected octave has put on its old key" {
+  scale = "D E F G A B C D E"
+  expect pins_after(("C4 {scale}", "1231234123"), "--------4-", ("C5 {scale}", "1231234123"))
+    == "--------4-"
+  expect pins_after(("C4 {scale}", "1231234123"), "--------4-", ("C5 {scale} F", "12312341234"))
+    == "--------4--"
+}
+
+test "correcting a pinned note's letter, sharp or printed fingers keeps its pin" {
+  expect pins_after(("D E F G", "1234"), "--4-", ("D E F# G", "1234")) == "--4-"
+  expect pins_after(("D E A G", "1234"), "--4-", ("D E F G", "1234")) == "--4-"
+  expect pins_after(("D E A G", "1234"), "--4-", ("E F G", "234")) == "-4-"
+  expect pins_after(("D E F G", "1234"), "--4-", ("D E F G", "2312")) == "--4-"
+}
+
+test "replacing a note doesn't move a pin to it from a neighbour that's the same" {
+  expect pins_after(("C C D", "112"), "--3", ("C D D", "122")) == "--3"
+  expect pins_after(("C D D", "122"), "3--", ("C C D", "112")) == "3--"
+}
+
+test "a pin isn't passed to a different note, when its own is replaced or removed" {
+  expect pins_after(("C D E", "123"), "-4-", ("C G E", "153")) == "---"
+  expect pins_after(("C4 C5 D", "151"), "2--", ("C5 D", "51")) == "--"
+  expect pins_after(("C4 C5 D", "111"), "2--", ("C5 D", "11")) == "--"
+  expect pins_after(("G G G", "321"), "4--", ("G G", "21")) == "--"
+}
+
+test "a lift, and a connection across a rest, outlast a corrected octave" {
+  var before = typed("C4 D r E F", "1234", "1234").phrase()
+  before.notes[1].is_connected = false
+  before.notes[2].is_connected = true
+  kept = with_choices_from(before, typed("C5 D r E r F", "1234", "1234").phrase())
+  expect kept.notes.map(note => note.is_connected) == [false, false, true, false]
+}
+
+test "a lift that only came from a rest goes with it" {
+  after = typed("C D", "12", "12").phrase()
+  expect with_choices_from(typed("C r D", "12", "12").phrase(), after) == after
+}
+
+fn phrase_of(notes: [Note]) -> Phrase {
+  Phrase { notes, rhythm: notes.map(_ => Symbol.note(Length {})) }
+}
+
+// No two of these notes have the same printed fingers, so there's just one right answer.
+test "whichever notes are removed, the rest keep their pins in any octave" (
+  drawn: [(Letter, Pin, Bool); 12],
+  octave: Octave,
+) {
+  var notes = List<Note>(), left = List<Note>()
+  for at, (letter, pin, stays) in drawn {
+    note = Note { pitch: Pitch { letter, octave: 4 }, a: at / 5 + 1, b: at % 5 + 1, pin }
+    notes.push(note)
+    if stays or at == 5 { left.push(Note { ..note, pitch: Pitch { letter, octave } }) }
+  }
+
+  retyped = phrase_of(left.map(note => Note { ..note, pin: :free }))
+  expect with_choices_from(phrase_of(notes), retyped).notes == left
+}
