@@ -7,7 +7,9 @@ fn is_recognizable(earlier: Note, later: Note) -> Bool {
   earlier.pitch.letter == later.pitch.letter or has_same_fingers(earlier, later)
 }
 
-fn has_same_fingers(earlier: Note, later: Note) -> Bool { earlier.a == later.a and earlier.b == later.b }
+fn has_same_fingers(earlier: Note, later: Note) -> Bool {
+  earlier.a == later.a and earlier.b == later.b
+}
 
 // For each note after the edit, its place before it, or none if it's new.
 pub fn origins(before: [Note], after: [Note]) -> List<Int?> {

@@ -53,3 +53,33 @@ pub fn with_choices_from(before: Phrase, after: Phrase) -> Phrase {
   if before.picked() is some(pick) { kept.pick(pick) }
   kept
 }
+
+// The places in `before` of the notes whose pin or lift an edit didn't keep. A phrase that was
+// picked whole is still picked, so its pins to that edition aren't missed.
+pub fn choices_lost(before: Phrase, kept: Phrase) -> List<Int> {
+  // No other pin goes without a word.
+  claim every was, earlier in before.notes {
+    if earlier.pin is :own(_) or (earlier.pin != :free and before.picked() is none) {
+      result.has(was)
+        or (any now, later in kept.notes {
+          origins(before.notes, kept.notes)[now] == was and later.pin == earlier.pin
+        })
+    }
+  }
+
+  places = origins(before.notes, kept.notes)
+  usual = connections(before.rhythm)
+  was_picked = before.picked() is not none
+  var lost = List<Int>()
+  for was, earlier in before.notes {
+    later: Note? = places.find(was).map(now => kept.notes[now])
+    had_pin = earlier.pin is :own(_) or (earlier.pin is :edition(_) and not was_picked)
+    had_lift = was > 0 and earlier.is_connected != usual[was]
+    if (had_pin and later?.pin != earlier.pin)
+        or (had_lift and later?.is_connected != earlier.is_connected) {
+      lost.push(was)
+    }
+  }
+
+  lost
+}

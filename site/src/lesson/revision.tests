@@ -89,6 +89,35 @@ test "a lift that only came from a rest goes with it" {
   expect with_choices_from(typed("C r D", "12", "12").phrase(), after) == after
 }
 
+fn lost_by(before: Phrase, notes: Str, a: Str, b: Str) -> List<Int> {
+  choices_lost(before, with_choices_from(before, typed(notes, a, b).phrase()))
+}
+
+test "a pin or a lift is reported lost just when its note or its finger goes" {
+  var before = typed("C D E F", "1234", "2345").phrase()
+  before.notes[1].set_pin(:own(4))
+  before.notes[2].set_pin(:edition(:b))
+  before.notes[3].is_connected = false
+  expect lost_by(before, "D5 E r F", "234", "345") == []
+  expect lost_by(before, "C E F", "134", "245") == [1]
+  expect lost_by(before, "C D E F", "1234", "23-5") == [2]
+  expect lost_by(before, "C D E", "123", "234") == [3]
+}
+
+test "of two notes that are just the same, it's the later that's taken to be removed" {
+  var before = typed("G G", "11", "22").phrase()
+  before.notes[0].set_pin(:own(3))
+  before.notes[1].set_pin(:own(4))
+  expect lost_by(before, "G", "1", "2") == [1]
+}
+
+test "a note can leave a picked phrase without a report, unless it has her own finger" {
+  var before = typed("C D E", "123", "234").phrase()
+  before.pick(:edition(:b))
+  before.notes[2].set_pin(:own(5))
+  expect lost_by(before, "C", "1", "2") == [2]
+}
+
 fn phrase_of(notes: [Note]) -> Phrase {
   Phrase { notes, rhythm: notes.map(_ => Symbol.note(Length {})) }
 }

@@ -1,5 +1,6 @@
 // Puts the page's findings into a teacher's words.
 import ../music/keys { distance_text }
+import ../music/pitch { Pitch }
 import ../rules/hand { Hand, thumb }
 import ../rules/moves { Touch, distance, judge, limit }
 import ../rules/remedies { Remedy }
@@ -59,6 +60,17 @@ pub fn describe_remedy(remedy: Remedy) -> Text {
     :own(at, finger) => "Use finger {finger} on note {at + 1}"
     :lift(at) => "Lift before note {at + 1}"
   }
+}
+
+// `lost` has the notes as they were before the edit.
+pub fn describe_loss(lost: [Pitch]) -> Text {
+  what = if lost is [only] {
+    "pin or lift on {only.name()}"
+  } else {
+    "pins or lifts on {lost.size} notes"
+  }
+
+  "Your {what} couldn’t be kept. Undo takes the edit back."
 }
 
 // People count notes from 1.

@@ -1,7 +1,10 @@
 // The phrase that's being typed. Nothing reaches the sheet until it's saved.
 import widgets/dialog
+import widgets/toasts
 import ../lesson/draft { Draft }
-import ../lesson/revision { with_choices_from }
+import ../lesson/phrase { Phrase }
+import ../lesson/revision { choices_lost, with_choices_from }
+import ../lesson/wording { describe_loss }
 import ../music/pitch { Pitch }
 import ./cursor
 import ./desk
@@ -36,14 +39,20 @@ pub fn save(typed: Draft) {
   if shelf.catch_up() { return }
   phrase = typed.phrase() catch _ { return }
   index = @target else desk.sheet.phrases.size
-  if @target is none {
-    desk.change(it => it.phrases.push(phrase))
-  } else {
-    desk.change(it => it.phrases[index] = with_choices_from(it.phrases[index], phrase))
-  }
+  if @target is none { desk.change(it => it.phrases.push(phrase)) } else { revise(index, phrase) }
 
   @session = none
   cursor.go_to(desk.sheet.first_note_of(index))
+}
+
+fn revise(index: Int, typed: Phrase) {
+  before = copy desk.sheet.phrases[index]
+  kept = with_choices_from(before, typed)
+  lost = choices_lost(before, kept).map(at => before.notes[at].pitch)
+  desk.change(it => it.phrases[index] = copy kept)
+  if not lost.is_empty() {
+    toasts.show(describe_loss(lost), kind: :warning, duration: 10s)
+  }
 }
 
 pub fn delete_phrase() {

@@ -57,7 +57,23 @@ test "correcting an octave keeps the teacher's own fingers" {
   tab.type("Notes", "D5 E F G")
   tab.click("Save phrase")
   expect text_of(tab, "#phrase-3 .note-name") == "D5 / E5 / F5 / G5"
-  expect fingers_in(tab, 3) == "1245"
+  expect fingers_in(tab, 3) == "1245" and tab.count(css(".toast")) == 0
+}
+
+test "an edit that loses pins says so, and Undo brings them back" {
+  tab = open_tab("/")
+  tab.click("Note 27: A’s finger 1")
+  tab.click("Note 21: A’s finger 1")
+  tab.click("Edit phrase 2")
+  type_phrase(tab, "A4", "1", "2")
+  tab.click("Save phrase")
+  expect tab.is_visible("Your pin or lift on F♯4 couldn’t be kept. Undo takes the edit back.")
+  tab.click("Undo")
+  expect tab.texts(css(".station[aria-pressed=true]")) == ["1", "1"]
+  tab.click("Edit phrase 2")
+  type_phrase(tab, "E4", "5", "5")
+  tab.click("Save phrase")
+  expect tab.is_visible("Your pins or lifts on 2 notes couldn’t be kept. Undo takes the edit back.")
 }
 
 test "Escape asks before it throws typing away" {
