@@ -51,19 +51,37 @@ fn left_by(remedy: Remedy, hand: Hand, notes: [Note], others: [Blockage]) -> Blo
   blockages_in(hand, remedy.tried_on(notes)).first_where(left => not others.has(left))
 }
 
-// Freeing a note may only move the blockage along to the next pin, so this follows it.
 fn unpinning(hand: Hand, notes: [Note], blockage: Blockage, others: [Blockage]) -> Remedy? {
+  enough = try pins_in_the_way(hand, notes, blockage, others)
+
+  // A pin that was freed early on may be able to stay, now that later ones are free.
+  var freed = enough.sorted()
+  for at in enough {
+    fewer = freed.filter(other => other != at)
+    if left_by(:unpin(copy fewer), hand, notes, others) is none { freed = fewer }
+  }
+
+  :unpin(freed)
+}
+
+// Freeing a note may only move the blockage along to the next pin, so this follows it.
+fn pins_in_the_way(
+  hand: Hand,
+  notes: [Note],
+  blockage: Blockage,
+  others: [Blockage],
+) -> List<Int>? {
   var freed = List<Int>(), current = blockage
   loop {
     blamed = pins_to_blame(hand, Remedy.unpin(copy freed).tried_on(notes), current)
     if blamed.is_empty() { return none }
     for at in blamed {
-      remedy: Remedy = :unpin((freed + [at]).sorted())
-      if left_by(remedy, hand, notes, others) is none { return remedy }
+      tried = (copy freed) + [at]
+      if left_by(:unpin(copy tried), hand, notes, others) is none { return tried }
     }
 
     freed.extend(blamed)
-    current = left_by(:unpin(copy freed), hand, notes, others) else return :unpin(freed.sorted())
+    current = left_by(:unpin(copy freed), hand, notes, others) else return freed
   }
 }
 

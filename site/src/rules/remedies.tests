@@ -1,6 +1,7 @@
 import ../lesson/examples
 import ../music/pitch { Letter, Pitch }
 import ./hand { Preset }
+import ./model { fewest_breaks, passages }
 import ./note { Pin }
 
 const child = Hand { side: :right, reach: Preset.medium.reach }
@@ -42,6 +43,43 @@ test "each remedy clears its blockage and makes none" (typed: [(Letter, Finger, 
     for remedy in remedies_for(child, notes, blockage) {
       after = blockages_in(child, remedy.tried_on(notes))
       expect after.all(left => left != blockage and before.has(left))
+    }
+  }
+}
+
+test "for any hand, each remedy makes its run playable and spoils no other" (seed: u64) {
+  for (hand, notes) in passages(seed) {
+    before = blockages_in(hand, notes)
+    for blockage in before {
+      for remedy in remedies_for(hand, notes, blockage) {
+        tried = remedy.tried_on(notes)
+        expect fewest_breaks(hand, tried[blockage.first..=blockage.last]) == 0
+        expect blockages_in(hand, tried).all(left => before.has(left))
+      }
+    }
+  }
+}
+
+test "a blamed pin stays if freeing the later ones is enough" {
+  teen = Hand { side: :left, reach: Preset.grown.reach }
+  var notes = examples.phrase("D4 E G G# E", "33213", "32131").notes
+  notes[1].set_pin(:edition(:b))
+  notes[3].set_pin(:own(1))
+  notes[4].set_pin(:edition(:a))
+  blockage = Blockage { first: 1, last: 3 }
+  expect pins_to_blame(teen, notes, blockage) == [1, 3]
+  expect remedies_for(teen, notes, blockage)[0] == :unpin([3, 4])
+}
+
+test "unpinning frees no pin that could stay" (seed: u64) {
+  for (hand, notes) in passages(seed) {
+    before = blockages_in(hand, notes)
+    for blockage in before {
+      :unpin(freed) = remedies_for(hand, notes, blockage)[0] else continue
+      for kept in freed {
+        after = blockages_in(hand, Remedy.unpin(freed.filter(at => at != kept)).tried_on(notes))
+        expect after.any(left => left == blockage or not before.has(left))
+      }
     }
   }
 }
