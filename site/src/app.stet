@@ -1,6 +1,7 @@
 import widgets/dialog { ConfirmDialog }
 import widgets/toasts { ToastList }
 import widgets/tooltips { Tooltips }
+import ./lesson/notebook { Notebook }
 import ./state/commands
 import ./state/editing
 import ./state/shelf
@@ -10,6 +11,9 @@ import ./views/paper { Paper }
 import ./views/score { Score }
 import ./views/sidebar { Sidebar }
 import ./views/top_bar { TopBar }
+
+// No handler deletes a passage unless the teacher has said yes.
+claim before Notebook.delete_open(_) { dialog.confirm returned true }
 
 view Page() {
   <div on.keydown={commands.press(event)}>

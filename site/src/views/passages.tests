@@ -58,13 +58,49 @@ test "a draft doesn't overwrite a different phrase after another tab deletes its
   expect other.is_disabled("Undo")
 }
 
+// Another tab renames the passage, and this one doesn't hear of it.
+fn miss_a_change(tab: BrowserTab) {
+  saved = tab.stored(:local, "notebook") else panic("nothing was saved")
+  tab.store(:local, "notebook", saved.replace("Minuet in G", "Menuett"), is_heard: false)
+}
+
 test "a tab that missed a change catches up, and doesn't erase it" {
   tab = open_tab("/")
   pick(tab, 2, "All from A")
-  saved = tab.stored(:local, "notebook") else panic("nothing was saved")
-  tab.store(:local, "notebook", saved.replace("Minuet in G", "Menuett"), is_heard: false)
+  miss_a_change(tab)
   tab.click("Undo")
   expect tab.value("Title") == "Menuett" and tab.has_text(css(".toast"), "another tab")
+}
+
+test "nor does a pick, Redo, opening a passage or saving a phrase erase a missed change" {
+  step = each("pick", "redo", "open", "save")
+  tab = open_tab("/")
+  pick(tab, 2, "All from A")
+  tab.click("Undo")
+  miss_a_change(tab)
+  latest = tab.stored(:local, "notebook")
+  match step {
+    "pick" => pick(tab, 1, "All from B")
+    "redo" => tab.click("Redo")
+    "open" => choose(tab, "Für Elise · Chun Yin")
+    else => {
+      tab.click("Add a phrase")
+      type_phrase(tab, "C D", "12", "12")
+      tab.click("Save phrase")
+      expect tab.value("Notes") == "C D"
+    }
+  }
+
+  expect tab.stored(:local, "notebook") == latest and tab.has_text(css(".toast"), "another tab")
+}
+
+test "a yes doesn't delete a passage that another tab opened while the question was up" {
+  (tab, other) = (open_tab("/"), open_tab("/"))
+  choose(tab, "Delete this passage")
+  choose(other, "Für Elise · Chun Yin")
+  latest = other.stored(:local, "notebook")
+  tab.click("Delete")
+  expect tab.stored(:local, "notebook") == latest and tab.value("Title") == "Für Elise"
 }
 
 test "saved text that leaves a note with no finger is refused" {
