@@ -60,6 +60,17 @@ test "the keys step through the notes and pin them, and stop at either end" {
   expect tab.texts(css(".dock h2")) == ["A4 note 32 of 32"]
 }
 
+test "each pinning key gives the finger that it names" {
+  tab = open_tab("/")
+  for key in ["1", "2", "3", "4", "5"] {
+    tab.press(key)
+    expect tab.texts(css(".station.from-own")) == [key]
+  }
+
+  tab.press("a")
+  expect tab.texts(css(".pins [aria-pressed=true]")) == ["A: 5"]
+}
+
 test "on a phone nothing spills over, and the lines keep their fingers" {
   tab = open_tab("/")
   tab.resize(360, 740)

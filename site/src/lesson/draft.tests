@@ -13,6 +13,8 @@ test "each problem says where it is" {
   expect complaint("C D", "12", "123") == (:fingers(:b), "That’s 3 fingers for 2 notes.")
   expect complaint("C D", "1-", "2-")
     == (:fingers(:b), "Note 2, D4, needs a finger in one edition at least.")
+  expect complaint("C D", "16", "12")
+    == (:fingers(:a), "“6” isn’t a finger. Use 1 to 5, or - for a blank.")
   expect complaint("C D", "1-", "-3") is none
 }
 

@@ -1,3 +1,4 @@
+import ../music/keys { is_on_piano }
 import ../music/pitch { Letter, Octave, Pitch }
 import ../music/rhythm { Length, Symbol }
 import ../rules/note { Pin }
@@ -136,4 +137,22 @@ test "whichever notes are removed, the rest keep their pins in any octave" (
 
   retyped = phrase_of(left.map(note => Note { ..note, pin: :free }))
   expect with_choices_from(phrase_of(notes), retyped).notes == left
+}
+
+test "any phrase can be opened and saved, with every pin and lift as it was" (
+  drawn: List<(Note, Bool)>,
+) {
+  var notes = List<Note>(), symbols = List<Symbol>()
+  for (note, follows_rest) in drawn {
+    // The form refuses a note that's off the piano.
+    if not is_on_piano(note.pitch.key()) { continue }
+    if follows_rest { symbols.push(:rest(Length {})) }
+    symbols.push(:note(Length {}))
+    notes.push(note)
+  }
+
+  if notes.is_empty() { return }
+  tune = Phrase { notes, rhythm: symbols }
+  kept = with_choices_from(tune, Draft.of(tune).phrase())
+  expect kept == tune and choices_lost(tune, kept) == []
 }

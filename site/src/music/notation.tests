@@ -11,6 +11,7 @@ test "a note with no octave is the nearest one" {
 
 test "it reads what a Chinese input method types" {
   expect names("Ｃ４，Ｆ＃、g♭\u{3000}A") == "C4 F♯4 G♭4 A4"
+  expect write(read("F♯\u{ff0f}４。", middle_c)) == "F#4/4."
 }
 
 test "a length lasts until the next, and spare bar lines are dropped" {

@@ -20,6 +20,18 @@ test "a phrase is previewed as it's typed, and carries on from the last note" {
   expect fingers_in(tab, 3) == "123" and text_of(tab, ".dock h2") == "B4 note 33 of 35"
 }
 
+test "a left hand's first note is below middle C, if it has no octave" {
+  tab = open_tab("/")
+  tab.click("Pupil’s hand")
+  tab.click("Left")
+  tab.click("Passages")
+  tab.click("New passage")
+  tab.click("Add a phrase")
+  type_phrase(tab, "C D", "54", "43")
+  tab.click("Save phrase")
+  expect text_of(tab, ".note-name") == "C3 / D3"
+}
+
 test "two connected phrases from different editions may have no join" {
   tab = open_tab("/")
   tab.click("Add a phrase")

@@ -31,6 +31,26 @@ test "a wider reach makes the join needless, and Undo takes back a whole drag" {
   expect tab.value("1 to 3") == "7" and tab.value("3 to 4") == "4"
 }
 
+test "each slider sets the reach of its own two fingers, and no other" {
+  tab = open_tab("/")
+  tab.click("Pupil’s hand")
+  var labels: List<Text> = ["Under 2", "Under 3", "Under 4"]
+  for high in 2..=5 {
+    for low in 1..high { labels.push("{low} to {high}") }
+  }
+
+  for at, label in labels { tab.type(label, "{22 - at}") }
+  for at, label in labels { expect tab.value(label) == "{22 - at}" }
+}
+
+test "a crossing that hasn't been learned is out of reach" {
+  tab = open_tab("/")
+  expect tab.count(css(".step[data-to='5'] .from-b .beyond")) == 0
+  tab.click("Pupil’s hand")
+  tab.type("Under 3", "0")
+  expect tab.count(css(".step[data-to='5'] .from-b .beyond")) == 1
+}
+
 test "an age sets every slider, and a slider keeps its arrow keys" {
   tab = open_tab("/")
   tab.click("Pupil’s hand")
