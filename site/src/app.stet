@@ -3,6 +3,7 @@ import widgets/toasts { ToastList }
 import widgets/tooltips { Tooltips }
 import ./lesson/notebook { Notebook }
 import ./state/commands
+import ./state/desk
 import ./state/editing
 import ./state/shelf
 import ./views/dock { Dock }
@@ -14,6 +15,11 @@ import ./views/top_bar { TopBar }
 
 // No handler deletes a passage unless the teacher has said yes.
 claim before Notebook.delete_open(_) { dialog.confirm returned true }
+
+// Printing what the pupil can't play takes a yes too.
+claim before Window.print() {
+  desk.is_all_playable returned true or dialog.confirm returned true
+}
 
 view Page() {
   <div on.keydown={commands.press(event)}>

@@ -15,3 +15,8 @@ test "a crossover can be open one way and shut the other" {
   expect crossover(child, notes[0], notes[1], :a) is none
   expect crossover(child, notes[1], notes[2], :b) == :effortful
 }
+
+test "any crossover is smooth where the hand lifts" {
+  notes = examples.phrase("C E", "1 3", "3 2", lifts: [1]).notes
+  expect crossover(child, notes[0], notes[1], :a) == :smooth
+}

@@ -15,6 +15,8 @@ pub live combined = combine(@sheet.hand, @notes)
 pub live blamed =
   @combined.blockages.flat_map(blockage => pins_to_blame(@sheet.hand, @notes, blockage))
 
+pub fn is_all_playable() -> Bool { @combined.blockages.is_empty() }
+
 pub fn is_blocked(at: Int) -> Bool { @combined.blockages.any(blockage => blockage.has_note(at)) }
 
 pub fn touch_at(at: Int) -> Touch { @notes[at].touch(@combined.choices[at].finger) }

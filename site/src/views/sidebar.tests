@@ -1,5 +1,5 @@
 import test_tabs { css, open_tab }
-import ../helpers { fingers_in, pick, text_of }
+import ../helpers { fingers_in, pick, text_of, type_phrase }
 
 with test_tabs
 
@@ -16,6 +16,19 @@ test "the joins are listed, and each leads to its note" {
     == ["A → B Note 9, E5, smoothly", "B → A Note 17, C5, as the hand lifts"]
   tab.click(css(".joins li:last-child button"))
   expect text_of(tab, ".dock h2") == "C5 note 17 of 32"
+}
+
+test "a join that takes some effort isn't called smooth" {
+  (notes, a, b, words) = each(
+    ("C4 F", "1-", "-2", "F4, by a stretch"),
+    ("C4 D", "1-", "-4", "D4, drawing the hand in"),
+    ("C4 D", "3-", "-1", "D4, by a thumb crossing"),
+  )
+  tab = open_tab("/")
+  tab.click("Add a phrase")
+  type_phrase(tab, notes, a, b)
+  tab.click("Save phrase")
+  expect text_of(tab, ".joins li:last-child") == "A → B Note 34, {words}"
 }
 
 test "a wider reach makes the join needless, and Undo takes back a whole drag" {

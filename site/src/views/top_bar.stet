@@ -56,7 +56,14 @@ pub view TopBar() {
 action print_sheet() {
   skip if running
 
-  if not desk.combined.blockages.is_empty() {
+  await ask_and_print()
+}
+
+fn ask_and_print() {
+  // Nothing but a no stops the printing.
+  claim if succeeds { Window.print called or dialog.confirm returned false }
+
+  if not desk.is_all_playable() {
     is_sure = await dialog.confirm(
       "Some of this is beyond {desk.sheet.pupil_name()}’s hand",
       detail: "The sheet will mark each place, and say to lift the hand there.",

@@ -54,6 +54,15 @@ test "a picked phrase that's too wide offers to free just the notes that it must
   expect marked_notes(tab) == [] and fingers_in(tab, 1) == "5123451131234511"
 }
 
+test "the pins to blame are ringed in every marked run" {
+  tab = open_tab("/")
+  tab.click("Note 6: B’s finger 3")
+  tab.click("Note 9: A’s finger 3")
+  tab.click("Note 17: A’s finger 3")
+  expect marked_notes(tab) == [6, 7, 8, 9]
+  expect tab.count(css("#phrase-1 .blamed")) == 2 and tab.count(css("#phrase-2 .blamed")) == 0
+}
+
 test "with several places, it explains the one that's chosen" {
   tab = open_tab("/")
   pick(tab, 1, "All from B")
