@@ -57,7 +57,9 @@ pub fn Phrase.picked(self) -> Pick? {
 
   claim if result is some(:edition(edition)) {
     every note in @notes {
-      note.pin == :edition(edition) or note.pin is :own(_) or note.printed(edition) is none
+      note.pin == :edition(edition)
+        or note.pin is :own(_)
+        or (note.pin == :free and note.printed(edition) is none)
     }
   }
 
