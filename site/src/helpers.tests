@@ -1,5 +1,5 @@
 // What the page tests share.
-import test_tabs { BrowserTab, css }
+import test_tabs { BrowserTab, css, open_tab }
 
 // A phrase's combined fingers, as one string of digits.
 pub fn fingers_in(tab: BrowserTab, phrase: Int) -> Text {
@@ -18,4 +18,15 @@ pub fn type_phrase(tab: BrowserTab, notes: Str, a: Str, b: Str) {
   tab.type("Notes", notes)
   tab.type("Fingers in A", a)
   tab.type("Fingers in B", b)
+}
+
+// A tab with a new passage of this one phrase, for the right hand of a child of 7 to 9.
+pub fn open_on(notes: Str, a: Str, b: Str) -> BrowserTab {
+  tab = open_tab("/")
+  tab.click("Passages")
+  tab.click("New passage")
+  tab.click("Add a phrase")
+  type_phrase(tab, notes, a, b)
+  tab.click("Save phrase")
+  tab
 }

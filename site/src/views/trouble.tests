@@ -1,5 +1,5 @@
 import test_tabs { BrowserTab, css, open_tab }
-import ../helpers { fingers_in, pick, select_note, text_of, type_phrase }
+import ../helpers { fingers_in, open_on, pick, select_note, text_of }
 
 with test_tabs
 
@@ -25,12 +25,7 @@ test "two pins with no join between them are marked, until one is freed" {
 }
 
 test "of two pins on a marked run, only the one that matters is named and ringed" {
-  tab = open_tab("/")
-  tab.click("Passages")
-  tab.click("New passage")
-  tab.click("Add a phrase")
-  type_phrase(tab, "C4 G4", "1 5", "2 5")
-  tab.click("Save phrase")
+  tab = open_on("C4 G4", "1 5", "2 5")
   tab.click("Note 1: A’s finger 1")
   select_note(tab, 2)
   tab.click("Own finger 2")
@@ -75,4 +70,24 @@ test "with several places, it explains the one that's chosen" {
   tab.click("Notes 6–7")
   tab.click("Use finger 4 on note 6")
   expect marked_notes(tab) == [14, 15] and fingers_in(tab, 1) == "4123141153123411"
+}
+
+test "no join is suggested between two pins that leave none" {
+  tab = open_on("C4 D E", "224", "133")
+  tab.click("Note 1: A’s finger 2")
+  tab.click("Note 3: B’s finger 3")
+  expect text_of(tab, ".cause") == "Your pins on notes 1 and 3 leave no playable join between them."
+  expect text_of(tab, ".joins li") == ""
+}
+
+test "no join is suggested by way of a finger that's out of reach" {
+  tab = open_on("C4 A4 B", "145", "223")
+  tab.click("Note 1: A’s finger 1")
+  tab.click("Note 3: B’s finger 3")
+  select_note(tab, 2)
+  tab.click("Own finger 2")
+  expect marked_notes(tab) == [1, 2] and text_of(tab, ".joins li") == ""
+  select_note(tab, 3)
+  tab.click("Lift the hand before this note")
+  expect text_of(tab, ".joins li") == "A → B Note 3, B4, as the hand lifts"
 }
