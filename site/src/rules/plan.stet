@@ -44,6 +44,14 @@ spec fn changes_to(notes: [Note], choices: [Choice], at: Int, to: Edition) -> Bo
     and from != to
 }
 
+// A change of edition at note `at` takes every step since the last note that belonged to an
+// edition, or since the hand lifted.
+spec fn is_part_of_change(notes: [Note], choices: [Choice], at: Int, step: Int) -> Bool {
+  0 <= step < at < min(notes.size, choices.size)
+    and (every later in step + 1..=at { notes[later].is_connected })
+    and (every between in step + 1..at { edition_of(notes[between], choices[between]) is none })
+}
+
 pub fn combine(hand: Hand, notes: [Note]) -> Plan {
   // Every note gets exactly one finger, from an edition or the teacher, and every pin is kept.
   claim result.choices.size == notes.size
@@ -51,6 +59,15 @@ pub fn combine(hand: Hand, notes: [Note]) -> Plan {
 
   // A suggested join is never beyond the pupil's reach.
   claim every join in result.joins { can_take_step(hand, notes, result.choices, join.note - 1) }
+
+  // Nor is any step on the way from the one edition to the other, and none is in a marked run.
+  claim every join in result.joins {
+    every step in 0..join.note {
+      if is_part_of_change(notes, result.choices, join.note, step) {
+        can_take_step(hand, notes, result.choices, step) and not is_marked(result.blockages, step)
+      }
+    }
+  }
 
   // Nor is any other step, unless its notes are marked.
   claim every at in 0..notes.size - 1 {
