@@ -52,6 +52,12 @@ spec fn is_part_of_change(notes: [Note], choices: [Choice], at: Int, step: Int) 
     and (every between in step + 1..at { edition_of(notes[between], choices[between]) is none })
 }
 
+spec fn is_clear_of(marked: [Blockage], notes: [Note], choices: [Choice], at: Int) -> Bool {
+  every step in 0..at {
+    if is_part_of_change(notes, choices, at, step) { not is_marked(marked, step) }
+  }
+}
+
 pub fn combine(hand: Hand, notes: [Note]) -> Plan {
   // Every note gets exactly one finger, from an edition or the teacher, and every pin is kept.
   claim result.choices.size == notes.size
@@ -78,11 +84,11 @@ pub fn combine(hand: Hand, notes: [Note]) -> Plan {
   // Each join is a change to the edition that it names.
   claim every join in result.joins { changes_to(notes, result.choices, join.note, join.to) }
 
-  // Each change of edition that the pupil can play is listed, once and in order.
+  // Each change of edition that keeps clear of the marked runs is listed, once and in order.
   claim every at in 1..notes.size {
     every to: Edition {
       if changes_to(notes, result.choices, at, to)
-          and can_take_step(hand, notes, result.choices, at - 1) {
+          and is_clear_of(result.blockages, notes, result.choices, at) {
         result.joins.has(Join { note: at, to })
       }
     }
@@ -95,7 +101,7 @@ pub fn combine(hand: Hand, notes: [Note]) -> Plan {
   blockages = blockages_in(hand, notes)
   route = easiest(steps_through(hand, notes), blockages)
   choices = List.filled_by(notes.size, at => notes[at].choice(route[at]))
-  Plan { joins: joins_in(hand, notes, choices), choices, blockages }
+  Plan { joins: joins_in(notes, choices, blockages), choices, blockages }
 }
 
 pub fn blockages_in(hand: Hand, notes: [Note]) -> List<Blockage> {
@@ -108,14 +114,14 @@ pub fn move_between(hand: Hand, from: Note, first: Finger, to: Note, second: Fin
   if to.is_connected { judge(hand, from.touch(first), to.touch(second)) } else { :lift }
 }
 
-fn joins_in(hand: Hand, notes: [Note], choices: [Choice]) -> List<Join> {
+fn joins_in(notes: [Note], choices: [Choice], marked: [Blockage]) -> List<Join> {
   require choices.size == notes.size
   proved require every at in 0..notes.size { notes[at].allows(choices[at]) }
-  claim every join in result { can_take_step(hand, notes, choices, join.note - 1) }
+  claim every join in result { is_clear_of(marked, notes, choices, join.note) }
   claim every join in result { changes_to(notes, choices, join.note, join.to) }
   claim every at in 1..notes.size {
     every to: Edition {
-      if changes_to(notes, choices, at, to) and can_take_step(hand, notes, choices, at - 1) {
+      if changes_to(notes, choices, at, to) and is_clear_of(marked, notes, choices, at) {
         result.has(Join { note: at, to })
       }
     }
@@ -124,19 +130,24 @@ fn joins_in(hand: Hand, notes: [Note], choices: [Choice]) -> List<Join> {
   claim every i in 1..result.size { result[i - 1].note < result[i].note }
 
   // A finger that both editions give belongs to neither, so a join is where they part again.
-  var joins = List<Join>(), following: Edition? = none
+  var joins = List<Join>(), following: Edition? = none, is_clear = true
   for at, here in choices {
     invariant following == edition_before(notes, choices, at)
     invariant every join in joins { join.note < at }
+    invariant is_clear
+      == (at == 0
+        or edition_of(notes[at - 1], choices[at - 1]) is not none
+        or is_clear_of(marked, notes, choices, at - 1))
 
-    :edition(to) = here.source else continue
-    if notes[at].is_shared() { continue }
-    if at > 0 and following == to.other {
-      move = move_between(hand, notes[at - 1], choices[at - 1].finger, notes[at], here.finger)
-      if move.is_playable { joins.push(Join { note: at, to }) }
+    if at > 0 {
+      is_clear = not notes[at].is_connected or (is_clear and not is_marked(marked, at - 1))
     }
 
-    following = to
+    prove is_clear == is_clear_of(marked, notes, choices, at)
+    :edition(to) = here.source else continue
+    if notes[at].is_shared() { continue }
+    if following == to.other and is_clear { joins.push(Join { note: at, to }) }
+    (following, is_clear) = (to, true)
   }
 
   joins
