@@ -1,6 +1,7 @@
 import ../music/pitch { Letter, Pitch }
 import ./hand { Preset }
 import ./model { count_breaks, fewest_breaks, passages }
+import ./note { Pin }
 
 const child = Hand { side: :right, reach: Preset.medium.reach }
 
@@ -92,4 +93,13 @@ test "the marked runs are the shortest that no fingering can play" (seed: u64) {
 
     expect combine(hand, notes).blockages == shortest
   }
+}
+
+test "pinning a finger that belongs to neither edition doesn't pull its neighbours over to A" {
+  var notes = scale([1, 2, 2], [3, 2, 4])
+  notes[1].pitch = notes[0].pitch
+  expect fingers(combine(child, notes)) == [3, 2, 4]
+  notes[1].set_pin(each(Pin.edition(:a), Pin.edition(:b), Pin.own(2)))
+  plan = combine(child, notes)
+  expect fingers(plan) == [3, 2, 4] and plan.joins == []
 }
