@@ -103,3 +103,36 @@ test "pinning a finger that belongs to neither edition doesn't pull its neighbou
   plan = combine(child, notes)
   expect fingers(plan) == [3, 2, 4] and plan.joins == []
 }
+
+// For each note, the effort of getting to it, and whether it's awkward.
+fn hardships(hand: Hand, notes: [Note], choices: [Choice]) -> List<(Int, Bool)> {
+  List.filled_by(notes.size, at => {
+    (from, finger) = (max(at - 1, 0), choices[at].finger)
+    move = move_between(hand, notes[from], choices[from].finger, notes[at], finger)
+    (Int(move.effort), notes[at].touch(finger).is_awkward())
+  })
+}
+
+// Every note is connected and numbered by both editions, and no pin chooses between them.
+fn with_either_edition_open(note: Note) -> Note {
+  var open = Note { ..note, a: note.a else note.b, b: note.b else note.a, is_connected: true }
+  if open.pin is :edition(_) and not open.is_shared() { open.set_pin(:free) }
+  open
+}
+
+test "no join is suggested if one edition alone is as easy at every note" (seed: u64) {
+  for (hand, drawn) in passages(seed) {
+    for first in 0..=drawn.size - 4 {
+      notes = drawn[first..first + 4].map(with_either_edition_open)
+      plan = combine(hand, notes)
+      if plan.joins.is_empty() or not plan.blockages.is_empty() { continue }
+      mixed = hardships(hand, notes, plan.choices)
+      for edition in Edition.all {
+        alone = hardships(hand, notes, notes.map(note => note.choice(edition)))
+        expect [0, 1, 2, 3].any(
+          at => alone[at].0 > mixed[at].0 or (alone[at].1 and not mixed[at].1)
+        )
+      }
+    }
+  }
+}
