@@ -203,12 +203,20 @@ fn link(hand: Hand, from: Note, from_track: Edition, to: Note, to_track: Edition
   if to.touch(second.finger).is_awkward() { effort += awkward_key_effort / 2 }
 
   // A change is free where the hand lifts, so that picking one phrase doesn't disturb another.
-  if to.is_connected and first.source != second.source {
+  if to.is_connected and followed(from, from_track) != followed(to, to_track) {
     effort += if move.is_playable { change_effort } else { broken_change_effort }
     if not from.is_shared() and not to.is_shared() { effort += unprinted_effort }
   }
 
   Link { is_open: move.is_playable, effort }
+}
+
+// A shared finger or the teacher's own leaves the fingering in whichever edition it was.
+fn followed(note: Note, track: Edition) -> Edition {
+  match note.choice(track).source {
+    :edition(edition) if not note.is_shared() => edition
+    else => track
+  }
 }
 
 // There are no false alarms. However the fingers are chosen from the editions and the pins, each

@@ -56,7 +56,7 @@ test "the teacher's own finger wins, and one edition fills the other's blank" {
   notes[2].a = none
   notes[2].set_pin(:edition(:a))
   expect combine(child, notes).choices == [
-    Choice { finger: 1, source: :edition(:a) },
+    Choice { finger: 1, source: :edition(:b) },
     Choice { finger: 3, source: :own },
     Choice { finger: 4, source: :edition(:b) },
   ]
