@@ -156,3 +156,15 @@ test "any phrase can be opened and saved, with every pin and lift as it was" (
   kept = with_choices_from(tune, Draft.of(tune).phrase())
   expect kept == tune and choices_lost(tune, kept) == []
 }
+
+test "a pin on the only note that an edition numbers is missed when that note goes" {
+  var before = typed("C D E F", "1234", "2---").phrase()
+  before.notes[0].set_pin(:edition(:b))
+  expect lost_by(before, "D E F", "234", "---") == [0]
+}
+
+test "a note of a picked phrase is reported if it has to take the other edition's finger" {
+  var before = typed("C D E", "123", "234").phrase()
+  before.pick(:edition(:b))
+  expect lost_by(before, "C D E", "123", "2-4") == [1]
+}
