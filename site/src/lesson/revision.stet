@@ -57,14 +57,15 @@ pub fn with_choices_from(before: Phrase, after: Phrase) -> Phrase {
 // The places in `before` of the notes whose pin or lift an edit didn't keep. A phrase that was
 // picked whole is still picked, so its pins to that edition aren't missed.
 pub fn choices_lost(before: Phrase, kept: Phrase) -> List<Int> {
-  // No other pin goes without a word.
+  spec came_from = origins(before.notes, kept.notes)
+  spec is_pick_kept = before.picked() is not none and kept.picked() == before.picked()
+
+  // No pin goes without a word, unless its note has left a phrase that's still picked.
   claim every was, earlier in before.notes {
-    if earlier.pin is :own(_) or (earlier.pin != :free and before.picked() is none) {
-      result.has(was)
-        or (any now, later in kept.notes {
-          origins(before.notes, kept.notes)[now] == was and later.pin == earlier.pin
-        })
-    }
+    earlier.pin == :free
+      or result.has(was)
+      or (any now, later in kept.notes { came_from[now] == was and later.pin == earlier.pin })
+      or (earlier.pin is :edition(_) and is_pick_kept and not came_from.has(was))
   }
 
   places = origins(before.notes, kept.notes)
