@@ -54,8 +54,7 @@ pub fn with_choices_from(before: Phrase, after: Phrase) -> Phrase {
   kept
 }
 
-// The places in `before` of the notes whose pin or lift an edit didn't keep. A phrase that was
-// picked whole is still picked, so its pins to that edition aren't missed.
+// The places in `before` of the notes whose pin or lift an edit didn't keep.
 pub fn choices_lost(before: Phrase, kept: Phrase) -> List<Int> {
   spec came_from = origins(before.notes, kept.notes)
   spec is_pick_kept = before.picked() is not none and kept.picked() == before.picked()
@@ -70,11 +69,12 @@ pub fn choices_lost(before: Phrase, kept: Phrase) -> List<Int> {
 
   places = origins(before.notes, kept.notes)
   usual = connections(before.rhythm)
-  was_picked = before.picked() is not none
+  is_still_picked = before.picked() is some(pick) and kept.picked() == pick
   var lost = List<Int>()
   for was, earlier in before.notes {
     later: Note? = places.find(was).map(now => kept.notes[now])
-    had_pin = earlier.pin is :own(_) or (earlier.pin is :edition(_) and not was_picked)
+    has_left_pick = is_still_picked and later is none
+    had_pin = earlier.pin is :own(_) or (earlier.pin is :edition(_) and not has_left_pick)
     had_lift = was > 0 and earlier.is_connected != usual[was]
     if (had_pin and later?.pin != earlier.pin)
         or (had_lift and later?.is_connected != earlier.is_connected) {
