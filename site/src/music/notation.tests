@@ -23,6 +23,7 @@ test "a length lasts until the next, and spare bar lines are dropped" {
 test "a mistake names its word" {
   expect names("C H") fails Mistake.not_a_note("H")
   expect names("CDE") fails Mistake.not_a_note("CDE")
+  expect names("F+4") fails Mistake.not_a_note("F+4")
   expect names("音") fails Mistake.not_a_note("音")
   expect names("C /8") fails Mistake.not_a_note("/8")
   expect names("C/3") fails Mistake.not_a_length("C/3")
