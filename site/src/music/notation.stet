@@ -82,7 +82,7 @@ fn read_pitch(name: Str, near: Pitch) -> Pitch? {
   }
 
   digits = name[1 + accidental.typed.size..]
-  number = if digits.is_empty() { near.nearest_octave(letter) } else { try digits.to_int() }
+  number = if digits.is_empty() { near.nearest_octave(letter) } else { try digits.parse_digits(10) }
   pitch = Pitch {
     letter,
     accidental,
