@@ -117,3 +117,11 @@ test "with every phrase deleted the page says how to begin, and Undo brings one 
   tab.click("Undo")
   expect fingers_in(tab, 1).ends_with("3") and tab.count(css(".phrase")) == 1
 }
+
+test "the browser asks before a reload throws typing away" {
+  tab = open_tab("/")
+  tab.click("Add a phrase")
+  type_phrase(tab, "C D", "12", "23")
+  tab.reload()
+  expect tab.browser_messages() == ["Leave site?"]
+}
