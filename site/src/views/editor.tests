@@ -125,3 +125,25 @@ test "the browser asks before a reload throws typing away" {
   tab.reload()
   expect tab.browser_messages() == ["Leave site?"]
 }
+
+test "every way out of the form asks first, just if something in it has changed" {
+  set_time_limit(120s)
+  way = each("reload", "escape", "cancel")
+  field = each("none", "Notes", "Fingers in A", "Fingers in B", "lift")
+  tab = open_tab("/")
+  tab.click("Edit phrase 2")
+  match field {
+    "none" => {}
+    "lift" => tab.click("Connected to the phrase before, with no lift")
+    else => tab.type(field, "1")
+  }
+
+  match way {
+    "reload" => tab.reload()
+    "escape" => tab.press("escape")
+    else => tab.click("Cancel")
+  }
+
+  has_asked = tab.is_visible("Keep typing") or tab.browser_messages() == ["Leave site?"]
+  expect has_asked == (field != "none")
+}
