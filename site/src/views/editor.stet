@@ -1,4 +1,5 @@
 // The form for typing a phrase's notes and both of its fingerings.
+import router
 import widgets/dialog
 import ../lesson/draft { Draft, Field, Problem }
 import ../state/desk
@@ -16,6 +17,12 @@ pub view Editor(opened_with: Draft) {
     "Edit phrase {index + 1}"
   } else {
     "New phrase"
+  }
+
+  task guard_typing {
+    run while @typed != opened_with
+
+    await router.ask_before_leaving("Discard what you’ve typed?")
   }
 
   fn submit() {
