@@ -58,6 +58,17 @@ test "a draft doesn't overwrite a different phrase after another tab deletes its
   expect other.is_disabled("Undo")
 }
 
+test "a draft is saved in its own passage, though another tab has opened a different one" {
+  (tab, other) = (open_tab("/"), open_tab("/"))
+  tab.click("Edit phrase 1")
+  type_phrase(tab, "C D", "12", "12")
+  choose(other, "Für Elise · Chun Yin")
+  tab.click("Save phrase")
+  expect tab.value("Title") == "Minuet in G" and fingers_in(tab, 1) == "12"
+  choose(tab, "Für Elise · Chun Yin")
+  expect tab.count(css(".phrase")) == 2
+}
+
 // Another tab renames the passage, and this one doesn't hear of it.
 fn miss_a_change(tab: BrowserTab) {
   saved = tab.stored(:local, "notebook") else panic("nothing was saved")
