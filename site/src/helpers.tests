@@ -14,6 +14,11 @@ pub fn pick(tab: BrowserTab, phrase: Int, label: Str) {
 
 pub fn text_of(tab: BrowserTab, selector: Str) -> Text { tab.texts(css(selector)).join(" / ") }
 
+pub fn choose(tab: BrowserTab, item: Str) {
+  tab.click("Passages")
+  tab.click(item)
+}
+
 pub fn type_phrase(tab: BrowserTab, notes: Str, a: Str, b: Str) {
   tab.type("Notes", notes)
   tab.type("Fingers in A", a)
@@ -23,8 +28,7 @@ pub fn type_phrase(tab: BrowserTab, notes: Str, a: Str, b: Str) {
 // A tab with a new passage of this one phrase, for the right hand of a child of 7 to 9.
 pub fn open_on(notes: Str, a: Str, b: Str) -> BrowserTab {
   tab = open_tab("/")
-  tab.click("Passages")
-  tab.click("New passage")
+  choose(tab, "New passage")
   tab.click("Add a phrase")
   type_phrase(tab, notes, a, b)
   tab.click("Save phrase")

@@ -1,12 +1,7 @@
 import test_tabs { BrowserTab, css, open_blank_tab, open_tab }
-import ../helpers { fingers_in, pick, text_of, type_phrase }
+import ../helpers { choose, fingers_in, pick, text_of, type_phrase }
 
 with test_tabs
-
-fn choose(tab: BrowserTab, item: Str) {
-  tab.click("Passages")
-  tab.click(item)
-}
 
 test "a new passage is for the same pupil, and is still there after a reload" {
   tab = open_tab("/")
