@@ -5,6 +5,14 @@ import ./sheet { Sheet }
 pub data Notebook { sheets: List<Sheet>, open: Int = 0 } where 0 <= open < sheets.size
 pub Notebook is Json
 
+// Where a sheet is now, if it hasn't been changed or deleted since it was at `was`.
+pub fn Notebook.place_of(self, sheet: Sheet, was: Int) -> Int? {
+  claim if result is some(place) { @sheets.get(place) == sheet } else { not @sheets.has(sheet) }
+  claim if @sheets.get(was) == sheet { result == was }
+
+  if @sheets.get(was) == sheet { was } else { @sheets.find(sheet).map(place => Int(place)) }
+}
+
 pub fn Notebook.add(edit self, take sheet: Sheet) {
   claim @sheets == old @sheets + [sheet] and @sheets[@open] == sheet
 

@@ -25,6 +25,11 @@ pub fn Sheet.pupil_name(self) -> Text {
   if @pupil.is_blank() { "your pupil" } else { @pupil.trim() }
 }
 
+// Two pupils may have the same passage.
+pub fn Sheet.label(self) -> Text {
+  if @pupil.is_blank() { @heading() } else { "{@heading()} · {@pupil_name()}" }
+}
+
 pub fn Sheet.name_of(self, edition: Edition) -> Text {
   name = if edition == :a { @name_of_a } else { @name_of_b }
   if name.is_blank() { "Edition {edition.letter}" } else { name.trim() }

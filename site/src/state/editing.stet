@@ -4,40 +4,74 @@ import widgets/toasts
 import ../lesson/draft { Draft }
 import ../lesson/phrase { Phrase }
 import ../lesson/revision { choices_lost, with_choices_from }
+import ../lesson/sheet { Sheet }
 import ../lesson/wording { describe_loss }
 import ../music/pitch { Pitch }
 import ./cursor
 import ./desk
 import ./shelf
 
-// `index` is none for a new phrase.
-pub data Session { index: Int?, opened_with: Draft }
+// `index` is none for a new phrase. `sheet` was open when the typing began, at this `place`.
+pub data Session { index: Int?, opened_with: Draft, sheet: Sheet, place: Int }
 
 pub var session: Session? = none
 
-// Another tab may have changed the sheet. If the phrase has gone, the draft is added as a new one,
-// and doesn't overwrite whatever is in its place.
+// Another tab may have opened a different sheet. This is none if it has changed or deleted this
+// one.
+live home: Int? = if @session is some(open) {
+  shelf.notebook.place_of(open.sheet, open.place)
+} else {
+  none
+}
+
+// The sheet that the phrase would be saved in.
+pub live destination = shelf.notebook.sheets[@home else shelf.notebook.open]
+
+// If the phrase has gone, the draft is added as a new one, and doesn't overwrite whatever is in its
+// place.
 pub live target: Int? = if @session is some(open) { still_there(open) } else { none }
 
 fn still_there(open: Session) -> Int? {
-  phrase = try desk.sheet.phrases.get(try open.index)
+  phrase = try @destination.phrases.get(try open.index)
   if Draft.of(phrase) == open.opened_with { open.index } else { none }
 }
 
 pub fn add_phrase() {
   octave = if desk.sheet.hand.side == :right { 4 } else { 3 }
   near = desk.notes.last()?.pitch else Pitch { letter: :f, octave }
-  @session = Session { index: none, opened_with: Draft { near } }
+  begin(none, Draft { near })
 }
 
-pub fn edit_phrase(index: Int) {
-  @session = Session { index, opened_with: Draft.of(desk.sheet.phrases[index]) }
+pub fn edit_phrase(index: Int) { begin(index, Draft.of(desk.sheet.phrases[index])) }
+
+fn begin(index: Int?, opened_with: Draft) {
+  @session = Session { index, opened_with, sheet: desk.sheet, place: shelf.notebook.open }
+}
+
+// Returns true once the sheet that's open is the phrase's own, or one that the teacher agrees to.
+fn open_destination(verb: Str) -> Bool {
+  if shelf.catch_up() { return false }
+  if @home is some(place) {
+    shelf.open(place)
+    return true
+  }
+
+  asked_about = desk.sheet
+  is_sure = await dialog.confirm(
+    "{verb} this phrase in “{asked_about.label()}”?",
+    detail: "The passage that you began in has been changed or deleted in another tab.",
+    accept: verb,
+    decline: "Keep typing",
+  )
+  is_sure and not shelf.catch_up() and @home is none and desk.sheet == asked_about
 }
 
 // A draft that can't be saved yet stays open.
-pub fn save(typed: Draft) {
-  if shelf.catch_up() { return }
+pub action save(typed: Draft) {
+  skip if running
+
   phrase = typed.phrase() catch _ { return }
+  if not await open_destination("Save") { return }
   index = @target else desk.sheet.phrases.size
   if @target is none { desk.change(it => it.phrases.push(phrase)) } else { revise(index, phrase) }
 
@@ -55,7 +89,10 @@ fn revise(index: Int, typed: Phrase) {
   }
 }
 
-pub fn delete_phrase() {
+pub action delete_phrase() {
+  skip if running
+
+  if not await open_destination("Delete") { return }
   index = @target else return
   desk.change(it => _ = it.phrases.remove(index))
   @session = none

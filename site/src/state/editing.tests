@@ -2,7 +2,6 @@ import json
 import test_tabs { BrowserTab, css, open_tab }
 import ../helpers { choose, type_phrase }
 import ../lesson/notebook { Notebook }
-import ../lesson/sheet { Sheet }
 
 with test_tabs
 
@@ -38,6 +37,11 @@ test "whatever another tab does, the form changes its own passage and no other, 
   }
 
   if meanwhile == "delete another" { delete_passage(other) }
+  if meanwhile == "delete it" and closer == "Delete phrase" {
+    expect not tab.is_visible(closer)
+    return
+  }
+
   before = sheets_in(tab)
   tab.click(closer)
   after = sheets_in(tab)

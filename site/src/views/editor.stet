@@ -2,7 +2,6 @@
 import router
 import widgets/dialog
 import ../lesson/draft { Draft, Field, Problem }
-import ../state/desk
 import ../state/editing
 import ./preview { Preview }
 
@@ -12,7 +11,7 @@ pub view Editor(opened_with: Draft) {
 
   // A half-typed form is always wrong, so nothing is said until it's been submitted.
   live problem: Problem? = if @has_tried { @typed.problem() } else { none }
-  live filled = @typed.with_blanks_filled(desk.sheet.hand.side)
+  live filled = @typed.with_blanks_filled(editing.destination.hand.side)
   live heading = if editing.target is some(index) {
     "Edit phrase {index + 1}"
   } else {
@@ -37,7 +36,7 @@ pub view Editor(opened_with: Draft) {
   >
     <form on.submit={submit()}>
       <h2 id="editor-heading">{@heading}</h2>
-      <Preview typed={@typed} side={desk.sheet.hand.side}/>
+      <Preview typed={@typed} side={editing.destination.hand.side}/>
       <Entry
         field={:notes}
         text={edit @typed.notes}
@@ -64,7 +63,7 @@ pub view Editor(opened_with: Draft) {
           "Fill in the implied fingers"
         </button>
       </p>
-      if (editing.target else desk.sheet.phrases.size) > 0 {
+      if (editing.target else editing.destination.phrases.size) > 0 {
         <label>
           <input type="checkbox" checked={edit @typed.is_connected}/>
           "Connected to the phrase before, with no lift"
@@ -90,7 +89,7 @@ view Entry(field: Field, edit text: Text, problem: Problem?, ...input) {
     <span>
       {@label}
       if field is :fingers(edition) {
-        <span class="muted">" · {desk.sheet.name_of(edition)}"</span>
+        <span class="muted">" · {editing.destination.name_of(edition)}"</span>
       }
     </span>
     <input

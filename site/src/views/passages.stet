@@ -12,11 +12,7 @@ pub view PassagesMenu() {
     view label() { <Icon name={icons.library}/> "Passages" }
     for index, sheet in shelf.notebook.sheets key index {
       <menus.RadioItem checked={index == shelf.notebook.open} on.click={open(index)}>
-        if sheet.pupil.is_blank() {
-          {sheet.heading()}
-        } else {
-          "{sheet.heading()} · {sheet.pupil_name()}"
-        }
+        {sheet.label()}
       </menus.RadioItem>
     }
     <hr/>

@@ -49,6 +49,8 @@ test "a draft doesn't overwrite a different phrase after another tab deletes its
   other.click("Edit phrase 1")
   other.click("Delete phrase")
   tab.click("Save phrase")
+  expect tab.is_visible("Save this phrase in “Minuet in G · Hei Tung”?")
+  tab.click("Save")
   expect fingers_in(other, 1) == "4543234321212312" and fingers_in(other, 2) == "12"
   expect other.is_disabled("Undo")
 }
@@ -62,6 +64,21 @@ test "a draft is saved in its own passage, though another tab has opened a diffe
   expect tab.value("Title") == "Minuet in G" and fingers_in(tab, 1) == "12"
   choose(tab, "Für Elise · Chun Yin")
   expect tab.count(css(".phrase")) == 2
+}
+
+test "a draft whose passage has gone isn't saved after a no, or if yet another has been opened" {
+  (tab, other) = (open_tab("/"), open_tab("/"))
+  tab.click("Add a phrase")
+  type_phrase(tab, "C D", "12", "12")
+  choose(other, "Delete this passage")
+  other.click("Delete")
+  tab.click("Save phrase")
+  expect tab.is_visible("Save this phrase in “Für Elise · Chun Yin”?")
+  answer = each("Keep typing", "Save")
+  if answer == "Save" { choose(other, "B♭ major scale · Hei Tung") }
+  latest = other.stored(:local, "notebook")
+  tab.click(answer)
+  expect tab.stored(:local, "notebook") == latest and tab.value("Notes") == "C D"
 }
 
 // Another tab renames the passage, and this one doesn't hear of it.
