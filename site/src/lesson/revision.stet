@@ -34,6 +34,11 @@ pub fn with_choices_from(before: Phrase, after: Phrase) -> Phrase {
     }
   }
 
+  // Nor does it pin a note that was free, unless the whole phrase was picked from an edition.
+  claim if only_corrects(before.notes, after.notes) and before.picked() is not some(:edition(_)) {
+    every at, earlier in before.notes { earlier.pin != :free or result.notes[at].pin == :free }
+  }
+
   places = origins(before.notes, after.notes)
   usual = connections(before.rhythm)
   notes = List.filled_by(after.notes.size, now => {
