@@ -134,3 +134,22 @@ test "saved text that leaves a note with no finger is refused" {
   tab.reload()
   expect tab.is_visible("Your saved passages couldn’t be read, so these are the examples.")
 }
+
+test "saved text that can't be read is set aside by the next change, and not overwritten" {
+  tab = open_tab("/")
+  tab.store(:local, "notebook", "damaged")
+  tab.reload()
+  pick(tab, 2, "All from A")
+  expect tab.stored(:local, "notebook.unread") == "damaged"
+}
+
+test "with no room to save, the page says so and keeps each change until there is" {
+  tab = open_tab("/")
+  tab.set_storage_full(true)
+  pick(tab, 2, "All from A")
+  expect tab.is_visible("Your changes couldn't be saved on this device.")
+  tab.set_storage_full(false)
+  pick(tab, 1, "All from B")
+  tab.reload()
+  expect tab.texts(css(".phrase button[aria-pressed=true]")) == ["All from B", "All from A"]
+}

@@ -1,0 +1,46 @@
+import ../music/rhythm { Length, Symbol }
+import ../rules/hand { Hand, Preset }
+import ../rules/note { Note }
+import ./examples
+import ./phrase { Phrase }
+
+const saved = `{"sheets":[{"title":"茉莉花","pupil":"Hei Tung","name_of_a":"","name_of_b":"Henle",`
+  + `"hand":{"side":"left","reach":{"spans":[5,6,8,10,3,4,6,3,4,3,3,2,0]}},"phrases":[{"notes":[`
+  + `{"pitch":{"letter":"f","accidental":"sharp","octave":4},"a":1,"b":2,"pin":{"edition":"b"},`
+  + `"is_connected":false},`
+  + `{"pitch":{"letter":"g","accidental":"natural","octave":4},"b":3,"pin":{"own":4},`
+  + `"is_connected":true}],`
+  + `"rhythm":[{"note":{"value":"quaver","is_dotted":true}},"bar",`
+  + `{"note":{"value":"minim","is_dotted":false}},{"rest":{"value":"minim","is_dotted":false}}]}]}],`
+  + `"open":0}`
+
+test "a notebook that was saved by an earlier release is read as it was" {
+  var tune = examples.phrase("F#4/8. | G/2 r", "1-", "23")
+  tune.notes[0].set_pin(:edition(:b))
+  tune.notes[1].set_pin(:own(4))
+  left_hand = Hand { side: :left, reach: Preset.small.reach }
+  expect json.decode_saved<Notebook>(saved).sheets == [
+    Sheet {
+      title: "茉莉花",
+      pupil: "Hei Tung",
+      name_of_b: "Henle",
+      hand: left_hand,
+      phrases: [tune],
+    },
+  ]
+}
+
+test "any passage that's saved can be read again" (
+  title: Text,
+  hand: Hand,
+  first: Note,
+  rest: List<(Note, Length)>,
+) {
+  tune = Phrase {
+    notes: [first] + rest.map(pair => pair.0),
+    rhythm: [Symbol.note(Length {})] + rest.map(pair => Symbol.note(pair.1)),
+  }
+
+  written = Notebook { sheets: [Sheet { title, hand, phrases: [tune] }] }
+  expect json.try_decode<Notebook>(json.encode(written)) == written
+}
