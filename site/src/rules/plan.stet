@@ -139,6 +139,7 @@ fn joins_in(notes: [Note], choices: [Choice], marked: [Blockage]) -> List<Join> 
         or edition_of(notes[at - 1], choices[at - 1]) is not none
         or is_clear_of(marked, notes, choices, at - 1))
 
+    // A marked step spoils any join until the hand lifts, or a note belongs to an edition again.
     if at > 0 {
       is_clear = not notes[at].is_connected or (is_clear and not is_marked(marked, at - 1))
     }

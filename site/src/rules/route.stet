@@ -15,6 +15,9 @@ fn Cost.plus(self, link: Link) -> Cost {
 data Route { tracks: List<Edition>, cost: Cost = Cost {} }
 
 pub fn is_marked(blockages: [Blockage], step: Int) -> Bool {
+  // A step is marked if both of its notes are in one run.
+  claim result == (any run in blockages { run.first <= step and step + 1 <= run.last })
+
   blockages.any(blockage => blockage.has_step(step))
 }
 

@@ -16,8 +16,7 @@ pub data Session { index: Int?, opened_with: Draft, sheet: Sheet, place: Int }
 
 pub var session: Session? = none
 
-// Another tab may have opened a different sheet. This is none if it has changed or deleted this
-// one.
+// Where the phrase's own sheet is now. This is none if another tab has changed or deleted it.
 live home: Int? = if @session is some(open) {
   shelf.notebook.place_of(open.sheet, open.place)
 } else {
