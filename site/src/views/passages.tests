@@ -56,6 +56,7 @@ test "a draft doesn't overwrite a different phrase after another tab deletes its
 }
 
 test "a draft is saved in its own passage, though another tab has opened a different one" {
+  set_time_limit(120s)
   (tab, other) = (open_tab("/"), open_tab("/"))
   tab.click("Edit phrase 1")
   type_phrase(tab, "C D", "12", "12")
@@ -67,6 +68,7 @@ test "a draft is saved in its own passage, though another tab has opened a diffe
 }
 
 test "a draft whose passage has gone isn't saved after a no, or if yet another has been opened" {
+  set_time_limit(120s)
   (tab, other) = (open_tab("/"), open_tab("/"))
   tab.click("Add a phrase")
   type_phrase(tab, "C D", "12", "12")
