@@ -34,3 +34,43 @@ pub fn open_on(notes: Str, a: Str, b: Str) -> BrowserTab {
   tab.click("Save phrase")
   tab
 }
+
+// These select each line of music, in order.
+pub fn printed_lines(tab: BrowserTab) -> List<Text> { each_of(tab, ".paper .line") }
+
+fn screen_lines(tab: BrowserTab) -> List<Text> {
+  phrases = List.filled_by(tab.count(css("section.phrase")), i => "#phrase-{i + 1}")
+  phrases.flat_map(phrase => each_of(tab, "{phrase} .system"))
+}
+
+fn each_of(tab: BrowserTab, selector: Str) -> List<Text> {
+  List.filled_by(tab.count(css(selector)), i => "{selector}:nth-of-type({i + 1})")
+}
+
+// Each slur's first and last notes, counted from 1. One that's split between lines is listed once.
+pub fn printed_slurs(tab: BrowserTab) -> List<(Int, Int)> { slurs_on(tab, printed_lines(tab)) }
+pub fn screen_slurs(tab: BrowserTab) -> List<(Int, Int)> { slurs_on(tab, screen_lines(tab)) }
+
+fn slurs_on(tab: BrowserTab, lines: [Text]) -> List<(Int, Int)> {
+  var slurs = List<(Int, Int)>(), before = 0, unfinished: Int? = none
+  for line in lines {
+    heads = attributes(tab, "{line} .head", "cx")
+    for path in attributes(tab, "{line} .slur", "d") {
+      // The path is "Mleft yC… … … … right yC…". An end that's at no note is at the line's edge.
+      words = path.replace("M", "").words().list()
+      (left, right) = (heads.find(words[0]), heads.find(words[5]))
+      if (left is none) != (unfinished is not none) { panic("a slur has a loose end in {line}") }
+      first = unfinished.take() else (before + (left else 0) + 1)
+      if right is some(last) { slurs.push((first, before + last + 1)) } else { unfinished = first }
+    }
+
+    before += heads.size
+  }
+
+  if unfinished is not none { panic("a slur runs off the last line") }
+  slurs
+}
+
+fn attributes(tab: BrowserTab, selector: Str, name: Str) -> List<Text> {
+  each_of(tab, selector).filter_map(element => tab.attribute(css(element), name))
+}

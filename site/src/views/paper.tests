@@ -1,5 +1,5 @@
 import test_tabs { css, open_tab }
-import ../helpers { pick, select_note, text_of, type_phrase }
+import ../helpers { open_on, pick, printed_slurs, screen_slurs, select_note, text_of, type_phrase }
 
 with test_tabs
 
@@ -49,4 +49,19 @@ test "a fingering that's out of reach is printed only after a question, and with
   expect text_of(tab, ".warning-line")
     == "Lift the hand before note 9, E5. 1 to 3 would span 5 keys. The reach is 3½ keys."
   expect tab.count(css(".paper .line .beyond")) == 1
+}
+
+test "the printed slur stops where the sheet says to lift, and the screen's runs on" {
+  tab = open_on("C4 D E F G", "12123", "12123")
+  select_note(tab, 3)
+  tab.click("Own finger 3")
+  expect screen_slurs(tab) == [(1, 5)]
+  tab.set_printing(true)
+  expect text_of(tab, ".warning-line b") == "Lift the hand before note 4, F4."
+  expect printed_slurs(tab) == [(1, 3), (4, 5)]
+}
+
+test "a note that's left alone by a step out of reach is printed with no slur" {
+  tab = open_on("C4 D E", "453", "423")
+  expect screen_slurs(tab) == [(1, 3)] and printed_slurs(tab) == [(1, 2)]
 }
