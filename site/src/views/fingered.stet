@@ -1,5 +1,6 @@
 // A line of music with the combined fingering above it, for the screen and for paper.
 import ../drawing/engraving { Staff }
+import ../drawing/slurs { Slur }
 import ../rules/compare { mark_for }
 import ../rules/note { Choice, Note }
 import ../state/desk
@@ -19,12 +20,12 @@ pub fn tone_of(note: Note, choice: Choice) -> Literal {
 }
 
 // `first` is the place in the passage of the staff's first note.
-pub view FingeredStaff(staff: Staff, first: Int) {
+pub view FingeredStaff(staff: Staff, first: Int, slurs: List<Slur>) {
   live top = staff.top()
 
   <StaffDrawing staff={staff}/>
-  for i, (left, right) in slurs(staff, desk.notes, first) key i {
-    <Slur left={left} right={right} y={@top + 2.0}/>
+  for i, (left, right) in spans_of(slurs, staff, first) key i {
+    <SlurSign left={left} right={right} y={@top + 2.0}/>
   }
   for i, head in staff.heads key i {
     note = desk.notes.get(first + i) else continue
@@ -40,7 +41,7 @@ pub view FingeredStaff(staff: Staff, first: Int) {
   }
 }
 
-view Slur(left: F64, right: F64, y: F64) {
+view SlurSign(left: F64, right: F64, y: F64) {
   bend = min((right - left) / 3.0, 60.0)
   (near, far) = (left + bend, right - bend)
 
@@ -50,19 +51,12 @@ view Slur(left: F64, right: F64, y: F64) {
   />
 }
 
-// A slur covers each run of connected notes, and goes off the edge if that's on two lines.
-fn slurs(staff: Staff, notes: [Note], first: Int) -> List<(F64, F64)> {
-  var spans = List<(F64, F64)>()
-  for i in 0..=staff.heads.size {
-    if first + i == 0 or notes.get(first + i)?.is_connected != true { continue }
-    left = staff.heads.get(i - 1)?.x else engraving.clef_width
-    right = staff.heads.get(i)?.x else staff.width
-    if spans.last() is some((_, end)) and end >= left {
-      spans[spans.size - 1].1 = right
-    } else {
-      spans.push((left, right))
-    }
-  }
-
-  spans
+// The left and right of each slur on this line. One that's on other lines too goes off the edge.
+fn spans_of(slurs: [Slur], staff: Staff, first: Int) -> List<(F64, F64)> {
+  here = slurs.filter(slur => slur.last >= first and slur.first < first + staff.heads.size)
+  here.map(slur => {
+    left = staff.heads.get(slur.first - first)?.x else engraving.clef_width
+    right = staff.heads.get(slur.last - first)?.x else staff.width
+    (left, right)
+  })
 }

@@ -1,6 +1,7 @@
 // The sheet that the pupil takes home. It's all that's printed, and reads in black and white.
 import ../drawing/engraving { Staff, clef_width, engrave }
 import ../drawing/lines { break_lines }
+import ../drawing/printout { Printout }
 import ../lesson/wording { describe_move }
 import ../rules/compare { Mark }
 import ../rules/tracks { Edition }
@@ -11,6 +12,8 @@ import ./marks { MarkIcon }
 const width = 680.0
 const least_spacing = 30.0
 const widest_spacing = 52.0
+
+live printout = Printout(desk.sheet.hand, desk.notes, desk.combined.choices)
 
 pub view Paper() {
   live pitches = desk.notes.map(note => note.pitch)
@@ -46,7 +49,7 @@ view PaperLine(staff: Staff, first: Int) {
   (top, bottom) = (staff.top() - headroom, staff.bottom())
 
   <svg class="line" viewBox="-1 {top} {width + 2.0} {bottom - top + 16.0}">
-    <FingeredStaff staff={staff} first={first}/>
+    <FingeredStaff staff={staff} first={first} slurs={@printout.slurs}/>
     for i, head in staff.heads key i {
       <text class="source" x={head.x} y={bottom + 11.0}>{source_of(first + i)}</text>
     }
@@ -60,11 +63,10 @@ fn source_of(at: Int) -> Str {
 }
 
 view Warnings() {
-  for at, note in desk.notes key at {
-    if desk.move_to(at).is_playable { continue }
+  for at in @printout.breaks {
     <p class="warning-line">
       <MarkIcon mark={:beyond}/>
-      <b>"Lift the hand before note {at + 1}, {note.pitch.name()}. "</b>
+      <b>"Lift the hand before note {at + 1}, {desk.notes[at].pitch.name()}. "</b>
       {describe_move(desk.sheet.hand, desk.touch_at(at - 1), desk.touch_at(at))}
     </p>
   }

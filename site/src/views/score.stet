@@ -2,6 +2,7 @@
 import icons { Icon }
 import ../drawing/engraving { Staff, clef_width, engrave }
 import ../drawing/lines { break_lines }
+import ../drawing/slurs { slurs_over }
 import ../lesson/phrase { Phrase, Pick }
 import ../rules/note { Note }
 import ../rules/tracks { Edition }
@@ -15,6 +16,8 @@ import ./tracks_map { TracksMap }
 
 const least_spacing = 40.0
 const widest_spacing = 64.0
+
+live slurs = slurs_over(desk.notes)
 
 pub view Score() {
   for index, phrase in desk.sheet.phrases key index { <PhraseCard index={index} phrase={phrase}/> }
@@ -109,7 +112,7 @@ view System(staff: Staff, first: Int, notes: List<Note>) {
         {notes[i].pitch.name()}
       </text>
     }
-    <FingeredStaff staff={staff} first={first}/>
+    <FingeredStaff staff={staff} first={first} slurs={@slurs}/>
     <TracksMap staff={staff} first={first} y={@tracks_top}/>
   </svg>
 }
