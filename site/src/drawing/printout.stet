@@ -33,5 +33,5 @@ pub fn Printout.new(hand: Hand, notes: [Note], choices: [Choice]) -> Printout {
     if not move.is_playable { breaks.push(at) }
   }
 
-  Printout { slurs: slurs_over(notes), breaks }
+  Printout { slurs: slurs_over(notes, breaks: breaks), breaks }
 }
