@@ -1,5 +1,13 @@
 // What the page tests share.
-import test_tabs { BrowserTab, css, open_tab }
+import json
+import random
+import test_tabs { BrowserTab, css, open_blank_tab, open_tab }
+import ./lesson/notebook { Notebook }
+import ./lesson/phrase { Phrase }
+import ./lesson/sheet { Sheet }
+import ./music/rhythm { Length, Symbol, Value }
+import ./rules/hand { Finger }
+import ./rules/model { passages }
 
 // A phrase's combined fingers, as one string of digits.
 pub fn fingers_in(tab: BrowserTab, phrase: Int) -> Text {
@@ -33,6 +41,34 @@ pub fn open_on(notes: Str, a: Str, b: Str) -> BrowserTab {
   type_phrase(tab, notes, a, b)
   tab.click("Save phrase")
   tab
+}
+
+// A tab on a passage of several lines, with bars and rests, and some silences longer than a line.
+pub fn open_drawn(seed: u64) -> (BrowserTab, Sheet) {
+  var dice = random.new(seed), phrases = List<Phrase>()
+  drawn = passages(seed)
+  for (_, notes) in drawn[..5] {
+    var rhythm = List<Symbol>()
+    for _ in notes {
+      rests = if dice.below(60) == 0 { 30 } else { dice.below(5) / 4 }
+      rhythm.grow_by(rests, :rest(Length {}))
+      rhythm.push(:note(Length { value: Value.all[dice.below(5)] }))
+      if dice.below(4) == 0 { rhythm.push(:bar) }
+    }
+
+    phrases.push(Phrase { notes, rhythm })
+  }
+
+  passage = Sheet { hand: drawn[0].0, phrases }
+  tab = open_blank_tab()
+  tab.store(:local, "notebook", json.encode(Notebook { sheets: [passage] }))
+  tab.visit("/")
+  (tab, passage)
+}
+
+// The combined fingers that the screen shows for the whole passage.
+pub fn all_fingers(tab: BrowserTab) -> List<Finger> {
+  tab.texts(css(".phrase .finger")).filter_map(text => Finger.of(try text.to_int()))
 }
 
 // These select each line of music, in order.

@@ -20,6 +20,11 @@ spec fn is_slurred(notes: [Note], breaks: [Int], slur: Slur) -> Bool {
 pub fn slurs_over(notes: [Note], breaks: [Int] = []) -> List<Slur> {
   claim every slur: Slur { result.has(slur) == is_slurred(notes, breaks, slur) }
 
+  // None can be read as a tie, since somewhere under each the melody moves to another key.
+  claim every slur in result {
+    any at in slur.first..slur.last { notes[at].pitch.key() != notes[at + 1].pitch.key() }
+  }
+
   var slurs = List<Slur>(), first = 0
   for last in 0..notes.size {
     invariant 0 <= first <= last and lifts_before(notes, breaks, first)

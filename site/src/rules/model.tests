@@ -28,6 +28,20 @@ pub fn reaches(hand: Hand, from: Pitch, first: Int, to: Pitch, second: Int) -> B
   rise.abs() <= hand.reach.span(pair)
 }
 
+// The first and last notes of each slur, counted from 1. The sheet's stop at a step out of reach.
+pub fn slurs_in(hand: Hand, notes: [Note], fingers: [Finger], is_printed: Bool) -> List<(Int, Int)> {
+  var runs = List<List<Int>>()
+  for at, note in notes {
+    is_joined = at > 0
+      and note.is_connected
+      and (not is_printed or reaches(hand, notes[at - 1].pitch, fingers[at - 1], note.pitch, fingers[at]))
+    if is_joined { runs[runs.size - 1].push(at) } else { runs.push([at]) }
+  }
+
+  moving = runs.filter(run => Set.of(run.map(at => place_of(notes[at].pitch))).size > 1)
+  moving.map(run => (run[0] + 1, run[run.size - 1] + 1))
+}
+
 fn fingers_for(note: Note) -> List<Finger> {
   offered: List<Finger?> = match note.pin {
     :free => [note.a, note.b]

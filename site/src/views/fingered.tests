@@ -1,5 +1,9 @@
 import test_tabs { css, open_tab }
-import ../helpers { open_on, printed_lines, printed_slurs, screen_slurs, select_note, text_of }
+import ../helpers {
+  all_fingers, open_drawn, open_on, printed_lines, printed_slurs, screen_slurs, select_note,
+  text_of,
+}
+import ../rules/model { slurs_in }
 
 with test_tabs
 
@@ -27,4 +31,12 @@ test "a slur that's split between lines is judged as a whole" {
 test "what a break leaves of a slur isn't printed if it's all on one key" {
   tab = open_on("C4 C D E", "1112", "1112")
   expect screen_slurs(tab) == [(1, 4)] and printed_slurs(tab) == [(3, 4)]
+}
+
+test "the screen and the sheet draw the slurs of a plain model, however the lines fall" {
+  set_time_limit(120s)
+  (tab, passage) = open_drawn(u64(each(1..=12)))
+  (hand, notes, fingers) = (passage.hand, passage.notes(), all_fingers(tab))
+  expect screen_slurs(tab) == slurs_in(hand, notes, fingers, false)
+  expect printed_slurs(tab) == slurs_in(hand, notes, fingers, true)
 }
