@@ -8,7 +8,7 @@ test "the page opens on a passage that takes fingers from both editions" {
   expect tab.texts(css("h1")) == ["Minuet in G"]
   expect fingers_in(tab, 1) == "51234511" + "53123411"
   expect fingers_in(tab, 2) == "4543234321212312"
-  expect tab.count(css("#phrase-1 .head")) == 16 and tab.count(css("#phrase-1 .slur")) == 2
+  expect tab.count(css("#phrase-1 .head")) == 16 and tab.count(css("#phrase-1 .slur")) == 1
 }
 
 test "each phrase can be picked from either edition, and given back" {

@@ -29,12 +29,18 @@ pub fn reaches(hand: Hand, from: Pitch, first: Int, to: Pitch, second: Int) -> B
 }
 
 // The first and last notes of each slur, counted from 1. The sheet's stop at a step out of reach.
-pub fn slurs_in(hand: Hand, notes: [Note], fingers: [Finger], is_printed: Bool) -> List<(Int, Int)> {
+pub fn slurs_in(
+  hand: Hand,
+  notes: [Note],
+  fingers: [Finger],
+  is_printed: Bool,
+) -> List<(Int, Int)> {
   var runs = List<List<Int>>()
   for at, note in notes {
     is_joined = at > 0
       and note.is_connected
-      and (not is_printed or reaches(hand, notes[at - 1].pitch, fingers[at - 1], note.pitch, fingers[at]))
+      and (not is_printed
+        or reaches(hand, notes[at - 1].pitch, fingers[at - 1], note.pitch, fingers[at]))
     if is_joined { runs[runs.size - 1].push(at) } else { runs.push([at]) }
   }
 

@@ -1,5 +1,5 @@
 import test_tabs { BrowserTab, css, open_tab, wait }
-import ../helpers { pick, select_note, text_of }
+import ../helpers { pick, screen_slurs, select_note, text_of }
 
 with test_tabs
 
@@ -40,7 +40,7 @@ test "a lift breaks the slur at that note alone" {
   select_note(tab, 9)
   tab.click("Lift the hand before this note")
   expect text_of(tab, ".commentary") == "The hand lands on finger 5."
-  expect tab.count(css("#phrase-1 .slur")) == 3
+  expect screen_slurs(tab) == [(1, 8), (9, 14), (17, 32)]
   tab.click("Previous note")
   expect not tab.is_checked("Lift the hand before this note")
 }
