@@ -65,3 +65,11 @@ test "a note that's left alone by a step out of reach is printed with no slur" {
   tab = open_on("C4 D E", "453", "423")
   expect screen_slurs(tab) == [(1, 3)] and printed_slurs(tab) == [(1, 2)]
 }
+
+test "the Minuet is printed with no letters under its notes, and a key to its colours" {
+  tab = open_tab("/")
+  tab.set_printing(true)
+  expect tab.texts(css(".paper .line text")).join("") == "♯5123451153123411" + "♯4543234321212312"
+  expect text_of(tab, ".paper footer .from-a") == "Blue book"
+  expect text_of(tab, ".paper footer .from-b") == "Orange book"
+}
