@@ -1,5 +1,7 @@
 import test_tabs { css, open_tab }
-import ../helpers { open_on, pick, printed_slurs, screen_slurs, select_note, text_of, type_phrase }
+import ../helpers {
+  open_drawn, open_on, pick, printed_slurs, screen_slurs, select_note, text_of, type_phrase,
+}
 
 with test_tabs
 
@@ -72,4 +74,26 @@ test "the Minuet is printed with no letters under its notes, and a key to its co
   expect tab.texts(css(".paper .line text")).join("") == "♯5123451153123411" + "♯4543234321212312"
   expect text_of(tab, ".paper footer .from-a") == "Blue book"
   expect text_of(tab, ".paper footer .from-b") == "Orange book"
+}
+
+test "a printed line has only fingers and accidentals, and the key explains each finger's colour" {
+  set_time_limit(120s)
+  (tab, passage) = open_drawn(u64(each(1..=3)))
+  tab.set_printing(true)
+  for text in tab.texts(css(".paper .line text")) {
+    expect text is "1" | "2" | "3" | "4" | "5" | "♯" | "♭" | "♮"
+  }
+
+  var explained = 0
+  for (tone, meaning) in [
+    ("from-a", "Edition A"),
+    ("from-b", "Edition B"),
+    ("from-both", "Both editions"),
+    ("from-own", "Teacher’s own"),
+  ] {
+    expect text_of(tab, ".paper footer .{tone}") == meaning
+    explained += tab.count(css(".paper .finger.{tone}"))
+  }
+
+  expect explained == passage.notes().size
 }
