@@ -107,6 +107,6 @@ fn slurs_on(tab: BrowserTab, lines: [Text]) -> List<(Int, Int)> {
   slurs
 }
 
-fn attributes(tab: BrowserTab, selector: Str, name: Str) -> List<Text> {
+pub fn attributes(tab: BrowserTab, selector: Str, name: Str) -> List<Text> {
   each_of(tab, selector).filter_map(element => tab.attribute(css(element), name))
 }

@@ -1,10 +1,9 @@
-// The sheet that the pupil takes home. It's all that's printed, and reads in black and white.
+// The sheet that the pupil takes home. It's all that's printed.
 import ../drawing/engraving { Staff, clef_width, engrave }
 import ../drawing/lines { break_lines }
 import ../drawing/printout { Printout }
 import ../lesson/wording { describe_move }
 import ../rules/compare { Mark }
-import ../rules/tracks { Edition }
 import ../state/desk
 import ./fingered { FingeredStaff, headroom }
 import ./marks { MarkIcon }
@@ -12,6 +11,9 @@ import ./marks { MarkIcon }
 const width = 680.0
 const least_spacing = 30.0
 const widest_spacing = 52.0
+
+// The treble clef's tail hangs this far below the rest of a line.
+const room_for_clef = 8.0
 
 live printout = Printout(desk.sheet.hand, desk.notes, desk.combined.choices)
 
@@ -36,30 +38,30 @@ pub view Paper() {
         for mark in Mark.all { <span><MarkIcon mark={mark}/>{mark.label}</span> }
       </p>
       <p>
-        for edition in Edition.all {
-          <span><b>{edition.letter}</b> " {desk.sheet.name_of(edition)}"</span>
-        }
-        <span><b>"T"</b> " Teacher’s own"</span>
+        "Finger colours:"
+        <ColourKey tone="from-a" meaning={desk.sheet.name_of(:a)}/>
+        <ColourKey tone="from-b" meaning={desk.sheet.name_of(:b)}/>
+        <ColourKey tone="from-both" meaning="Both editions"/>
+        <ColourKey tone="from-own" meaning="Teacher’s own"/>
       </p>
     </footer>
   </article>
 }
 
 view PaperLine(staff: Staff, first: Int) {
-  (top, bottom) = (staff.top() - headroom, staff.bottom())
+  (top, bottom) = (staff.top() - headroom, staff.bottom() + room_for_clef)
 
-  <svg class="line" viewBox="-1 {top} {width + 2.0} {bottom - top + 16.0}">
+  <svg class="line" viewBox="-1 {top} {width + 2.0} {bottom - top}">
     <FingeredStaff staff={staff} first={first} slurs={@printout.slurs}/>
-    for i, head in staff.heads key i {
-      <text class="source" x={head.x} y={bottom + 11.0}>{source_of(first + i)}</text>
-    }
   </svg>
 }
 
-fn source_of(at: Int) -> Str {
-  note = desk.notes.get(at) else return ""
-  :edition(edition) = desk.combined.choices[at].source else return "T"
-  if note.is_shared() { "AB" } else { edition.letter }
+// A dot in one of the fingers' colours, and what that stands for.
+view ColourKey(tone: Literal, meaning: Str) {
+  <span class="colour-key {tone}">
+    <svg viewBox="-1 -1 2 2" aria-hidden="true"><circle r="1"/></svg>
+    {meaning}
+  </span>
 }
 
 view Warnings() {

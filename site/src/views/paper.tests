@@ -1,9 +1,16 @@
-import test_tabs { css, open_tab }
+import test_tabs { BrowserTab, css, open_tab }
 import ../helpers {
-  open_drawn, open_on, pick, printed_slurs, screen_slurs, select_note, text_of, type_phrase,
+  attributes, open_drawn, open_on, pick, printed_lines, printed_slurs, screen_slurs, select_note,
+  text_of, type_phrase,
 }
 
 with test_tabs
+
+// The colour of each printed finger, by where it says that the finger came from.
+fn tones_in(tab: BrowserTab) -> List<Text> {
+  classes = printed_lines(tab).flat_map(line => attributes(tab, "{line} .finger", "class"))
+  classes.filter_map(names => Text(try (try names.cut_text("from-").1).words().list().first()))
+}
 
 test "the printout has one finger for each note, and says where each came from" {
   tab = open_tab("/")
@@ -14,9 +21,9 @@ test "the printout has one finger for each note, and says where each came from" 
   tab.set_printing(true)
   expect tab.is_visible("Right hand, fingered for Hei Tung") and not tab.is_visible(css(".app"))
   expect tab.texts(css(".paper .finger")).join("") == "5123452153123411" + "3432145432123423"
-  expect tab.texts(css(".source"))[..17].join(" ") == "A AB AB AB A A T AB B B B B B B AB AB A"
+  expect tones_in(tab)[..17].join(" ") == "a both both both a a own both b b b b b b both both a"
   expect tab.count(css(".warning-line")) == 0
-  expect tab.is_visible("A Blue book") and tab.is_visible("B Orange book")
+  expect tab.is_visible("Blue book") and tab.is_visible("Orange book")
 }
 
 test "the printout names the hand, and has each note on its line with its finger above it" {
