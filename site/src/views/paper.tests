@@ -56,7 +56,7 @@ test "a fingering that's out of reach is printed only after a question, and with
   tab.click("Print anyway")
   tab.set_printing(true)
   expect text_of(tab, ".warning-line")
-    == "Lift the hand before note 9, E5. 1 to 3 would span 5 keys. The reach is 3½ keys."
+    == "Lift the hand before note 9 of line 1, E5. 1 to 3 would span 5 keys. The reach is 3½ keys."
   expect tab.count(css(".paper .line .beyond")) == 1
 }
 
@@ -66,7 +66,7 @@ test "the printed slur stops where the sheet says to lift, and the screen's runs
   tab.click("Own finger 3")
   expect screen_slurs(tab) == [(1, 5)]
   tab.set_printing(true)
-  expect text_of(tab, ".warning-line b") == "Lift the hand before note 4, F4."
+  expect text_of(tab, ".warning-line b") == "Lift the hand before note 4 of line 1, F4."
   expect printed_slurs(tab) == [(1, 3), (4, 5)]
 }
 
@@ -103,4 +103,14 @@ test "a printed line has only fingers and accidentals, and the key explains each
   }
 
   expect explained == passage.notes().size
+}
+
+test "a warning gives the note's line and its place there, while the screen keeps its number" {
+  tab = open_tab("/")
+  select_note(tab, 17)
+  tab.click("Own finger 5")
+  expect tab.is_visible("At note 18, D5")
+  tab.set_printing(true)
+  expect text_of(tab, ".warning-line b") == "Lift the hand before note 2 of line 2, D5."
+  expect printed_slurs(tab) == [(1, 14), (18, 32)]
 }
