@@ -1,8 +1,9 @@
 import test_tabs { BrowserTab, css, open_tab }
 import ../helpers {
-  attributes, open_drawn, open_on, pick, printed_lines, printed_slurs, screen_slurs, select_note,
-  text_of, type_phrase,
+  all_fingers, attributes, open_drawn, open_on, pick, printed_lines, printed_slurs, screen_slurs,
+  select_note, text_of, type_phrase,
 }
+import ../rules/model { reaches }
 
 with test_tabs
 
@@ -113,4 +114,27 @@ test "a warning gives the note's line and its place there, while the screen keep
   tab.set_printing(true)
   expect text_of(tab, ".warning-line b") == "Lift the hand before note 2 of line 2, D5."
   expect printed_slurs(tab) == [(1, 14), (18, 32)]
+}
+
+test "counting the printed lines and notes leads from each warning to its step out of reach" {
+  set_time_limit(120s)
+  (tab, passage) = open_drawn(u64(each(1..=6)))
+  (notes, fingers) = (passage.notes(), all_fingers(tab))
+  tab.set_printing(true)
+  var expected = List<Text>(), at = 0
+  for i, line in printed_lines(tab) {
+    for place in 1..=tab.count(css("{line} .head")) {
+      pitch = notes[at].pitch
+      is_break = at > 0
+        and notes[at].is_connected
+        and not reaches(passage.hand, notes[at - 1].pitch, fingers[at - 1], pitch, fingers[at])
+      if is_break {
+        expected.push("Lift the hand before note {place} of line {i + 1}, {pitch.name()}.")
+      }
+
+      at += 1
+    }
+  }
+
+  expect not expected.is_empty() and tab.texts(css(".warning-line b")) == expected
 }
