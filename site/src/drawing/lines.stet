@@ -39,6 +39,13 @@ fn count_that_fit(rhythm: [Symbol], room: F64) -> Int {
   rhythm.size
 }
 
+// Which line a note is on, and which of that line's notes it is. Both are counted from 0.
+pub fn locate(lines: [Line], note: Int) -> (Int, Int) {
+  // A line of rests has the same `first` as the next, so it's the last match that has the note.
+  index = lines.find_last_where(line => line.first <= note) else panic("a melody starts at note 0")
+  (index, note - lines[index].first)
+}
+
 test "no symbol is lost, and each line knows its first note" (rhythm: List<Symbol>, room: u8) {
   var seen = List<Symbol>()
   for line in break_lines(rhythm, F64(room % 8)) {
@@ -47,6 +54,17 @@ test "no symbol is lost, and each line knows its first note" (rhythm: List<Symbo
   }
 
   expect seen == rhythm
+}
+
+test "each note is found on its line, with rests not counted" (rhythm: List<Symbol>, room: u8) {
+  lines = break_lines(rhythm, F64(room % 8))
+  var note = 0
+  for index, line in lines {
+    for place in 0..count_notes(line.rhythm) {
+      expect locate(lines, note) == (index, place)
+      note += 1
+    }
+  }
 }
 
 test "a line ends at the last bar line that fits" {

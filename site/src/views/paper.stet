@@ -1,6 +1,6 @@
 // The sheet that the pupil takes home. It's all that's printed.
 import ../drawing/engraving { Staff, clef_width, engrave }
-import ../drawing/lines { break_lines }
+import ../drawing/lines { break_lines, locate }
 import ../drawing/printout { Printout }
 import ../lesson/wording { describe_move }
 import ../rules/compare { Mark }
@@ -15,6 +15,7 @@ const widest_spacing = 52.0
 // The treble clef's tail hangs this far below the rest of a line.
 const room_for_clef = 8.0
 
+live lines = break_lines(desk.sheet.rhythm(), (width - clef_width) / least_spacing)
 live printout = Printout(desk.sheet.hand, desk.notes, desk.combined.choices)
 
 pub view Paper() {
@@ -26,7 +27,7 @@ pub view Paper() {
       if desk.sheet.hand.side == :right { "Right hand" } else { "Left hand" }
       if not desk.sheet.pupil.is_blank() { ", fingered for {desk.sheet.pupil_name()}" }
     </p>
-    for i, line in break_lines(desk.sheet.rhythm(), (width - clef_width) / least_spacing) key i {
+    for i, line in @lines key i {
       <PaperLine
         staff={engrave(line, @pitches, desk.sheet.hand.side, width, widest_spacing)}
         first={line.first}
@@ -66,9 +67,11 @@ view ColourKey(tone: Literal, meaning: Str) {
 
 view Warnings() {
   for at in @printout.breaks {
+    (line, place) = locate(@lines, at)
+    name = desk.notes[at].pitch.name()
     <p class="warning-line">
       <MarkIcon mark={:beyond}/>
-      <b>"Lift the hand before note {at + 1}, {desk.notes[at].pitch.name()}. "</b>
+      <b>"Lift the hand before note {place + 1} of line {line + 1}, {name}. "</b>
       {describe_move(desk.sheet.hand, desk.touch_at(at - 1), desk.touch_at(at))}
     </p>
   }

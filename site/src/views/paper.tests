@@ -1,7 +1,7 @@
 import test_tabs { BrowserTab, css, open_tab }
 import ../helpers {
-  all_fingers, attributes, open_drawn, open_on, pick, printed_lines, printed_slurs, screen_slurs,
-  select_note, text_of, type_phrase,
+  all_fingers, attributes, choose, open_drawn, open_on, pick, printed_lines, printed_slurs,
+  screen_slurs, select_note, text_of, type_phrase,
 }
 import ../rules/model { reaches }
 
@@ -137,4 +137,13 @@ test "counting the printed lines and notes leads from each warning to its step o
   }
 
   expect not expected.is_empty() and tab.texts(css(".warning-line b")) == expected
+}
+
+test "a warning goes when a shorter passage is opened" {
+  tab = open_tab("/")
+  select_note(tab, 17)
+  tab.click("Own finger 5")
+  expect tab.count(css(".warning-line")) == 1
+  choose(tab, "New passage")
+  expect tab.count(css(".warning-line")) == 0 and tab.count(css(".paper footer")) == 1
 }
