@@ -1,5 +1,5 @@
 import test_tabs { BrowserTab, css, open_tab }
-import ../helpers { fingers_in, open_on, pick, select_note, text_of }
+import ../helpers { choose, fingers_in, open_on, pick, select_note, text_of }
 
 with test_tabs
 
@@ -90,4 +90,36 @@ test "no join is suggested by way of a finger that's out of reach" {
   select_note(tab, 3)
   tab.click("Lift the hand before this note")
   expect text_of(tab, ".joins li") == "A → B Note 3, B4, as the hand lifts"
+}
+
+test "a pin is still blamed where unpinning can't help, and the page says that it can't" {
+  (pin, marked) = each(("Note 2: A’s finger 5", [2, 3]), ("Note 2: B’s finger 2", [1, 2]))
+  tab = open_on("C4 D E", "453", "423")
+  expect text_of(tab, ".cause")
+    == "Neither edition gets from note 1 to note 3, and nor does a mix of them."
+  expect text_of(tab, ".hopeless") == ""
+  tab.click(pin)
+  expect marked_notes(tab) == marked
+  expect text_of(tab, ".cause")
+    == "Your pin on note 2 leaves no playable way from note {marked[0]} to note {marked[1]}."
+  expect text_of(tab, ".hopeless")
+    == "Unpinning won’t be enough: notes 1 to 3 can’t be played whichever pins you free."
+}
+
+test "nothing is added if freeing one pin is enough, so long as her own finger stays" {
+  tab = open_on("C4 D E", "453", "423")
+  tab.click("Note 2: A’s finger 5")
+  select_note(tab, 1)
+  tab.click("Own finger 1")
+  expect text_of(tab, ".cause").starts_with("Your pin on note 2 ")
+  expect text_of(tab, ".hopeless") == ""
+  tab.click("Unpin note 2")
+  expect fingers_in(tab, 1) == "123" and marked_notes(tab) == []
+}
+
+test "nothing is added to the blame of the two pins in Für Elise" {
+  tab = open_tab("/")
+  choose(tab, "Für Elise · Chun Yin")
+  expect text_of(tab, ".cause") == "Your pins on notes 4 and 5 leave no playable join between them."
+  expect text_of(tab, ".hopeless") == ""
 }
