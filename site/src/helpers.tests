@@ -60,10 +60,15 @@ pub fn open_drawn(seed: u64) -> (BrowserTab, Sheet) {
   }
 
   passage = Sheet { hand: drawn[0].0, phrases }
+  (open_saved(passage), passage)
+}
+
+// A tab in a browser that has just this passage.
+pub fn open_saved(passage: Sheet) -> BrowserTab {
   tab = open_blank_tab()
   tab.store(:local, "notebook", json.encode(Notebook { sheets: [passage] }))
   tab.visit("/")
-  (tab, passage)
+  tab
 }
 
 // The combined fingers that the screen shows for the whole passage.

@@ -1,6 +1,6 @@
 import ../lesson/examples
 import ./hand { Preset }
-import ./model { fewest_breaks, passages }
+import ./model { passages, plays_with_freed }
 import ./note { Pin }
 
 const child = Hand { side: :right, reach: Preset.medium.reach }
@@ -22,15 +22,6 @@ test "a pin is blamed for spoiling a run that the teacher's own finger had made 
 
 test "two pins are both to blame if each would block the run by itself" {
   expect blamed_in("C4 G4", "1 5", "2 5", :own(4), :own(2)) == [0, 1]
-}
-
-// Each bit of `freed` stands for a note of the run.
-fn plays_with_freed(hand: Hand, run: [Note], freed: Int) -> Bool {
-  tried = List.filled_by(run.size, at => {
-    if (freed >> at) & 1 == 1 { Note { ..run[at], pin: :free } } else { run[at] }
-  })
-
-  fewest_breaks(hand, tried) == 0
 }
 
 test "a pin is blamed just if freeing it helps, with some set of the others freed" (seed: u64) {

@@ -83,6 +83,36 @@ pub fn fewest_breaks(hand: Hand, notes: [Note]) -> Int {
   counts.min() else panic("every note has a finger")
 }
 
+// Each bit of `freed` stands for a note of the run.
+pub fn plays_with_freed(hand: Hand, run: [Note], freed: Int) -> Bool {
+  tried = List.filled_by(run.size, at => {
+    if (freed >> at) & 1 == 1 { Note { ..run[at], pin: :free } } else { run[at] }
+  })
+
+  fewest_breaks(hand, tried) == 0
+}
+
+fn is_stuck(hand: Hand, run: [Note]) -> Bool {
+  for freed in 0..2.pow(run.size) {
+    if plays_with_freed(hand, run, freed) { return false }
+  }
+
+  true
+}
+
+// The first and last notes of each run that no freeing of pins makes playable, and that has no
+// shorter one like it inside.
+pub fn hopeless_in(hand: Hand, notes: [Note]) -> List<(Int, Int)> {
+  var stuck = List<(Int, Int)>()
+  for first in 0..notes.size {
+    for last in first..notes.size {
+      if is_stuck(hand, notes[first..=last]) { stuck.push((first, last)) }
+    }
+  }
+
+  stuck.filter(run => stuck.count(inner => run.0 <= inner.0 and inner.1 <= run.1) == 1)
+}
+
 // Short passages for either hand, with black keys, blanks, lifts and every kind of pin.
 pub fn passages(seed: u64) -> List<(Hand, List<Note>)> {
   var dice = random.new(seed)

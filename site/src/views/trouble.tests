@@ -1,5 +1,10 @@
 import test_tabs { BrowserTab, css, open_tab }
-import ../helpers { choose, fingers_in, open_on, pick, select_note, text_of }
+import ../helpers { choose, fingers_in, open_on, open_saved, pick, select_note, text_of }
+import ../lesson/phrase { Phrase }
+import ../lesson/sheet { Sheet }
+import ../music/rhythm { Length, Symbol }
+import ../rules/model { hopeless_in, passages }
+import ../rules/plan { blockages_in }
 
 with test_tabs
 
@@ -122,4 +127,33 @@ test "nothing is added to the blame of the two pins in Für Elise" {
   choose(tab, "Für Elise · Chun Yin")
   expect text_of(tab, ".cause") == "Your pins on notes 4 and 5 leave no playable join between them."
   expect text_of(tab, ".hopeless") == ""
+}
+
+test "the page says that unpinning won't be enough just where trying every way agrees" {
+  set_time_limit(120s)
+  var said = 0, unsaid = 0
+  for (hand, notes) in passages(1) + passages(2) {
+    blaming =
+      blockages_in(hand, notes).filter(run => not pins_to_blame(hand, notes, run).is_empty())
+    if blaming.is_empty() { continue }
+    rhythm = List.filled(notes.size, Symbol.note(Length {}))
+    tab = open_saved(Sheet { hand, phrases: [Phrase { notes, rhythm }] })
+    hopeless = hopeless_in(hand, notes)
+    for run in blockages_in(hand, notes) {
+      select_note(tab, run.first + 1)
+      around = hopeless.first_where(((first, last)) => first <= run.first and run.last <= last)
+      if blaming.has(run) and around is some((first, last)) {
+        expect text_of(tab, ".hopeless")
+          == "Unpinning won’t be enough: notes {first + 1} to {last + 1} can’t be played whichever pins you free."
+        said += 1
+      } else {
+        expect text_of(tab, ".hopeless") == ""
+        unsaid += 1
+      }
+    }
+
+    tab.close()
+  }
+
+  expect said > 0 and unsaid > 0
 }
