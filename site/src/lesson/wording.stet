@@ -54,6 +54,11 @@ pub fn describe_blockage(blockage: Blockage, blamed: [Int]) -> Text {
   }
 }
 
+pub fn describe_hopeless(run: Blockage) -> Text {
+  span = "notes {run.first + 1} to {run.last + 1}"
+  "Unpinning won’t be enough: {span} can’t be played whichever pins you free."
+}
+
 pub fn describe_remedy(remedy: Remedy) -> Text {
   match remedy {
     :unpin(places) => "Unpin {name_notes(places)}"

@@ -4,7 +4,7 @@ import ./note { Note }
 import ./plan { blockages_in, can_play, move_between, steps_through }
 import ./tracks { Blockage, can_arrive, is_passable }
 
-spec fn may_take(note: Note, is_freed: Bool, finger: Finger) -> Bool {
+pub spec fn may_take(note: Note, is_freed: Bool, finger: Finger) -> Bool {
   match note.pin {
     :edition(:a) if not is_freed => note.a == finger
     :edition(:b) if not is_freed => note.b == finger
@@ -14,7 +14,7 @@ spec fn may_take(note: Note, is_freed: Bool, finger: Finger) -> Bool {
 }
 
 // Whether the pupil can play from note `first` to note `last`, and arrive on this finger.
-spec fn can_end_on(
+pub spec fn can_end_on(
   hand: Hand,
   notes: [Note],
   freed: [Int],
@@ -74,7 +74,7 @@ fn follow(hand: Hand, from: Note, reached: [Finger], to: Note, is_freed: Bool) -
   })
 }
 
-fn fingers_for(note: Note, is_freed: Bool) -> List<Finger> {
+pub fn fingers_for(note: Note, is_freed: Bool) -> List<Finger> {
   claim every finger: Finger { result.has(finger) == may_take(note, is_freed, finger) }
 
   tried = if is_freed { Note { ..note, pin: :free } } else { note }

@@ -29,6 +29,7 @@ pub data Blockage { first: Int, last: Int }
 
 pub fn Blockage.has_note(self, note: Int) -> Bool { @first <= note <= @last }
 pub fn Blockage.has_step(self, step: Int) -> Bool { @first <= step < @last }
+pub fn Blockage.has_run(self, run: Blockage) -> Bool { @first <= run.first and run.last <= @last }
 
 // Whether open links lead from note `first`, on either track, to this track at note `last`.
 pub spec fn can_arrive(steps: [Step], first: Int, last: Int, track: Edition) -> Bool {

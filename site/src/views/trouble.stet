@@ -1,6 +1,7 @@
 // Explains each place that the pupil can't play, and offers ways out of one at a time.
-import ../lesson/wording { describe_blockage, describe_move, describe_remedy }
+import ../lesson/wording { describe_blockage, describe_hopeless, describe_move, describe_remedy }
 import ../rules/blame { pins_to_blame }
+import ../rules/hopeless { hopeless_run_around }
 import ../rules/remedies { breaking_note, remedies_for }
 import ../state/cursor
 import ../state/desk
@@ -41,10 +42,12 @@ view Explanation(index: Int) {
   blockage = desk.combined.blockages.get(index) else return
   hand = desk.sheet.hand
   at = breaking_note(hand, desk.notes, blockage)
+  blamed = pins_to_blame(hand, desk.notes, blockage)
 
-  <p class="cause" role="status">
-    {describe_blockage(blockage, pins_to_blame(hand, desk.notes, blockage))}
-  </p>
+  <p class="cause" role="status">{describe_blockage(blockage, blamed)}</p>
+  if not blamed.is_empty() and hopeless_run_around(hand, desk.notes, blockage) is some(run) {
+    <p class="hopeless" role="status">{describe_hopeless(run)}</p>
+  }
   <p class="detail">
     <button class="link" on.click={cursor.go_to(at)}>
       "At note {at + 1}, {desk.notes[at].pitch.name()}"

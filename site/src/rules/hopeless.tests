@@ -1,0 +1,24 @@
+import ../lesson/examples
+import ./hand { Preset }
+import ./model { hopeless_in, passages }
+
+const child = Hand { side: :right, reach: Preset.medium.reach }
+
+test "the run that's named is the first that trying every set of pins finds" (seed: u64) {
+  for (hand, notes) in passages(seed) {
+    hopeless = hopeless_in(hand, notes).map(((first, last)) => Blockage { first, last })
+    for marked in plan.blockages_in(hand, notes) {
+      expect hopeless_run_around(hand, notes, marked)
+        == hopeless.first_where(run => run.first <= marked.first and marked.last <= run.last)
+    }
+  }
+}
+
+test "of two hopeless runs around a pin, the first is named" {
+  // Only B gets from D to E, and only A gets to D or on from E.
+  var notes = examples.phrase("C4 D E F", "2323", "4232").notes
+  notes[1].set_pin(:edition(:a))
+  expect hopeless_in(child, notes) == [(0, 2), (1, 3)]
+  expect hopeless_run_around(child, notes, Blockage { first: 1, last: 2 })
+    == Blockage { first: 0, last: 2 }
+}
