@@ -1,4 +1,6 @@
-import test_tabs { open_tab }
+import json
+import random
+import test_tabs { BrowserTab, css, open_tab }
 import ../helpers { choose, fingers_in }
 
 with test_tabs
@@ -36,4 +38,72 @@ test "Undo shows the passage that it changes, though another was open at the Red
   tab.click("Redo")
   tab.click("Undo")
   expect tab.value("Title") == "Minuet in G" and fingers_in(tab, 1).starts_with("5")
+}
+
+type Act = pin | type_title | add | duplicate | delete | open_next | undo | redo
+
+fn notebook_in(tab: BrowserTab) -> Notebook {
+  text = tab.stored(:local, "notebook") else return Notebook { sheets: examples.all() }
+  json.decode_saved<Notebook>(text)
+}
+
+fn perform(tab: BrowserTab, act: Act, turn: Int) {
+  match act {
+    :pin => tab.press_in("Help", "{turn % 5 + 1}")
+    :type_title => tab.type("Title", "{turn + 10}")
+    :add => choose(tab, "New passage")
+    :duplicate => choose(tab, "Copy for another pupil")
+    :delete => {
+      choose(tab, "Delete this passage")
+      tab.click("Delete")
+    }
+    :open_next => {
+      now = notebook_in(tab)
+      tab.click("Passages")
+      tab.click(css("[role=menuitemradio]:nth-of-type({(now.open + 1) % now.sheets.size + 1})"))
+    }
+    :undo => tab.press_in("Help", "ctrl+z")
+    :redo => tab.press_in("Help", "ctrl+shift+z")
+  }
+}
+
+test "Undo and Redo bring back all as it was just before and just after a change" {
+  set_time_limit(120s)
+  var dice = random.new(u64(each(1..=6)))
+  likely: List<Act> = Act.all + [:open_next, :open_next, :undo, :undo, :undo, :redo, :redo]
+  tab = open_tab("/")
+
+  // Each change is kept as the notebooks before and after it. The first `done` are in force.
+  var changes = List<(Notebook, Notebook)>(), done = 0, is_typing = false
+  for turn in 0..30 {
+    act = likely[dice.below(likely.size)]
+    before = notebook_in(tab)
+    perform(tab, act, turn)
+    after = notebook_in(tab)
+    match act {
+      :undo if done > 0 => {
+        done -= 1
+        expect after == changes[done].0
+      }
+      :redo if done < changes.size => {
+        expect after == changes[done].1
+        done += 1
+      }
+      :undo | :redo => {
+        expect after == before
+        continue
+      }
+      :open_next => expect after.sheets == before.sheets
+      :type_title if is_typing => changes[done - 1].1 = copy after
+      else => {
+        if after == before { continue }
+        changes.truncate(done)
+        changes.push((copy before, copy after))
+        done += 1
+      }
+    }
+
+    is_typing = act == :type_title
+    expect tab.value("Title") == after.sheets[after.open].title
+  }
 }
