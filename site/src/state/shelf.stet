@@ -5,7 +5,12 @@ import widgets/toasts
 import ../lesson/examples
 import ../lesson/notebook { Notebook }
 
-var history = History<Notebook>.new(max_steps: 100)
+// Each side has the passage that was open at the time, which Undo or Redo then shows.
+data Change { before: Notebook, after: Notebook }
+
+// The history is of which change was the latest. That's the one that Undo takes back.
+var latest: Change? = none
+var history = History<Change?>.new(max_steps: 100)
 var last_field = ""
 
 // Undo would erase another tab's work, so that ends the history.
@@ -19,6 +24,7 @@ pub live can_redo = @history.can_redo()
 
 fn forget_history() {
   @history.clear()
+  @latest = none
   @last_field = ""
 }
 
@@ -38,7 +44,13 @@ pub fn change(make_change: fn(edit Notebook), field: Str = "") {
   var changed = copy @saved.value
   make_change(edit changed)
   if changed == @saved.value { return }
-  if field.is_empty() or field != @last_field { @history.record(@saved.value) }
+  if not field.is_empty() and field == @last_field and edit @latest is some(ongoing) {
+    ongoing.after = changed
+  } else {
+    @history.record(@latest)
+    @latest = Change { before: @saved.value, after: changed }
+  }
+
   save(changed, field: field)
 }
 
@@ -48,14 +60,13 @@ pub fn open(index: Int) {
 
 pub fn undo_change() {
   if catch_up() { return }
-  var earlier = copy @saved.value
-  if @history.undo(edit earlier) { save(earlier) }
+  undone = (copy @latest) else return
+  if @history.undo(edit @latest) { save(undone.before) }
 }
 
 pub fn redo_change() {
   if catch_up() { return }
-  var later = copy @saved.value
-  if @history.redo(edit later) { save(later) }
+  if @history.redo(edit @latest) and @latest is some(redone) { save(redone.after) }
 }
 
 fn save(value: Notebook, field: Str = "") {

@@ -1,6 +1,6 @@
 import json
 import random
-import test_tabs { BrowserTab, css, open_tab }
+import test_tabs { BrowserTab, css, open_tab, role }
 import ../helpers { choose, fingers_in }
 
 with test_tabs
@@ -47,9 +47,12 @@ fn notebook_in(tab: BrowserTab) -> Notebook {
   json.decode_saved<Notebook>(text)
 }
 
+// The focus may be in a field, which would take the key for itself.
+fn press_shortcut(tab: BrowserTab, key: Str) { tab.press_in(role(:button, "Help"), key) }
+
 fn perform(tab: BrowserTab, act: Act, turn: Int) {
   match act {
-    :pin => tab.press_in("Help", "{turn % 5 + 1}")
+    :pin => press_shortcut(tab, "{turn % 5 + 1}")
     :type_title => tab.type("Title", "{turn + 10}")
     :add => choose(tab, "New passage")
     :duplicate => choose(tab, "Copy for another pupil")
@@ -62,8 +65,8 @@ fn perform(tab: BrowserTab, act: Act, turn: Int) {
       tab.click("Passages")
       tab.click(css("[role=menuitemradio]:nth-of-type({(now.open + 1) % now.sheets.size + 1})"))
     }
-    :undo => tab.press_in("Help", "ctrl+z")
-    :redo => tab.press_in("Help", "ctrl+shift+z")
+    :undo => press_shortcut(tab, "ctrl+z")
+    :redo => press_shortcut(tab, "ctrl+shift+z")
   }
 }
 
