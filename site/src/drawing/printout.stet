@@ -27,6 +27,9 @@ pub fn Printout.new(hand: Hand, notes: [Note], choices: [Choice]) -> Printout {
         ))
   }
 
+  // Its slurs stop at those steps, and are otherwise the screen's.
+  claim result.slurs == slurs_over(notes, breaks: result.breaks)
+
   var breaks = List<Int>()
   for at in 1..notes.size {
     move = move_between(hand, notes[at - 1], choices[at - 1].finger, notes[at], choices[at].finger)

@@ -29,7 +29,14 @@ pub data Blockage { first: Int, last: Int }
 
 pub fn Blockage.has_note(self, note: Int) -> Bool { @first <= note <= @last }
 pub fn Blockage.has_step(self, step: Int) -> Bool { @first <= step < @last }
-pub fn Blockage.has_run(self, run: Blockage) -> Bool { @first <= run.first and run.last <= @last }
+
+pub fn Blockage.has_run(self, run: Blockage) -> Bool {
+  claim if run.first <= run.last {
+    result == (every note in run.first..=run.last { @first <= note <= @last })
+  }
+
+  @first <= run.first and run.last <= @last
+}
 
 // Whether open links lead from note `first`, on either track, to this track at note `last`.
 pub spec fn can_arrive(steps: [Step], first: Int, last: Int, track: Edition) -> Bool {
