@@ -75,6 +75,7 @@ spec fn is_open_since(hand: Hand, notes: [Note], at: Int, since: [Int]) -> Bool 
     })
 }
 
+// This is find_blockages for five fingers, where that has two tracks.
 fn dead_ends(hand: Hand, notes: [Note]) -> List<Blockage> {
   claim every run: Blockage { result.has(run) == is_dead_end(hand, notes, run) }
   claim every later in 0..result.size {
@@ -91,14 +92,8 @@ fn dead_ends(hand: Hand, notes: [Note]) -> List<Blockage> {
       found.has(run) == (is_dead_end(hand, notes, run) and run.last < at)
     }
 
-    invariant every run in found { run.last < at }
-    invariant every later in 0..found.size {
-      every i in 0..later { found[i].last < found[later].last }
-    }
-
     was_earliest = earliest
     since = List.filled_by(5, i => open_since(hand, notes, at, since, i + 1))
-    prove is_open_since(hand, notes, at, since)
     earliest = since.min() else panic("a hand has fingers")
     prove every first in 0..=at { has_a_way(hand, notes, first, at) == (first >= earliest) }
     if earliest > was_earliest { found.push(Blockage { first: earliest - 1, last: at }) }
@@ -107,6 +102,7 @@ fn dead_ends(hand: Hand, notes: [Note]) -> List<Blockage> {
   found
 }
 
+// The earliest note from which a way leads to this finger. `before` has those for the note before.
 fn open_since(hand: Hand, notes: [Note], at: Int, before: [Int], finger: Finger) -> Int {
   require 0 <= at < notes.size
   proved require is_open_since(hand, notes, at - 1, before)
@@ -139,12 +135,18 @@ fn open_since(hand: Hand, notes: [Note], at: Int, before: [Int], finger: Finger)
   since
 }
 
+// What the search finds is just what trying every set of pins would.
 proof fn dead_ends_are_hopeless(hand: Hand, notes: [Note], run: Blockage) {
   claim is_hopeless(hand, notes, run) == is_dead_end(hand, notes, run)
 
   if 0 <= run.first < run.last < notes.size {
+    // Both speak of the whole run,
     stuck_has_no_way(hand, notes, run.first, run.last)
+
+    // of the run without its first note,
     stuck_has_no_way(hand, notes, run.first + 1, run.last)
+
+    // and of the run without its last.
     stuck_has_no_way(hand, notes, run.first, run.last - 1)
   }
 }
