@@ -3,6 +3,7 @@
 import random
 import ../music/pitch { Accidental, Letter, Pitch }
 import ./hand { Finger, Hand, Pair, Preset, Side }
+import ./implied { Place }
 import ./note { Note, Pin }
 
 // Where the keys from C♭ up to B♯ lie, in halves of a white key from C.
@@ -111,6 +112,48 @@ pub fn hopeless_in(hand: Hand, notes: [Note]) -> List<(Int, Int)> {
   }
 
   stuck.filter(run => stuck.count(inner => run.0 <= inner.0 and inner.1 <= run.1) == 1)
+}
+
+// Tries every way to fill an edition's blanks, lowest fingers first, and keeps the first of the
+// best. README.md doesn't give the weights of effort, so `effort` has those for the step to a note.
+pub fn best_filling(
+  hand: Hand,
+  line: [Place],
+  effort: fn(Int, Finger, Finger) -> Int,
+) -> List<Finger?> {
+  var fillings: List<List<Finger?>> = [[]]
+  for place in line {
+    offered: List<Finger?> = match place.print {
+      :printed(finger) => [finger]
+      :blank => [1, 2, 3, 4, 5]
+      :unnumbered => [none]
+    }
+
+    fillings = fillings.flat_map(start => offered.map(finger => (copy start) + [finger]))
+  }
+
+  best = fillings.min_by(fingers => {
+    var breaks = 0, crossings = 0, moves = 0, total = 0
+    for at in 1..line.size {
+      (some(first), some(second)) = (fingers[at - 1], fingers[at]) else continue
+      (from, to) = (line[at - 1].pitch, line[at].pitch)
+      direction = if hand.side == :right { 1 } else { -1 }
+      fits = reaches(hand, from, first, to, second)
+      crosses = (place_of(to) - place_of(from)) * direction * (second - first) < 0
+      letters = 7 * (to.octave - from.octave) + Int(to.letter) - Int(from.letter)
+      if line[at].is_connected and not fits { breaks += 1 }
+      if line[at].print == :blank {
+        if line[at].is_connected and fits and crosses { crossings += 1 }
+        if first + letters * direction != second { moves += 1 }
+      }
+
+      total += effort(at, first, second)
+    }
+
+    (breaks, crossings, moves, total)
+  })
+
+  best else panic("there's always a filling")
 }
 
 // Short passages for either hand, with black keys, blanks, lifts and every kind of pin.

@@ -23,6 +23,18 @@ pub table Move    | is_playable: Bool | effort: u8 {
   tangled         | false             | 20
 }
 
+// It's worth crossing over the thumb and back to keep it off a black key.
+const awkward_key_effort = 12
+
+pub fn effort_of(move: Move, from: Touch, to: Touch) -> u32 {
+  var effort: u32 = move.effort
+
+  // An awkward key is shared between the step to it and the step from it.
+  if from.is_awkward() { effort += awkward_key_effort / 2 }
+  if to.is_awkward() { effort += awkward_key_effort / 2 }
+  effort
+}
+
 pub fn distance(from: Touch, to: Touch) -> Int {
   claim result == keys.half_keys_up(min(from.key, to.key), max(from.key, to.key))
 

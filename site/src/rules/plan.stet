@@ -1,6 +1,6 @@
 // Combines two editions' fingers for one hand. The claims here are the page's main promises.
 import ./hand { Finger, Hand }
-import ./moves { Move, is_in_reach, judge }
+import ./moves { Move, effort_of, is_in_reach, judge }
 import ./note { Choice, Note }
 import ./route { easiest, is_marked }
 import ./tracks { Blockage, Edition, Link, Step, can_arrive, find_blockages }
@@ -181,9 +181,6 @@ pub fn steps_through(hand: Hand, notes: [Note]) -> List<Step> {
   })
 }
 
-// It's worth crossing over the thumb and back to keep it off a black key.
-const awkward_key_effort = 12
-
 // A change of edition has to earn its place, and more so if no edition prints that move.
 const change_effort = 1
 const unprinted_effort = 2
@@ -197,11 +194,7 @@ fn link(hand: Hand, from: Note, from_track: Edition, to: Note, to_track: Edition
 
   (first, second) = (from.choice(from_track), to.choice(to_track))
   move = move_between(hand, from, first.finger, to, second.finger)
-  var effort: u32 = move.effort
-
-  // An awkward key is shared between the step to it and the step from it.
-  if from.touch(first.finger).is_awkward() { effort += awkward_key_effort / 2 }
-  if to.touch(second.finger).is_awkward() { effort += awkward_key_effort / 2 }
+  var effort = effort_of(move, from.touch(first.finger), to.touch(second.finger))
 
   // A change is free where the hand lifts, so that picking one phrase doesn't disturb another.
   if to.is_connected and followed(from, from_track) != followed(to, to_track) {
