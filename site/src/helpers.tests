@@ -8,6 +8,7 @@ import ./lesson/sheet { Sheet }
 import ./music/rhythm { Length, Symbol, Value }
 import ./rules/hand { Finger }
 import ./rules/model { passages }
+import ./rules/samples { as_written }
 
 // A phrase's combined fingers, as one string of digits.
 pub fn fingers_in(tab: BrowserTab, phrase: Int) -> Text {
@@ -56,7 +57,7 @@ pub fn open_drawn(seed: u64) -> (BrowserTab, Sheet) {
       if dice.below(4) == 0 { rhythm.push(:bar) }
     }
 
-    phrases.push(Phrase { notes, rhythm })
+    phrases.push(Phrase { notes: notes.map(as_written), rhythm })
   }
 
   passage = Sheet { hand: drawn[0].0, phrases }

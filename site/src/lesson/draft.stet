@@ -3,10 +3,10 @@ import ../music/notation { Melody }
 import ../music/pitch { Pitch }
 import ../music/rhythm { Symbol }
 import ../rules/hand { Finger, Side }
-import ../rules/note { Note }
 import ../rules/tracks { Edition }
 import ./fingering
 import ./phrase { Phrase }
+import ./written { WrittenNote }
 
 pub data Draft {
   // If the first note has no octave, it's taken to be near this one.
@@ -35,7 +35,7 @@ pub fn Draft.phrase(self) -> Phrase {
   melody = @melody()
   (a, b) = (@fingers(:a, melody), @fingers(:b, melody))
   connected = connections(melody.rhythm)
-  var notes = List<Note>()
+  var notes = List<WrittenNote>()
   for at, pitch in melody.pitches {
     if a[at] is none and b[at] is none {
       message = "Note {at + 1}, {pitch.name()}, needs a finger in one edition at least."
@@ -43,7 +43,7 @@ pub fn Draft.phrase(self) -> Phrase {
     }
 
     is_connected = if at == 0 { @is_connected } else { connected[at] }
-    notes.push(Note { pitch, a: a[at], b: b[at], is_connected })
+    notes.push(WrittenNote { pitch, a: a[at], b: b[at], is_connected })
   }
 
   Phrase { notes, rhythm: melody.rhythm }

@@ -2,10 +2,10 @@
 import ../music/notation
 import ../music/pitch { Pitch }
 import ../rules/hand { Hand, Preset }
-import ../rules/note { Note }
 import ./fingering
 import ./phrase { Phrase }
 import ./sheet { Sheet }
+import ./written { WrittenNote }
 
 // Neither edition fits this hand by itself, and together they do.
 pub fn minuet() -> Sheet {
@@ -34,8 +34,8 @@ pub fn minuet() -> Sheet {
 // Two pins here leave no playable join.
 pub fn fur_elise() -> Sheet {
   var opening = phrase("E5/16 D# | E D# E B D C | A/8 r/16", "54 | 545243 | 1", "43 | 434132 | 1")
-  opening.notes[3].set_pin(:edition(:a))
-  opening.notes[4].set_pin(:edition(:b))
+  opening.set_pin(3, :edition(:a))
+  opening.set_pin(4, :edition(:b))
   Sheet {
     title: "Für Elise",
     pupil: "Chun Yin",
@@ -80,7 +80,7 @@ pub fn phrase(notes: Str, a: Str, b: Str, lifts: [Int] = []) -> Phrase {
   }
 
   Phrase {
-    notes: List.filled_by(melody.pitches.size, at => Note {
+    notes: List.filled_by(melody.pitches.size, at => WrittenNote {
       pitch: melody.pitches[at],
       a: in_a[at],
       b: in_b[at],

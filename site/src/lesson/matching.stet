@@ -1,18 +1,18 @@
 // Works out which of an edited phrase's notes were there before.
-import ../rules/note { Note }
+import ./written { WrittenNote }
 
 // A note is still itself after its pitch is corrected, or its printed fingers are. Octaves don't
 // count, since correcting one moves all the notes that were typed after it without their own.
-fn is_recognizable(earlier: Note, later: Note) -> Bool {
+fn is_recognizable(earlier: WrittenNote, later: WrittenNote) -> Bool {
   earlier.pitch.letter == later.pitch.letter or has_same_fingers(earlier, later)
 }
 
-fn has_same_fingers(earlier: Note, later: Note) -> Bool {
+fn has_same_fingers(earlier: WrittenNote, later: WrittenNote) -> Bool {
   earlier.a == later.a and earlier.b == later.b
 }
 
 // For each note after the edit, its place before it, or none if it's new.
-pub fn origins(before: [Note], after: [Note]) -> List<Int?> {
+pub fn origins(before: [WrittenNote], after: [WrittenNote]) -> List<Int?> {
   claim result.size == after.size
 
   places = List.filled_by(after.size, at => Int(at))
@@ -24,7 +24,7 @@ pub fn origins(before: [Note], after: [Note]) -> List<Int?> {
 }
 
 // Any two notes score a little, so that a tie doesn't shift the neighbours of a replaced note.
-fn likeness(earlier: Note, later: Note) -> Int {
+fn likeness(earlier: WrittenNote, later: WrittenNote) -> Int {
   var score = 1
   if earlier.pitch.letter == later.pitch.letter { score += 8 }
   if has_same_fingers(earlier, later) { score += 6 }
@@ -33,7 +33,7 @@ fn likeness(earlier: Note, later: Note) -> Int {
 }
 
 // Pairs the notes off in order, so that the pairs are as alike as they can be.
-fn line_up(before: [Note], after: [Note]) -> List<Int?> {
+fn line_up(before: [WrittenNote], after: [WrittenNote]) -> List<Int?> {
   claim result.size == after.size
 
   best = best_scores(before, after)
@@ -54,7 +54,7 @@ fn line_up(before: [Note], after: [Note]) -> List<Int?> {
 }
 
 // At [was][now] is the most that the notes from those two places on can score.
-fn best_scores(before: [Note], after: [Note]) -> List<List<Int>> {
+fn best_scores(before: [WrittenNote], after: [WrittenNote]) -> List<List<Int>> {
   var best: List<List<Int>> = List.filled(before.size + 1, List.filled(after.size + 1, 0))
   for was in reverse 0..before.size {
     for now in reverse 0..after.size {

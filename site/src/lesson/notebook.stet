@@ -33,7 +33,7 @@ pub fn Notebook.copy_for_another_pupil(edit self) {
   claim @sheets == old @sheets + [@sheets[@open]]
 
   var fresh = Sheet { ..@sheets[@open], pupil: "" }
-  fresh.change_notes((_, note) => note.set_pin(:free))
+  fresh.change_notes((_, note) => note.pin = :free)
   @add(fresh)
 }
 

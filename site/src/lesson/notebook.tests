@@ -1,8 +1,8 @@
 import ../music/rhythm { Length, Symbol }
 import ../rules/hand { Hand, Preset }
-import ../rules/note { Note }
 import ./examples
 import ./phrase { Phrase }
+import ./written { WrittenNote, can_be_fingered }
 
 const saved = `{"sheets":[{"title":"茉莉花","pupil":"Hei Tung","name_of_a":"","name_of_b":"Henle",`
   + `"hand":{"side":"left","reach":{"spans":[5,6,8,10,3,4,6,3,4,3,3,2,0]}},"phrases":[{"notes":[`
@@ -16,8 +16,8 @@ const saved = `{"sheets":[{"title":"茉莉花","pupil":"Hei Tung","name_of_a":""
 
 test "a notebook that was saved by an earlier release is read as it was" {
   var tune = examples.phrase("F#4/8. | G/2 r", "1-", "23")
-  tune.notes[0].set_pin(:edition(:b))
-  tune.notes[1].set_pin(:own(4))
+  tune.set_pin(0, :edition(:b))
+  tune.set_pin(1, :own(4))
   left_hand = Hand { side: :left, reach: Preset.small.reach }
   expect json.decode_saved<Notebook>(saved).sheets == [
     Sheet {
@@ -33,13 +33,12 @@ test "a notebook that was saved by an earlier release is read as it was" {
 test "any passage that's saved can be read again" (
   title: Text,
   hand: Hand,
-  first: Note,
-  rest: List<(Note, Length)>,
+  first: WrittenNote,
+  rest: List<(WrittenNote, Length)>,
 ) {
-  tune = Phrase {
-    notes: [first] + rest.map(pair => pair.0),
-    rhythm: [Symbol.note(Length {})] + rest.map(pair => Symbol.note(pair.1)),
-  }
+  notes = [first] + rest.map(pair => pair.0)
+  if not can_be_fingered(notes) { return }
+  tune = Phrase { notes, rhythm: [Symbol.note(Length {})] + rest.map(pair => Symbol.note(pair.1)) }
 
   written = Notebook { sheets: [Sheet { title, hand, phrases: [tune] }] }
   expect json.try_decode<Notebook>(json.encode(written)) == written

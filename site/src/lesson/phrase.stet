@@ -2,11 +2,13 @@
 import json { Json }
 import ../music/notation { Melody }
 import ../music/rhythm { Symbol, count_notes }
-import ../rules/note { Note }
+import ../rules/hand { thumb }
+import ../rules/note { Note, Pin }
 import ../rules/tracks { Edition }
+import ./written { WrittenNote, can_be_fingered, is_numbered }
 
-pub data Phrase { notes: List<Note>, rhythm: List<Symbol> }
-  where notes.size >= 1 and notes.size == count_notes(rhythm)
+pub data Phrase { notes: List<WrittenNote>, rhythm: List<Symbol> }
+  where notes.size >= 1 and notes.size == count_notes(rhythm) and can_be_fingered(notes)
 
 pub Phrase is Json
 
@@ -16,36 +18,63 @@ pub fn Phrase.melody(self) -> Melody {
   Melody { pitches: @notes.map(note => note.pitch), rhythm: @rhythm }
 }
 
-// Pins every note that the edition numbers, and frees the rest. The teacher's own fingers stay.
+// The notes for `with_implied_fingers` to work on. Until it has, each implied finger is the thumb.
+pub fn Phrase.notes_to_finger(self) -> List<Note> {
+  (in_a, in_b) = (is_numbered(@notes, :a), is_numbered(@notes, :b))
+  @notes.map(note => Note {
+    pitch: note.pitch,
+    a: if in_a { note.a else thumb } else { none },
+    b: if in_b { note.b else thumb } else { none },
+    pin: note.pin,
+    is_connected: note.is_connected,
+    is_a_implied: in_a and note.a is none,
+    is_b_implied: in_b and note.b is none,
+  })
+}
+
+// Nothing can be pinned to an edition that prints no finger in the phrase.
+pub fn Phrase.can_hold(self, pin: Pin) -> Bool {
+  pin is not :edition(edition) or is_numbered(@notes, edition)
+}
+
+// A pin that the phrase can't hold leaves the note as it was.
+pub fn Phrase.set_pin(edit self, at: Int, pin: Pin) {
+  if @can_hold(pin) { @notes[at].pin = pin }
+}
+
+// Pins every note to the edition, or frees them if it has no fingers here. The teacher's own stay.
 pub fn Phrase.pick(edit self, pick: Pick) {
   claim @notes.size == old @notes.size
   claim every at, before in old @notes {
     if before.pin is :own(_) { @notes[at] == before }
   }
 
-  // Any other note is pinned to the edition if that numbers it, and is otherwise free.
+  // Any other note is pinned if the edition prints a finger in the phrase, and is otherwise free.
   claim every at, before in old @notes {
     if before.pin is not :own(_) {
       match pick {
-        :edition(:a) if before.a is not none => @notes[at].pin == :edition(:a)
-        :edition(:b) if before.b is not none => @notes[at].pin == :edition(:b)
+        :edition(:a) if any note in old @notes { note.a is not none } =>
+          @notes[at].pin == :edition(:a)
+        :edition(:b) if any note in old @notes { note.b is not none } =>
+          @notes[at].pin == :edition(:b)
         else => @notes[at].pin == :free
       }
     }
   }
 
   // Only pins change, so the pitches, printed fingers, lifts and rhythm are as she left them.
-  claim every at, before in old @notes { @notes[at].is_same_but_for_pin(before) }
+  claim every at, before in old @notes {
+    @notes[at] == WrittenNote { ..before, pin: @notes[at].pin }
+  }
+
   claim @rhythm == old @rhythm
 
-  @notes = @notes.map(note => with_pick(note, pick))
+  pin = @pin_for(pick)
+  @notes = @notes.map(note => if note.pin is :own(_) { note } else { WrittenNote { ..note, pin } })
 }
 
-fn with_pick(take note: Note, pick: Pick) -> Note {
-  if note.pin is :own(_) { return note }
-  note.set_pin(:free)
-  if pick is :edition(edition) { note.set_pin(:edition(edition)) }
-  note
+fn Phrase.pin_for(self, pick: Pick) -> Pin {
+  if pick is :edition(edition) and is_numbered(@notes, edition) { :edition(edition) } else { :free }
 }
 
 // This is none if the notes have been pinned one by one.
@@ -56,13 +85,12 @@ pub fn Phrase.picked(self) -> Pick? {
   }
 
   claim if result is some(:edition(edition)) {
-    every note in @notes {
-      note.pin == :edition(edition)
-        or note.pin is :own(_)
-        or (note.pin == :free and note.printed(edition) is none)
-    }
+    every note in @notes { note.pin == :edition(edition) or note.pin is :own(_) }
   }
 
   picks: List<Pick> = [:best_fit, :edition(:a), :edition(:b)]
-  picks.first_where(pick => @notes.all(note => with_pick(note, pick) == note))
+  picks.first_where(pick => {
+    pin = @pin_for(pick)
+    @notes.all(note => note.pin == pin or note.pin is :own(_))
+  })
 }

@@ -1,11 +1,11 @@
 // Carries the teacher's pins and lifts through an edit of their phrase.
-import ../rules/note { Note }
 import ./draft { connections }
 import ./matching { origins }
 import ./phrase { Phrase }
+import ./written { WrittenNote }
 
 // The edit adds and removes no note, and leaves each one its letter or its printed fingers.
-spec fn only_corrects(before: [Note], after: [Note]) -> Bool {
+spec fn only_corrects(before: [WrittenNote], after: [WrittenNote]) -> Bool {
   before.size == after.size
     and (every at, note in after {
       note.pitch.letter == before[at].pitch.letter
@@ -18,18 +18,18 @@ pub fn with_choices_from(before: Phrase, after: Phrase) -> Phrase {
   // The music and the printed fingers are as she typed them.
   claim result.rhythm == after.rhythm and result.notes.size == after.notes.size
   claim every at, typed in after.notes {
-    Note { ..result.notes[at], pin: :free, is_connected: true }
-      == Note { ..typed, pin: :free, is_connected: true }
+    WrittenNote { ..result.notes[at], pin: :free, is_connected: true }
+      == WrittenNote { ..typed, pin: :free, is_connected: true }
   }
 
-  // A correction leaves each pin in its place, unless it takes away the finger that was pinned.
+  // A correction leaves each pin in its place, unless it leaves that edition no finger at all.
   claim if only_corrects(before.notes, after.notes) {
     every at, earlier in before.notes {
       match earlier.pin {
         :free => true
         :own(_) => result.notes[at].pin == earlier.pin
-        :edition(edition) =>
-          result.notes[at].pin == earlier.pin or after.notes[at].printed(edition) is none
+        :edition(edition) => result.notes[at].pin == earlier.pin
+          or (every note in after.notes { note.printed(edition) is none })
       }
     }
   }
@@ -45,7 +45,7 @@ pub fn with_choices_from(before: Phrase, after: Phrase) -> Phrase {
     var note = after.notes[now]
     if places[now] is some(was) {
       earlier = before.notes[was]
-      note.set_pin(earlier.pin)
+      if after.can_hold(earlier.pin) { note.pin = earlier.pin }
       if was > 0 and now > 0 and earlier.is_connected != usual[was] {
         note.is_connected = earlier.is_connected
       }
@@ -77,7 +77,7 @@ pub fn choices_lost(before: Phrase, kept: Phrase) -> List<Int> {
   is_still_picked = before.picked() is some(pick) and kept.picked() == pick
   var lost = List<Int>()
   for was, earlier in before.notes {
-    later: Note? = places.find(was).map(now => kept.notes[now])
+    later: WrittenNote? = places.find(was).map(now => kept.notes[now])
     has_left_pick = is_still_picked and later is none
     had_pin = earlier.pin is :own(_) or (earlier.pin is :edition(_) and not has_left_pick)
     had_lift = was > 0 and earlier.is_connected != usual[was]

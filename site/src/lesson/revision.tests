@@ -1,7 +1,8 @@
 import ../music/keys { is_on_piano }
 import ../music/pitch { Letter, Octave, Pitch }
 import ../music/rhythm { Length, Symbol }
-import ../rules/note { Pin }
+import ../rules/note { Note, Pin }
+import ../rules/samples { as_written, in_crotchets }
 import ./draft { Draft }
 import ./examples
 import ./fingering
@@ -20,8 +21,8 @@ test "opening a phrase and saving it changes nothing" {
 
 test "pins and lifts follow their notes when others are added and removed" {
   var before = typed("C D E F", "1234", "2345").phrase()
-  before.notes[1].set_pin(:own(4))
-  before.notes[3].set_pin(:edition(:b))
+  before.set_pin(1, :own(4))
+  before.set_pin(3, :edition(:b))
   before.notes[3].is_connected = false
   notes = with_choices_from(before, typed("A3 B C D F", "12124", "12235").phrase()).notes
   expect notes.map(note => note.pin) == [:free, :free, :free, :own(4), :edition(:b)]
@@ -38,7 +39,7 @@ test "a note that's added to a picked phrase is picked too" {
 fn pins_after(before: (Str, Str), own: Str, after: (Str, Str)) -> Text {
   var tune = typed(before.0, before.1, before.1).phrase()
   for at, finger in fingering.read(own) {
-    if finger is some(chosen) { tune.notes[at].set_pin(:own(chosen)) }
+    if finger is some(chosen) { tune.set_pin(at, :own(chosen)) }
   }
 
   kept = with_choices_from(tune, typed(after.0, after.1, after.1).phrase())
@@ -94,33 +95,30 @@ fn lost_by(before: Phrase, notes: Str, a: Str, b: Str) -> List<Int> {
   choices_lost(before, with_choices_from(before, typed(notes, a, b).phrase()))
 }
 
-test "a pin or a lift is reported lost just when its note or its finger goes" {
+test "a pin or a lift is reported lost just when its note or its edition goes" {
   var before = typed("C D E F", "1234", "2345").phrase()
-  before.notes[1].set_pin(:own(4))
-  before.notes[2].set_pin(:edition(:b))
+  before.set_pin(1, :own(4))
+  before.set_pin(2, :edition(:b))
   before.notes[3].is_connected = false
   expect lost_by(before, "D5 E r F", "234", "345") == []
   expect lost_by(before, "C E F", "134", "245") == [1]
-  expect lost_by(before, "C D E F", "1234", "23-5") == [2]
+  expect lost_by(before, "C D E F", "1234", "23-5") == []
+  expect lost_by(before, "C D E F", "1234", "----") == [2]
   expect lost_by(before, "C D E", "123", "234") == [3]
 }
 
 test "of two notes that are just the same, it's the later that's taken to be removed" {
   var before = typed("G G", "11", "22").phrase()
-  before.notes[0].set_pin(:own(3))
-  before.notes[1].set_pin(:own(4))
+  before.set_pin(0, :own(3))
+  before.set_pin(1, :own(4))
   expect lost_by(before, "G", "1", "2") == [1]
 }
 
 test "a note can leave a picked phrase without a report, unless it has her own finger" {
   var before = typed("C D E", "123", "234").phrase()
   before.pick(:edition(:b))
-  before.notes[2].set_pin(:own(5))
+  before.set_pin(2, :own(5))
   expect lost_by(before, "C", "1", "2") == [2]
-}
-
-fn phrase_of(notes: [Note]) -> Phrase {
-  Phrase { notes, rhythm: notes.map(_ => Symbol.note(Length {})) }
 }
 
 // No two of these notes have the same printed fingers, so there's just one right answer.
@@ -128,27 +126,29 @@ test "whichever notes are removed, the rest keep their pins in any octave" (
   drawn: [(Letter, Pin, Bool); 12],
   octave: Octave,
 ) {
-  var notes = List<Note>(), left = List<Note>()
+  var notes = List<WrittenNote>(), left = List<WrittenNote>()
   for at, (letter, pin, stays) in drawn {
-    note = Note { pitch: Pitch { letter, octave: 4 }, a: at / 5 + 1, b: at % 5 + 1, pin }
+    note = WrittenNote { pitch: Pitch { letter, octave: 4 }, a: at / 5 + 1, b: at % 5 + 1, pin }
     notes.push(note)
-    if stays or at == 5 { left.push(Note { ..note, pitch: Pitch { letter, octave } }) }
+    if stays or at == 5 {
+      left.push(WrittenNote { ..note, pitch: Pitch { letter, octave } })
+    }
   }
 
-  retyped = phrase_of(left.map(note => Note { ..note, pin: :free }))
-  expect with_choices_from(phrase_of(notes), retyped).notes == left
+  retyped = in_crotchets(left.map(note => WrittenNote { ..note, pin: :free }))
+  expect with_choices_from(in_crotchets(notes), retyped).notes == left
 }
 
 test "any phrase can be opened and saved, with every pin and lift as it was" (
   drawn: List<(Note, Bool)>,
 ) {
-  var notes = List<Note>(), symbols = List<Symbol>()
+  var notes = List<WrittenNote>(), symbols = List<Symbol>()
   for (note, follows_rest) in drawn {
     // The form refuses a note that's off the piano.
     if not is_on_piano(note.pitch.key()) { continue }
     if follows_rest { symbols.push(:rest(Length {})) }
     symbols.push(:note(Length {}))
-    notes.push(note)
+    notes.push(as_written(Note { ..note, is_a_implied: false, is_b_implied: false }))
   }
 
   if notes.is_empty() { return }
@@ -159,12 +159,13 @@ test "any phrase can be opened and saved, with every pin and lift as it was" (
 
 test "a pin on the only note that an edition numbers is missed when that note goes" {
   var before = typed("C D E F", "1234", "2---").phrase()
-  before.notes[0].set_pin(:edition(:b))
+  before.set_pin(0, :edition(:b))
   expect lost_by(before, "D E F", "234", "---") == [0]
 }
 
 test "a note of a picked phrase is reported if it has to take the other edition's finger" {
   var before = typed("C D E", "123", "234").phrase()
   before.pick(:edition(:b))
-  expect lost_by(before, "C D E", "123", "2-4") == [1]
+  expect lost_by(before, "C D E", "123", "2-4") == []
+  expect lost_by(before, "C D E", "123", "---") == [0, 1, 2]
 }

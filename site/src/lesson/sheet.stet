@@ -2,9 +2,12 @@
 import json { Json }
 import ../music/rhythm { Symbol }
 import ../rules/hand { Hand }
-import ../rules/note { Note }
+import ../rules/implied { with_implied_fingers }
+import ../rules/note { Note, Pin }
+import ../rules/remedies { Remedy }
 import ../rules/tracks { Edition }
 import ./phrase { Phrase }
+import ./written { WrittenNote }
 
 pub data Sheet {
   title: Text = "",
@@ -39,8 +42,11 @@ pub fn Sheet.rename(edit self, edition: Edition, name: Str) {
   if edition == :a { @name_of_a = name } else { @name_of_b = name }
 }
 
-// The whole passage. Elsewhere, a note is known by its place in this list.
-pub fn Sheet.notes(self) -> List<Note> { @phrases.flat_map(phrase => phrase.notes) }
+// The whole passage, with its implied fingers. Elsewhere, a note is known by its place in this
+// list.
+pub fn Sheet.notes(self) -> List<Note> {
+  with_implied_fingers(@hand, @phrases.flat_map(phrase => phrase.notes_to_finger()))
+}
 
 pub fn Sheet.rhythm(self) -> List<Symbol> { @phrases.flat_map(phrase => phrase.rhythm) }
 
@@ -58,7 +64,7 @@ pub fn Sheet.phrase_of(self, note: Int) -> Int {
   @phrases.size
 }
 
-pub fn Sheet.change_notes(edit self, change: fn(Int, edit Note)) {
+pub fn Sheet.change_notes(edit self, change: fn(Int, edit WrittenNote)) {
   var at = 0
   for edit phrase in @phrases {
     for i in 0..phrase.notes.size {
@@ -68,6 +74,20 @@ pub fn Sheet.change_notes(edit self, change: fn(Int, edit Note)) {
   }
 }
 
-pub fn Sheet.change_note(edit self, wanted: Int, change: fn(edit Note)) {
-  @change_notes((at, note) => if at == wanted { change(edit note) })
+// A passage with no notes has none to pin.
+pub fn Sheet.set_pin(edit self, at: Int, pin: Pin) {
+  index = @phrase_of(at)
+  if index < @phrases.size { @phrases[index].set_pin(at - @first_note_of(index), pin) }
+}
+
+pub fn Sheet.set_connected(edit self, wanted: Int, is_connected: Bool) {
+  @change_notes((at, note) => if at == wanted { note.is_connected = is_connected })
+}
+
+pub fn Sheet.apply(edit self, remedy: Remedy) {
+  match remedy {
+    :unpin(places) => for at in places { @set_pin(at, :free) }
+    :own(at, finger) => @set_pin(at, :own(finger))
+    :lift(at) => @set_connected(at, false)
+  }
 }

@@ -1,12 +1,12 @@
-import ../lesson/examples
 import ./hand { Preset }
 import ./model { passages, plays_with_freed }
 import ./note { Pin }
+import ./samples { notes_of }
 
 const child = Hand { side: :right, reach: Preset.medium.reach }
 
 fn blamed_in(typed: Str, a: Str, b: Str, first: Pin, last: Pin) -> List<Int> {
-  var notes = examples.phrase(typed, a, b).notes
+  var notes = notes_of(typed, a, b)
   notes[0].set_pin(first)
   notes[1].set_pin(last)
   blockages_in(child, notes).flat_map(blockage => pins_to_blame(child, notes, blockage))

@@ -43,11 +43,11 @@ pub type Ease = smooth | effortful
 pub fn crossover(hand: Hand, from: Note, to: Note, edition: Edition) -> Ease? {
   // A crossover is offered just when it's within the pupil's reach.
   claim (result is not none)
-    == (from.printed(edition.other) is some(first)
-      and to.printed(edition) is some(second)
+    == (from.finger_in(edition.other) is some(first)
+      and to.finger_in(edition) is some(second)
       and can_play(hand, from, first, to, second))
 
-  move = move_between(hand, from, try from.printed(edition.other), to, try to.printed(edition))
+  move = move_between(hand, from, try from.finger_in(edition.other), to, try to.finger_in(edition))
   if not move.is_playable { return none }
   if move is :easy | :lift { :smooth } else { :effortful }
 }

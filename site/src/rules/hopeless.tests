@@ -1,6 +1,6 @@
-import ../lesson/examples
 import ./hand { Preset }
 import ./model { hopeless_in, passages }
+import ./samples { notes_of }
 
 const child = Hand { side: :right, reach: Preset.medium.reach }
 
@@ -16,7 +16,7 @@ test "the run that's named is the first that trying every set of pins finds" (se
 
 test "of two hopeless runs around a pin, the first is named" {
   // Only B gets from D to E, and only A gets to D or on from E.
-  var notes = examples.phrase("C4 D E F", "2323", "4232").notes
+  var notes = notes_of("C4 D E F", "2323", "4232")
   notes[1].set_pin(:edition(:a))
   expect hopeless_in(child, notes) == [(0, 2), (1, 3)]
   expect hopeless_run_around(child, notes, Blockage { first: 1, last: 2 })

@@ -2,6 +2,8 @@
 import ../music/pitch { Pitch }
 import ./hand { Finger, Hand, Side }
 import ./moves { Move, Touch, effort_of, judge }
+import ./note { Note }
+import ./tracks { Edition }
 
 // What an edition has on a note. A blank is `unnumbered` if it prints nothing in the whole phrase.
 pub type Print = printed(Finger) | blank | unnumbered
@@ -25,8 +27,26 @@ fn Cost.plus(self, other: Cost) -> Cost {
 // A finger for a note, and the least that getting there and playing on to the end can cost.
 data Way { finger: Finger?, cost: Cost }
 
+// Works out every implied finger afresh, whatever it was.
+pub fn with_implied_fingers(hand: Hand, notes: [Note]) -> List<Note> {
+  in_a = fill_blanks(hand, line_of(notes, :a))
+  in_b = fill_blanks(hand, line_of(notes, :b))
+  List.filled_by(notes.size, at => Note { ..notes[at], a: in_a[at], b: in_b[at] })
+}
+
+fn line_of(notes: [Note], edition: Edition) -> List<Place> {
+  notes.map(note => Place {
+    pitch: note.pitch,
+    is_connected: note.is_connected,
+    print: match note.finger_in(edition) {
+      none => :unnumbered
+      some(finger) => if note.is_implied_in(edition) { :blank } else { :printed(finger) }
+    },
+  })
+}
+
 // The edition's finger for each note, with its blanks filled in the way that costs least.
-pub fn fill_blanks(hand: Hand, line: [Place]) -> List<Finger?> {
+fn fill_blanks(hand: Hand, line: [Place]) -> List<Finger?> {
   // Going backward, this gets the best way on from each finger that each note could have.
   var ways: List<List<Way>> = List.filled(line.size, [])
   for at in reverse 0..line.size {

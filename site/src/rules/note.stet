@@ -1,5 +1,4 @@
 // A note, with what the editions and the teacher say about its finger.
-import json { Json }
 import ../music/pitch { Pitch }
 import ./hand { Finger }
 import ./moves { Touch }
@@ -7,6 +6,7 @@ import ./tracks { Edition }
 
 pub type Pin = free | edition(Edition) | own(Finger)
 
+// `a` and `b` are the editions' fingers, whether they're printed or implied. This is never saved.
 pub data Note {
   pitch: Pitch,
   a: Finger?,
@@ -14,20 +14,28 @@ pub data Note {
   pin: Pin = :free,
   // This is false if the hand lifts before the note.
   is_connected: Bool = true,
+  is_a_implied: Bool = false,
+  is_b_implied: Bool = false,
 }
   where (a is not none or b is not none)
     and (pin != :edition(:a) or a is not none)
     and (pin != :edition(:b) or b is not none)
-
-pub Note is Json
 
 pub type Source = edition(Edition) | own
 
 // The one finger that a note gets.
 pub data Choice { finger: Finger, source: Source }
 
-pub fn Note.printed(self, edition: Edition) -> Finger? {
+pub fn Note.finger_in(self, edition: Edition) -> Finger? {
   if edition == :a { @a } else { @b }
+}
+
+pub fn Note.is_implied_in(self, edition: Edition) -> Bool {
+  if edition == :a { @is_a_implied } else { @is_b_implied }
+}
+
+pub fn Note.printed(self, edition: Edition) -> Finger? {
+  if @is_implied_in(edition) { none } else { @finger_in(edition) }
 }
 
 pub fn Note.is_shared(self) -> Bool { @a == @b }
@@ -54,13 +62,9 @@ pub fn Note.choice(self, track: Edition) -> Choice {
     :free => track
   }
 
-  edition = if @printed(wanted) is none { wanted.other } else { wanted }
-  finger = @printed(edition) else panic("a note has a finger in one edition at least")
+  edition = if @finger_in(wanted) is none { wanted.other } else { wanted }
+  finger = @finger_in(edition) else panic("a note has a finger in one edition at least")
   Choice { finger, source: :edition(edition) }
-}
-
-pub spec fn Note.is_same_but_for_pin(self, other: Note) -> Bool {
-  Note { ..self, pin: :free } == Note { ..other, pin: :free }
 }
 
 // A note can't be pinned to an edition that gives it no finger, so that leaves it as it was.
@@ -68,8 +72,8 @@ pub fn Note.set_pin(edit self, pin: Pin) {
   spec is_blank =
     (pin == :edition(:a) and old @a is none) or (pin == :edition(:b) and old @b is none)
   claim @pin == if is_blank { old @pin } else { pin }
-  claim @is_same_but_for_pin(old self)
+  claim self == Note { ..old self, pin: @pin }
 
-  if pin is :edition(edition) and @printed(edition) is none { return }
+  if pin is :edition(edition) and @finger_in(edition) is none { return }
   @pin = pin
 }

@@ -8,18 +8,15 @@ import ./tracks { Blockage }
 
 pub type Remedy = unpin(notes: List<Int>) | own(note: Int, finger: Finger) | lift(note: Int)
 
-// What the remedy does to the note at this place.
-pub fn Remedy.apply_to(self, at: Int, edit note: Note) {
-  match self {
-    :unpin(places) => if places.has(at) { note.set_pin(:free) }
-    :own(place, finger) => if place == at { note.set_pin(:own(finger)) }
-    :lift(place) => if place == at { note.is_connected = false }
-  }
-}
-
+// The notes as they'd be once the sheet had taken the remedy.
 fn Remedy.tried_on(self, notes: [Note]) -> List<Note> {
   var tried: List<Note> = copy notes
-  for at in 0..tried.size { @apply_to(at, edit tried[at]) }
+  match self {
+    :unpin(places) => for at in places { tried[at].set_pin(:free) }
+    :own(at, finger) => tried[at].set_pin(:own(finger))
+    :lift(at) => tried[at].is_connected = false
+  }
+
   tried
 }
 

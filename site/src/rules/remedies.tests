@@ -1,13 +1,13 @@
-import ../lesson/examples
 import ../music/pitch { Letter, Pitch }
 import ./hand { Preset }
 import ./model { fewest_breaks, passages }
 import ./note { Pin }
+import ./samples { notes_of }
 
 const child = Hand { side: :right, reach: Preset.medium.reach }
 
 test "two pins that can't be joined are both to blame, and freeing either is enough" {
-  var notes = examples.phrase("C D E F", "2345", "1234").notes
+  var notes = notes_of("C D E F", "2345", "1234")
   notes[0].set_pin(:edition(:a))
   notes[3].set_pin(:edition(:b))
   blockage = Blockage { first: 0, last: 3 }
@@ -16,7 +16,7 @@ test "two pins that can't be joined are both to blame, and freeing either is eno
 }
 
 test "a pin isn't blamed for a leap that neither edition can make" {
-  var notes = examples.phrase("C4 C5", "1 5", "1 4").notes
+  var notes = notes_of("C4 C5", "1 5", "1 4")
   notes[1].set_pin(:edition(:b))
   blockage = Blockage { first: 0, last: 1 }
   expect pins_to_blame(child, notes, blockage) == []
@@ -24,7 +24,7 @@ test "a pin isn't blamed for a leap that neither edition can make" {
 }
 
 test "a finger that neither edition has is offered if it fits" {
-  notes = examples.phrase("C4 A4", "1 3", "1 4").notes
+  notes = notes_of("C4 A4", "1 3", "1 4")
   expect remedies_for(child, notes, Blockage { first: 0, last: 1 }) == [:own(1, 5), :lift(1)]
 }
 
@@ -62,7 +62,7 @@ test "for any hand, each remedy makes its run playable and spoils no other" (see
 
 test "a blamed pin stays if freeing the later ones is enough" {
   teen = Hand { side: :left, reach: Preset.grown.reach }
-  var notes = examples.phrase("D4 E G G# E", "33213", "32131").notes
+  var notes = notes_of("D4 E G G# E", "33213", "32131")
   notes[1].set_pin(:edition(:b))
   notes[3].set_pin(:own(1))
   notes[4].set_pin(:edition(:a))

@@ -32,14 +32,12 @@ pub fn change(make_change: fn(edit Sheet), field: Str = "") {
   shelf.change(notebook => make_change(edit notebook.sheets[notebook.open]), field: field)
 }
 
-pub fn set_pin(at: Int, pin: Pin) { change(it => it.change_note(at, note => note.set_pin(pin))) }
+pub fn set_pin(at: Int, pin: Pin) { change(it => it.set_pin(at, pin)) }
 
 pub fn set_connected(at: Int, is_connected: Bool) {
-  change(it => it.change_note(at, note => note.is_connected = is_connected))
+  change(it => it.set_connected(at, is_connected))
 }
 
 pub fn pick_phrase(index: Int, pick: Pick) { change(it => it.phrases[index].pick(pick)) }
 
-pub fn apply(remedy: Remedy) {
-  change(it => it.change_notes((at, note) => remedy.apply_to(at, edit note)))
-}
+pub fn apply(remedy: Remedy) { change(it => it.apply(remedy)) }

@@ -107,7 +107,7 @@ view PinButtons(note: Note) {
     <div class="segmented" role="group" aria-label="An edition’s finger">
       <PinButton note={note} pin={:free}>"Best fit"</PinButton>
       for edition in Edition.all {
-        finger = note.printed(edition)
+        finger = note.finger_in(edition)
         <PinButton
           note={note}
           pin={:edition(edition)}

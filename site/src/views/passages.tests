@@ -1,5 +1,5 @@
 import test_tabs { BrowserTab, css, open_blank_tab, open_tab }
-import ../helpers { choose, fingers_in, pick, text_of, type_phrase }
+import ../helpers { choose, fingers_in, open_on, pick, text_of, type_phrase }
 
 with test_tabs
 
@@ -128,11 +128,12 @@ test "a yes doesn't delete a passage that another tab opened while the question 
   expect tab.stored(:local, "notebook") == latest and tab.value("Title") == "Für Elise"
 }
 
-test "saved text that leaves a note with no finger is refused" {
-  tab = open_tab("/")
-  pick(tab, 2, "All from A")
+test "saved text that leaves a note or a pin with no finger is refused" {
+  (label, removed) = each(("Best fit", `"a":5,"b":4,`), ("All from A", `"a":5,`))
+  tab = open_on("C4 C", "55", "44")
+  pick(tab, 1, label)
   saved = tab.stored(:local, "notebook") else panic("nothing was saved")
-  tab.store(:local, "notebook", saved.replace(`"a":5,"b":4,`, ""))
+  tab.store(:local, "notebook", saved.replace(removed, ""))
   tab.reload()
   expect tab.is_visible("Your saved passages couldn’t be read, so these are the examples.")
 }

@@ -4,7 +4,7 @@ import ../drawing/engraving { Staff, clef_width, engrave }
 import ../drawing/lines { break_lines }
 import ../drawing/slurs { slurs_over }
 import ../lesson/phrase { Phrase, Pick }
-import ../rules/note { Note }
+import ../lesson/written { WrittenNote }
 import ../rules/tracks { Edition }
 import ../state/cursor
 import ../state/desk
@@ -86,7 +86,7 @@ view PhrasePicker(index: Int, picked: Pick?) {
   </div>
 }
 
-view System(staff: Staff, first: Int, notes: List<Note>) {
+view System(staff: Staff, first: Int, notes: List<WrittenNote>) {
   live top = staff.top() - headroom
   live tracks_top = staff.bottom() + 34.0
   live height = @tracks_top + tracks_map.height_for(notes) + 18.0 - @top

@@ -20,14 +20,16 @@ test "the joins are listed, and each leads to its note" {
 
 test "a join that takes some effort isn't called smooth" {
   (notes, a, b, words) = each(
-    ("C4 F", "1-", "-2", "F4, by a stretch"),
-    ("C4 D", "1-", "-4", "D4, drawing the hand in"),
-    ("C4 D", "3-", "-1", "D4, by a thumb crossing"),
+    ("C4 F", "15", "32", "F4, by a stretch"),
+    ("C4 D", "15", "34", "D4, drawing the hand in"),
+    ("C4 D", "35", "21", "D4, by a thumb crossing"),
   )
   tab = open_tab("/")
   tab.click("Add a phrase")
   type_phrase(tab, notes, a, b)
   tab.click("Save phrase")
+  tab.click("Note 33: A’s finger {a[..1]}")
+  tab.click("Note 34: B’s finger {b[1..]}")
   expect text_of(tab, ".joins li:last-child") == "A → B Note 34, {words}"
 }
 

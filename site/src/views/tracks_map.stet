@@ -1,6 +1,7 @@
 // Under the staff, the two editions run like lines on a railway map. They meet where they give the
 // same finger, green links show where else to cross, and the combined route is highlighted.
 import ../drawing/engraving { Staff }
+import ../lesson/written { WrittenNote }
 import ../rules/compare { crossover, mark_for }
 import ../rules/note { Choice, Note, Pin, Source }
 import ../rules/plan { move_between }
@@ -15,7 +16,7 @@ const own_track = track_gap + 30.0
 const label_width = 30.0
 
 // The teacher's own track is drawn only where she has used it.
-pub fn height_for(notes: [Note]) -> F64 {
+pub fn height_for(notes: [WrittenNote]) -> F64 {
   if notes.any(note => note.pin is :own(_)) { own_track } else { track_gap }
 }
 
@@ -81,8 +82,8 @@ view Highlight(from: Stop, to: Stop) {
 }
 
 view Rail(from: Stop, to: Stop, edition: Edition) {
-  first = from.note.printed(edition) else return
-  second = to.note.printed(edition) else return
+  first = from.note.finger_in(edition) else return
+  second = to.note.finger_in(edition) else return
   move = move_between(desk.sheet.hand, from.note, first, to.note, second)
 
   // Each rail keeps to its own side, so that both show where they run together.
@@ -115,7 +116,7 @@ view Crossover(from: Stop, to: Stop, edition: Edition) {
 
 view Stations(stop: Stop) {
   for edition in Edition.all {
-    finger = stop.note.printed(edition) else continue
+    finger = stop.note.finger_in(edition) else continue
     if edition == :b and stop.note.is_shared() { continue }
     <Station stop={stop} offer={Choice { finger, source: :edition(edition) }}/>
   }

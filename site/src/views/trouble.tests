@@ -1,10 +1,9 @@
 import test_tabs { BrowserTab, css, open_tab }
 import ../helpers { choose, fingers_in, open_on, open_saved, pick, select_note, text_of }
-import ../lesson/phrase { Phrase }
 import ../lesson/sheet { Sheet }
-import ../music/rhythm { Length, Symbol }
 import ../rules/model { hopeless_in, passages }
 import ../rules/plan { blockages_in }
+import ../rules/samples { as_written, in_crotchets }
 
 with test_tabs
 
@@ -132,12 +131,13 @@ test "nothing is added to the blame of the two pins in Für Elise" {
 test "the page says that unpinning won't be enough just where trying every way agrees" {
   set_time_limit(120s)
   var said = 0, unsaid = 0
-  for (hand, notes) in passages(1) + passages(2) {
+  for (hand, drawn) in passages(1) + passages(2) {
+    passage = Sheet { hand, phrases: [in_crotchets(drawn.map(as_written))] }
+    notes = passage.notes()
     blaming =
       blockages_in(hand, notes).filter(run => not pins_to_blame(hand, notes, run).is_empty())
     if blaming.is_empty() { continue }
-    rhythm = List.filled(notes.size, Symbol.note(Length {}))
-    tab = open_saved(Sheet { hand, phrases: [Phrase { notes, rhythm }] })
+    tab = open_saved(passage)
     hopeless = hopeless_in(hand, notes)
     for run in blockages_in(hand, notes) {
       select_note(tab, run.first + 1)
