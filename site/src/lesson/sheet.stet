@@ -88,6 +88,6 @@ pub fn Sheet.apply(edit self, remedy: Remedy) {
   match remedy {
     :unpin(places) => for at in places { @set_pin(at, :free) }
     :own(at, finger) => @set_pin(at, :own(finger))
-    :lift(at) => @set_connected(at, false)
+    :lift(places) => for at in places { @set_connected(at, false) }
   }
 }

@@ -63,7 +63,7 @@ pub fn describe_remedy(remedy: Remedy) -> Text {
   match remedy {
     :unpin(places) => "Unpin {name_notes(places)}"
     :own(at, finger) => "Use finger {finger} on note {at + 1}"
-    :lift(at) => "Lift before note {at + 1}"
+    :lift(places) => "Lift before {name_notes(places)}"
   }
 }
 

@@ -14,3 +14,5 @@ test words_for {
   4, 62, 3 => "Fingers 4 and 3 can’t cross."
   1, 66, 5 => "1 to 5 lies under the hand. The little finger is on a black key."
 }
+
+expect describe_remedy(:lift([1, 2])) == "Lift before notes 2 and 3"

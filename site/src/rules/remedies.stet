@@ -2,19 +2,23 @@
 import ./blame { pins_to_blame }
 import ./compare { marks_in }
 import ./hand { Finger, Hand }
+import ./implied { with_implied_fingers }
 import ./note { Note }
 import ./plan { blockages_in, combine, move_between }
 import ./tracks { Blockage }
 
-pub type Remedy = unpin(notes: List<Int>) | own(note: Int, finger: Finger) | lift(note: Int)
+pub type Remedy = unpin(notes: List<Int>) | own(note: Int, finger: Finger) | lift(notes: List<Int>)
 
 // The notes as they'd be once the sheet had taken the remedy.
-fn Remedy.tried_on(self, notes: [Note]) -> List<Note> {
+fn Remedy.tried_on(self, hand: Hand, notes: [Note]) -> List<Note> {
   var tried: List<Note> = copy notes
   match self {
     :unpin(places) => for at in places { tried[at].set_pin(:free) }
     :own(at, finger) => tried[at].set_pin(:own(finger))
-    :lift(at) => tried[at].is_connected = false
+    :lift(places) => {
+      for at in places { tried[at].is_connected = false }
+      tried = with_implied_fingers(hand, tried)
+    }
   }
 
   tried
@@ -38,14 +42,14 @@ pub fn remedies_for(hand: Hand, notes: [Note], blockage: Blockage) -> List<Remed
   found: List<Remedy?> = [
     unpinning(hand, notes, blockage, others),
     best_own_finger(hand, notes, at, others),
-    :lift(at),
+    lifting(hand, notes, at, others),
   ]
   found.filter_map(remedy => remedy)
 }
 
 // A blockage that's there after the remedy, and isn't one of the `others`.
 fn left_by(remedy: Remedy, hand: Hand, notes: [Note], others: [Blockage]) -> Blockage? {
-  blockages_in(hand, remedy.tried_on(notes)).first_where(left => not others.has(left))
+  blockages_in(hand, remedy.tried_on(hand, notes)).first_where(left => not others.has(left))
 }
 
 fn unpinning(hand: Hand, notes: [Note], blockage: Blockage, others: [Blockage]) -> Remedy? {
@@ -70,7 +74,7 @@ fn pins_in_the_way(
 ) -> List<Int>? {
   var freed = List<Int>(), current = blockage
   loop {
-    blamed = pins_to_blame(hand, Remedy.unpin(copy freed).tried_on(notes), current)
+    blamed = pins_to_blame(hand, Remedy.unpin(copy freed).tried_on(hand, notes), current)
     if blamed.is_empty() { return none }
     for at in blamed {
       tried = (copy freed) + [at]
@@ -92,7 +96,18 @@ fn best_own_finger(hand: Hand, notes: [Note], at: Int, others: [Blockage]) -> Re
     }
   }
 
-  helpful.min_by(remedy => count_marks(hand, remedy.tried_on(notes)))
+  helpful.min_by(remedy => count_marks(hand, remedy.tried_on(hand, notes)))
+}
+
+// A lift can change the implied fingers around it, and so block another run. That gets a lift too.
+// Each is at a step that was still connected, so this ends.
+fn lifting(hand: Hand, notes: [Note], first: Int, others: [Blockage]) -> Remedy {
+  var lifts: List<Int> = [first]
+  loop {
+    remedy: Remedy = :lift(lifts.sorted())
+    left = left_by(remedy, hand, notes, others) else return remedy
+    lifts.push(breaking_note(hand, remedy.tried_on(hand, notes), left))
+  }
 }
 
 fn count_marks(hand: Hand, notes: [Note]) -> Int {

@@ -1,8 +1,11 @@
+import random
+import ../lesson/examples
+import ../lesson/sheet { Sheet }
 import ../music/pitch { Letter, Pitch }
 import ./hand { Preset }
 import ./model { fewest_breaks, passages }
 import ./note { Pin }
-import ./samples { notes_of }
+import ./samples { notes_of, sparse_passage }
 
 const child = Hand { side: :right, reach: Preset.medium.reach }
 
@@ -20,12 +23,12 @@ test "a pin isn't blamed for a leap that neither edition can make" {
   notes[1].set_pin(:edition(:b))
   blockage = Blockage { first: 0, last: 1 }
   expect pins_to_blame(child, notes, blockage) == []
-  expect remedies_for(child, notes, blockage) == [:lift(1)]
+  expect remedies_for(child, notes, blockage) == [:lift([1])]
 }
 
 test "a finger that neither edition has is offered if it fits" {
   notes = notes_of("C4 A4", "1 3", "1 4")
-  expect remedies_for(child, notes, Blockage { first: 0, last: 1 }) == [:own(1, 5), :lift(1)]
+  expect remedies_for(child, notes, Blockage { first: 0, last: 1 }) == [:own(1, 5), :lift([1])]
 }
 
 test "each remedy clears its blockage and makes none" (typed: [(Letter, Finger, Finger, Pin?); 8]) {
@@ -41,7 +44,7 @@ test "each remedy clears its blockage and makes none" (typed: [(Letter, Finger, 
     expect pins_to_blame(child, notes, blockage)
       .all(at => notes[at].pin != :free and blockage.has_note(at))
     for remedy in remedies_for(child, notes, blockage) {
-      after = blockages_in(child, remedy.tried_on(notes))
+      after = blockages_in(child, remedy.tried_on(child, notes))
       expect after.all(left => left != blockage and before.has(left))
     }
   }
@@ -52,7 +55,7 @@ test "for any hand, each remedy makes its run playable and spoils no other" (see
     before = blockages_in(hand, notes)
     for blockage in before {
       for remedy in remedies_for(hand, notes, blockage) {
-        tried = remedy.tried_on(notes)
+        tried = remedy.tried_on(hand, notes)
         expect fewest_breaks(hand, tried[blockage.first..=blockage.last]) == 0
         expect blockages_in(hand, tried).all(left => before.has(left))
       }
@@ -77,9 +80,37 @@ test "unpinning frees no pin that could stay" (seed: u64) {
     for blockage in before {
       :unpin(freed) = remedies_for(hand, notes, blockage)[0] else continue
       for kept in freed {
-        after = blockages_in(hand, Remedy.unpin(freed.filter(at => at != kept)).tried_on(notes))
+        after =
+          blockages_in(hand, Remedy.unpin(freed.filter(at => at != kept)).tried_on(hand, notes))
         expect after.any(left => left == blockage or not before.has(left))
       }
     }
   }
+}
+
+test "each remedy works on the sheet itself, whatever it does to the implied fingers" (seed: u64) {
+  passage = sparse_passage(seed)
+  (hand, notes) = (passage.hand, passage.notes())
+  before = blockages_in(hand, notes)
+  for blockage in before {
+    remedies = remedies_for(hand, notes, blockage)
+    expect remedies.any(remedy => remedy is :lift(_))
+    for remedy in remedies {
+      var mended = copy passage
+      mended.apply(remedy)
+      after = mended.notes()
+      expect fewest_breaks(hand, after[blockage.first..=blockage.last]) == 0
+      expect blockages_in(hand, after).all(left => before.has(left))
+    }
+  }
+}
+
+test "a lift that would move the trouble to the next step comes with another" {
+  var passage = Sheet { hand: child, phrases: [examples.phrase("E4 A4 G F", "4--1", "----")] }
+  passage.set_pin(2, :own(3))
+  blockage = Blockage { first: 0, last: 1 }
+  expect blockages_in(child, passage.notes()) == [blockage]
+  expect remedies_for(child, passage.notes(), blockage).last() == :lift([1, 2])
+  passage.apply(:lift([1]))
+  expect blockages_in(child, passage.notes()) == [Blockage { first: 1, last: 2 }]
 }
