@@ -9,10 +9,23 @@ import ./music/rhythm { Length, Symbol, Value }
 import ./rules/hand { Finger }
 import ./rules/model { passages }
 import ./rules/samples { as_written }
+import ./rules/tracks { Edition }
 
 // A phrase's combined fingers, as one string of digits.
 pub fn fingers_in(tab: BrowserTab, phrase: Int) -> Text {
   tab.texts(css("#phrase-{phrase} .finger")).join("")
+}
+
+// An edition's fingers on the map, with a dash for a note where it has none.
+pub fn line_in(tab: BrowserTab, edition: Edition) -> Text {
+  var line = ""
+  for note in 1..=tab.count(css(".column")) {
+    owned = `[aria-label^="Note ` + "{note}: {edition.letter}’s" + `"]`
+    shared = `[aria-label^="Note ` + "{note}: the shared" + `"]`
+    line.add(tab.texts(css("{owned}, {shared}")).first() else "-")
+  }
+
+  line
 }
 
 pub fn select_note(tab: BrowserTab, note: Int) { tab.fire_event(css("#note-{note}"), "click") }

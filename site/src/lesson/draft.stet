@@ -2,11 +2,11 @@
 import ../music/notation { Melody }
 import ../music/pitch { Pitch }
 import ../music/rhythm { Symbol }
-import ../rules/hand { Finger, Side }
+import ../rules/hand { Finger }
 import ../rules/tracks { Edition }
 import ./fingering
 import ./phrase { Phrase }
-import ./written { WrittenNote }
+import ./written { WrittenNote, is_numbered }
 
 pub data Draft {
   // If the first note has no octave, it's taken to be near this one.
@@ -24,10 +24,17 @@ pub fn Draft.of(phrase: Phrase) -> Draft {
   Draft {
     near: phrase.notes[0].pitch,
     notes: notation.write(phrase.melody()),
-    a: fingering.write(phrase.notes.map(note => note.a), phrase.rhythm),
-    b: fingering.write(phrase.notes.map(note => note.b), phrase.rhythm),
+    a: typed_fingers(phrase, :a),
+    b: typed_fingers(phrase, :b),
     is_connected: phrase.notes[0].is_connected,
   }
+}
+
+// An edition that prints nothing has an empty field, which fits however many notes there come to
+// be.
+fn typed_fingers(phrase: Phrase, edition: Edition) -> Text {
+  if not is_numbered(phrase.notes, edition) { return "" }
+  fingering.write(phrase.notes.map(note => note.printed(edition)), phrase.rhythm)
 }
 
 // This fails with the first Problem, from the top of the form down.
@@ -37,13 +44,12 @@ pub fn Draft.phrase(self) -> Phrase {
   connected = connections(melody.rhythm)
   var notes = List<WrittenNote>()
   for at, pitch in melody.pitches {
-    if a[at] is none and b[at] is none {
-      message = "Note {at + 1}, {pitch.name()}, needs a finger in one edition at least."
-      fail Problem { field: :fingers(:b), message }
-    }
-
     is_connected = if at == 0 { @is_connected } else { connected[at] }
     notes.push(WrittenNote { pitch, a: a[at], b: b[at], is_connected })
+  }
+
+  if not is_numbered(notes, :a) and not is_numbered(notes, :b) {
+    fail Problem { field: :fingers(:b), message: "Give at least one finger in one edition." }
   }
 
   Phrase { notes, rhythm: melody.rhythm }
@@ -75,6 +81,7 @@ fn Draft.fingers(self, edition: Edition, melody: Melody) -> List<Finger?> {
     }
   }
 
+  if fingers.is_empty() { return List.filled(melody.pitches.size, none) }
   if fingers.size != melody.pitches.size {
     (typed, needed) = (fingers.size, melody.pitches.size)
     message =
@@ -94,18 +101,6 @@ pub fn Draft.melody_so_far(self) -> Melody {
   }
 
   Melody {}
-}
-
-// An edition that can't be read yet, or has no blank that can be filled, is left as it was typed.
-pub fn Draft.with_blanks_filled(self, side: Side) -> Draft {
-  Draft { ..self, a: @filled(:a, side) else @a, b: @filled(:b, side) else @b }
-}
-
-fn Draft.filled(self, edition: Edition, side: Side) -> Text? {
-  melody = @melody() catch _ { return none }
-  typed = @fingers(edition, melody) catch _ { return none }
-  filled = fingering.fill_blanks(typed, melody.pitches, side)
-  if filled == typed { none } else { fingering.write(filled, melody.rhythm) }
 }
 
 // Until the teacher says otherwise, the hand lifts only before a phrase and at a rest.

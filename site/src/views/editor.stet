@@ -11,7 +11,6 @@ pub view Editor(opened_with: Draft) {
 
   // A half-typed form is always wrong, so nothing is said until it's been submitted.
   live problem: Problem? = if @has_tried { @typed.problem() } else { none }
-  live filled = @typed.with_blanks_filled(editing.destination.hand.side)
   live heading = if editing.target is some(index) {
     "Edit phrase {index + 1}"
   } else {
@@ -49,7 +48,7 @@ pub view Editor(opened_with: Draft) {
         field={:fingers(:a)}
         text={edit @typed.a}
         problem={@problem}
-        placeholder="1 2 3 1 | 2 3 4 5"
+        placeholder="1 - - 1 | - - - 5"
       />
       <Entry
         field={:fingers(:b)}
@@ -58,10 +57,8 @@ pub view Editor(opened_with: Draft) {
         placeholder="1 - - - | 1 - - -"
       />
       <p class="help">
-        "Give each note a finger, or " <code>"-"</code> " where the edition prints none. "
-        <button type="button" class="link" disabled={@filled == @typed} on.click={@typed = @filled}>
-          "Fill in the implied fingers"
-        </button>
+        "Type just the printed fingers, with " <code>"-"</code>
+        " for each note that has none. The page works out the rest. Leave an edition empty if it prints none here."
       </p>
       if (editing.target else editing.destination.phrases.size) > 0 {
         <label>

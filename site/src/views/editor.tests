@@ -1,5 +1,5 @@
 import test_tabs { css, open_tab }
-import ../helpers { fingers_in, pick, select_note, text_of, type_phrase }
+import ../helpers { fingers_in, line_in, pick, select_note, text_of, type_phrase }
 
 with test_tabs
 
@@ -13,9 +13,8 @@ test "a phrase is previewed as it's typed, and carries on from the last note" {
   tab.click("Save phrase")
   expect text_of(tab, ".problem") == "That’s 2 fingers for 3 notes."
   tab.type("Fingers in B", "2--")
-  tab.click("Fill in the implied fingers")
-  expect tab.value("Fingers in B") == "2 3 4"
   tab.click("Save phrase")
+  expect line_in(tab, :b).ends_with("234")
   expect text_of(tab, "#phrase-3 .note-name") == "B4 / C♯5 / D5"
   expect fingers_in(tab, 3) == "123" and text_of(tab, ".dock h2") == "B4 note 33 of 35"
 }

@@ -14,7 +14,7 @@ pub view HelpButton() {
       <h2 tabindex="-1" autofocus>"How it works"</h2>
       <ol>
         <li>
-          "Choose New passage, under Passages, and type each phrase with both editions’ fingers."
+          "Choose New passage, under Passages, and type each phrase with the fingers that its editions print."
         </li>
         <li>"Set the reach under Pupil’s hand. The easiest mix appears above the staff."</li>
         <li>"Pick a phrase from either edition, or click a finger to pin it. The rest adjusts."</li>

@@ -1,0 +1,120 @@
+// Working from the few fingers that an edition prints.
+import test_tabs { BrowserTab, css, open_blank_tab, open_tab }
+import ../helpers { choose, fingers_in, line_in, open_on, pick, select_note, text_of, type_phrase }
+
+with test_tabs
+
+fn set_hand(tab: BrowserTab, label: Str) {
+  tab.click("Pupil’s hand")
+  tab.click(label)
+  tab.click("Findings")
+}
+
+test "the fingers between the printed ones follow the pupil's reach, and aren't saved" {
+  tab = open_on("C4 E G C5 B A G", "1--5---", "1--5---")
+  expect fingers_in(tab, 1) == "1235432"
+  expect text_of(tab, ".verdict") == "Every step is within Hei Tung’s reach."
+  tab.reload()
+  tab.click("Edit phrase 1")
+  expect tab.value("Fingers in A") == "1 - - 5 - - -"
+    and tab.value("Fingers in B") == "1 - - 5 - - -"
+  expect not tab.is_visible("Fill in the implied fingers")
+  tab.click("Cancel")
+  set_hand(tab, "Age 5–6")
+  expect fingers_in(tab, 1) == "1355432" and text_of(tab, ".marked") == "3 / 4"
+  tab.click("Undo")
+  expect fingers_in(tab, 1) == "1235432"
+}
+
+test "each edition has its own line, and picking one pins its implied fingers too" {
+  tab = open_on("C4 D E F G A B C", "1--1----", "1---1---")
+  expect line_in(tab, :a) == "12312345" and line_in(tab, :b) == "12341234"
+  for note in [1, 5] {
+    select_note(tab, note)
+    tab.click("B: 1")
+  }
+
+  expect text_of(tab, ".phrase button[aria-pressed=true]") == ""
+  pick(tab, 1, "All from B")
+  expect text_of(tab, ".phrase button[aria-pressed=true]") == "All from B"
+  expect tab.count(css(".station[aria-pressed=true]")) == 8 and fingers_in(tab, 1) == "12341234"
+}
+
+test "one edition is enough, and a phrase with no finger at all is refused" {
+  tab = open_on("C3 D E F G A B C", "5----3--", "")
+  set_hand(tab, "Left")
+  tab.press_in(css("#phrase-1 .revise"), "b")
+  expect fingers_in(tab, 1) == "54321321" and line_in(tab, :b) == "--------"
+  expect tab.count(css(".station[aria-pressed=true]")) == 0
+  tab.click("Edit phrase 1")
+  tab.type("Fingers in A", each("", "--------"))
+  tab.click("Save phrase")
+  expect text_of(tab, ".problem") == "Give at least one finger in one edition."
+}
+
+test "the hand stays where the phrase before left it, until that's deleted" {
+  tab = open_on("E4 F G", "3--", "")
+  tab.click("Add a phrase")
+  type_phrase(tab, "F4 E D", "--1", "")
+  tab.click("Save phrase")
+  expect fingers_in(tab, 1) == "345" and fingers_in(tab, 2) == "431"
+  tab.click("Edit phrase 1")
+  tab.click("Delete phrase")
+  expect fingers_in(tab, 1) == "321"
+}
+
+test "a pin follows its implied finger through a lift, and her own finger changes none" {
+  tab = open_on("C4 D E F G C5", "1----5", "")
+  set_hand(tab, "Age 5–6")
+  expect fingers_in(tab, 1) == "123125"
+  tab.click("Note 4: A’s finger 1")
+  select_note(tab, 6)
+  tab.click("Lift the hand before this note")
+  expect fingers_in(tab, 1) == "123455"
+  expect tab.name_of(css(".station[aria-pressed=true]")) == "Note 4: A’s finger 4"
+  select_note(tab, 2)
+  tab.click("Own finger 3")
+  expect line_in(tab, :a) == "123455"
+}
+
+test "the Minuet is fingered as before from the few fingers that a book would print" {
+  tab = open_tab("/")
+  before =
+    (line_in(tab, :a), line_in(tab, :b), text_of(tab, ".tally tbody tr"), text_of(tab, ".joins li"))
+  tab.click("Edit phrase 1")
+  tab.type("Fingers in A", "51--- --- 31--- -1-")
+  tab.type("Fingers in B", "41--1 31- 531-- -1-")
+  tab.click("Save phrase")
+  expect (
+    line_in(tab, :a),
+    line_in(tab, :b),
+    text_of(tab, ".tally tbody tr"),
+    text_of(tab, ".joins li"),
+  ) == before
+  expect text_of(tab, ".joins li") == "A → B Note 9, E5, smoothly"
+  expect fingers_in(tab, 1) == "5123451153123411" and fingers_in(tab, 2) == "4543234321212312"
+}
+
+// The release before implied fingers saved this, for C4 D E with 1-3 and 234.
+const saved_earlier = `{"sheets":[{"title":"","pupil":"","name_of_a":"","name_of_b":"",`
+  + `"hand":{"side":"right","reach":{"spans":[6,7,9,12,4,6,8,3,6,3,4,3,2]}},"phrases":[{"notes":[`
+  + `{"pitch":{"letter":"c","accidental":"natural","octave":4},"a":1,"b":2,"pin":{"edition":"a"},`
+  + `"is_connected":false},`
+  + `{"pitch":{"letter":"d","accidental":"natural","octave":4},"b":3,"pin":"free",`
+  + `"is_connected":true},`
+  + `{"pitch":{"letter":"e","accidental":"natural","octave":4},"a":3,"b":4,"pin":{"edition":"a"},`
+  + `"is_connected":true}],"rhythm":[{"note":{"value":"crotchet","is_dotted":false}},`
+  + `{"note":{"value":"crotchet","is_dotted":false}},`
+  + `{"note":{"value":"crotchet","is_dotted":false}}]}]}],"open":0}`
+
+test "a passage that was saved earlier opens with just its pins, and its blank is implied" {
+  tab = open_blank_tab()
+  tab.store(:local, "notebook", saved_earlier)
+  tab.visit("/")
+  expect line_in(tab, :a) == "123" and fingers_in(tab, 1) == "123"
+  expect text_of(tab, ".station[aria-pressed=true]") == "1 / 3"
+  expect text_of(tab, ".phrase button[aria-pressed=true]") == ""
+  tab.click("Edit phrase 1")
+  tab.click("Save phrase")
+  expect tab.stored(:local, "notebook") == saved_earlier
+}
