@@ -7,8 +7,9 @@ fn is_recognizable(earlier: WrittenNote, later: WrittenNote) -> Bool {
   earlier.pitch.letter == later.pitch.letter or has_same_fingers(earlier, later)
 }
 
+// Most notes have no printed finger, so having none tells nothing.
 fn has_same_fingers(earlier: WrittenNote, later: WrittenNote) -> Bool {
-  earlier.a == later.a and earlier.b == later.b
+  not earlier.is_blank() and earlier.a == later.a and earlier.b == later.b
 }
 
 // For each note after the edit, its place before it, or none if it's new.
@@ -20,7 +21,25 @@ pub fn origins(before: [WrittenNote], after: [WrittenNote]) -> List<Int?> {
     return places.map(at => some(at))
   }
 
-  line_up(before, after)
+  found = line_up(before, after)
+  places.map(now => if found[now] is none {
+    between_neighbours(before, after, found, now)
+  } else {
+    found[now]
+  })
+}
+
+// When the letter of a note with no printed finger is corrected, it's known by the notes beside it.
+fn between_neighbours(
+  before: [WrittenNote],
+  after: [WrittenNote],
+  found: [Int?],
+  now: Int,
+) -> Int? {
+  left = if now == 0 { -1 } else { try found[now - 1] }
+  right = if now == after.size - 1 { before.size } else { try found[now + 1] }
+  was = left + 1
+  if right == was + 1 and before[was].is_blank() and after[now].is_blank() { was } else { none }
 }
 
 // Any two notes score a little, so that a tie doesn't shift the neighbours of a replaced note.
@@ -28,6 +47,10 @@ fn likeness(earlier: WrittenNote, later: WrittenNote) -> Int {
   var score = 1
   if earlier.pitch.letter == later.pitch.letter { score += 8 }
   if has_same_fingers(earlier, later) { score += 6 }
+  if earlier.pitch.letter == later.pitch.letter and earlier.is_blank() and later.is_blank() {
+    score += 1
+  }
+
   if earlier.pitch == later.pitch { score += 1 }
   score
 }

@@ -4,12 +4,15 @@ import ./matching { origins }
 import ./phrase { Phrase }
 import ./written { WrittenNote }
 
-// The edit adds and removes no note, and leaves each one its letter or its printed fingers.
+// The edit adds and removes no note, and leaves each one its letter or, if it has any, its
+// printed fingers.
 spec fn only_corrects(before: [WrittenNote], after: [WrittenNote]) -> Bool {
   before.size == after.size
     and (every at, note in after {
       note.pitch.letter == before[at].pitch.letter
-        or (note.a == before[at].a and note.b == before[at].b)
+        or ((note.a is not none or note.b is not none)
+          and note.a == before[at].a
+          and note.b == before[at].b)
     })
 }
 

@@ -1,11 +1,13 @@
 import ../music/keys { is_on_piano }
 import ../music/pitch { Letter, Octave, Pitch }
 import ../music/rhythm { Length, Symbol }
+import ../rules/hand { Finger }
 import ../rules/note { Note, Pin }
 import ../rules/samples { as_written, in_crotchets }
 import ./draft { Draft }
 import ./examples
 import ./fingering
+import ./written { can_be_fingered }
 
 fn typed(notes: Str, a: Str, b: Str) -> Draft {
   Draft { near: Pitch { letter: :c, octave: 4 }, notes, a, b }
@@ -78,6 +80,43 @@ test "a pin isn't passed to a different note, when its own is replaced or remove
   expect pins_after(("G G G", "321"), "4--", ("G G", "21")) == "--"
 }
 
+test "notes with no printed finger aren't taken for each other when they all move along" {
+  expect pins_after(("C D E F G", "1----"), "---1-", ("D E F G A", "1----")) == "--1--"
+  expect pins_after(("C D E F G", "1----"), "---1-", ("B C D E F", "1----")) == "----1"
+  expect pins_after(("C D E F G", "1----"), "---1-", ("C D E G A", "1----")) == "-----"
+  expect pins_after(("C D E F G", "1----"), "---1-", ("C B A B A", "1----")) == "-----"
+}
+
+test "a note with no printed finger keeps its pin through a correction" {
+  expect pins_after(("D E A G", "1---"), "--4-", ("D E F G", "1---")) == "--4-"
+  expect pins_after(("D E A G", "1---"), "--4-", ("C D E F G", "1----")) == "---4-"
+  expect pins_after(("D E F", "-2-"), "3-4", ("C E G", "-2-")) == "3-4"
+  expect pins_after(("D E F G", "1234"), "--4-", ("C D E F G", "1----")) == "---4-"
+}
+
+test "of two notes on one key, the one with no printed finger is told from the other" {
+  expect pins_after(("C G G", "15-"), "--4", ("C G", "1-")) == "-4"
+  expect pins_after(("C G G", "15-"), "--4", ("C G", "15")) == "--"
+}
+
+// Part of a scale, with a finger printed only on its first note.
+fn scale_from(first: Int, end: Int) -> Phrase {
+  letters = Letter.all[first..end].map(letter => "{letter.name}4").join(" ")
+  typed(letters, "1" + "-".repeat(end - first - 1), "").phrase()
+}
+
+test "pins and lifts follow their notes in a scale, however its ends are moved" {
+  (first, end, new_first, new_end) = (each(0..3), each(5..=7), each(0..3), each(5..=7))
+  var before = scale_from(first, end)
+  for at in first..end { before.set_pin(at - first, :own(at % 5 + 1)) }
+  before.notes[3 - first].is_connected = false
+  for i, note in with_choices_from(before, scale_from(new_first, new_end)).notes {
+    at = new_first + i
+    pin: Pin = if first <= at < end { :own(at % 5 + 1) } else { :free }
+    expect note.pin == pin and note.is_connected == (i > 0 and at != 3)
+  }
+}
+
 test "a lift, and a connection across a rest, outlast a corrected octave" {
   var before = typed("C4 D r E F", "1234", "1234").phrase()
   before.notes[1].is_connected = false
@@ -148,10 +187,10 @@ test "any phrase can be opened and saved, with every pin and lift as it was" (
     if not is_on_piano(note.pitch.key()) { continue }
     if follows_rest { symbols.push(:rest(Length {})) }
     symbols.push(:note(Length {}))
-    notes.push(as_written(Note { ..note, is_a_implied: false, is_b_implied: false }))
+    notes.push(as_written(note))
   }
 
-  if notes.is_empty() { return }
+  if not can_be_fingered(notes) { return }
   tune = Phrase { notes, rhythm: symbols }
   kept = with_choices_from(tune, Draft.of(tune).phrase())
   expect kept == tune and choices_lost(tune, kept) == []

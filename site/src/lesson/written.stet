@@ -20,6 +20,8 @@ pub fn WrittenNote.printed(self, edition: Edition) -> Finger? {
   if edition == :a { @a } else { @b }
 }
 
+pub fn WrittenNote.is_blank(self) -> Bool { @a is none and @b is none }
+
 // An edition that prints any finger in a phrase has one for every note there, printed or implied.
 pub fn is_numbered(notes: [WrittenNote], edition: Edition) -> Bool {
   notes.any(note => note.printed(edition) is not none)

@@ -77,6 +77,18 @@ test "a pin follows its implied finger through a lift, and her own finger change
   expect line_in(tab, :a) == "123455"
 }
 
+test "her own finger stays on a note with no printed finger, when one is added before it" {
+  tab = open_on("C4 D E F G", "1----", "")
+  select_note(tab, 4)
+  tab.click("Own finger 1")
+  tab.click("Edit phrase 1")
+  tab.type("Notes", "B3 C D E F G")
+  tab.type("Fingers in A", "21----")
+  tab.click("Save phrase")
+  expect line_in(tab, :a) == "212345" and tab.count(css(".toast")) == 0
+  expect tab.name_of(css(".station.from-own")) == "Note 5: your own finger 1"
+}
+
 test "the Minuet is fingered as before from the few fingers that a book would print" {
   tab = open_tab("/")
   before =
