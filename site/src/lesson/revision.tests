@@ -1,7 +1,6 @@
 import ../music/keys { is_on_piano }
 import ../music/pitch { Letter, Octave, Pitch }
 import ../music/rhythm { Length, Symbol }
-import ../rules/hand { Finger }
 import ../rules/note { Note, Pin }
 import ../rules/samples { as_written, in_crotchets }
 import ./draft { Draft }

@@ -4,19 +4,23 @@ import ../music/pitch { Pitch }
 import ../rules/hand { Hand, thumb }
 import ../rules/moves { Touch, distance, judge, limit }
 import ../rules/remedies { Remedy }
-import ../rules/tracks { Blockage }
+import ../rules/tracks { Blockage, Edition }
 
 // `held` is the note before, unless the hand lifts.
-pub fn describe_step(hand: Hand, held: Touch?, to: Touch) -> Text {
-  move = if held is some(from) {
+pub fn describe_step(hand: Hand, held: Touch?, to: Touch, is_implied: Bool = false) -> Text {
+  var words = if held is some(from) {
     describe_move(hand, from, to)
   } else {
     "The hand lands on finger {to.finger}."
   }
 
-  if not to.is_awkward() { return move }
-  short_finger = if to.finger == thumb { "thumb" } else { "little finger" }
-  "{move} The {short_finger} is on a black key."
+  if to.is_awkward() {
+    short_finger = if to.finger == thumb { "thumb" } else { "little finger" }
+    words.add(" The {short_finger} is on a black key.")
+  }
+
+  if is_implied { words.add(" This finger is implied, not printed.") }
+  words
 }
 
 pub fn describe_move(hand: Hand, from: Touch, to: Touch) -> Text {
@@ -43,6 +47,12 @@ pub fn describe_move(hand: Hand, from: Touch, to: Touch) -> Text {
     :same_finger => "Finger {to.finger} can’t connect two different keys."
     :tangled => "Fingers {from.finger} and {to.finger} can’t cross."
   }
+}
+
+// For a screen reader, which can't see the dots. These editions imply the finger.
+pub fn describe_implied(editions: [Edition]) -> Text? {
+  if editions.is_empty() { return none }
+  "Implied in {editions.map(edition => Text(edition.letter)).join(" and ")}, not printed"
 }
 
 pub fn describe_blockage(blockage: Blockage, blamed: [Int]) -> Text {

@@ -67,6 +67,11 @@ pub fn Note.choice(self, track: Edition) -> Choice {
   Choice { finger, source: :edition(edition) }
 }
 
+// Whether to show a choice as implied. It isn't if either edition prints that finger here.
+pub fn Note.is_implied(self, choice: Choice) -> Bool {
+  choice.source != :own and Edition.all.all(edition => @printed(edition) != choice.finger)
+}
+
 // A note can't be pinned to an edition that gives it no finger, so that leaves it as it was.
 pub fn Note.set_pin(edit self, pin: Pin) {
   spec is_blank =

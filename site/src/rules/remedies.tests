@@ -1,4 +1,3 @@
-import random
 import ../lesson/examples
 import ../lesson/sheet { Sheet }
 import ../music/pitch { Letter, Pitch }

@@ -13,6 +13,7 @@
 .pins { flex-wrap: wrap; justify-content: space-between }
 h2 { margin: 0 auto 0 6px; font-size: 19px; white-space: nowrap }
 h2 small { font-size: 13px; font-weight: 400; color: var(--muted-foreground) }
+.implied { font-weight: 400; text-decoration: underline dotted 2px; text-underline-offset: 3px }
 .lift { font-weight: 400 }
 /* There's room for two lines, so that the buttons stay still from note to note. */
 .commentary { display: grid; align-items: center; min-height: 2lh; margin: 0; line-height: 1.25 }

@@ -1,6 +1,6 @@
 // The panel for stepping through the passage, and for changing the note that's been reached.
 import icons { Icon }
-import ../lesson/wording { describe_step }
+import ../lesson/wording { describe_implied, describe_step }
 import ../music/keys { Key }
 import ../rules/moves { Touch }
 import ../rules/note { Note, Pin }
@@ -13,6 +13,7 @@ import ./keyboard { Keyboard }
 
 pub view Dock() {
   note = desk.notes.get(cursor.at) else return
+  choice = desk.combined.choices[cursor.at]
   playing = desk.touch_at(cursor.at)
   held: Touch? = if desk.move_to(cursor.at) == :lift { none } else { desk.touch_at(cursor.at - 1) }
 
@@ -20,7 +21,7 @@ pub view Dock() {
     <div class="controls">
       <Stepper note={note}/>
       <p class="commentary" class.trouble={not desk.move_to(cursor.at).is_playable} role="status">
-        {describe_step(desk.sheet.hand, held, playing)}
+        {describe_step(desk.sheet.hand, held, playing, is_implied: note.is_implied(choice))}
       </p>
       <PinButtons note={note}/>
       <label class="lift">
@@ -34,7 +35,7 @@ pub view Dock() {
       </label>
     </div>
     <Keyboard
-      class={tone_of(note, desk.combined.choices[cursor.at])}
+      class={tone_of(note, choice)}
       aria-label="Finger {playing.finger} on {note.pitch.name()}"
       played={keys_in_view()}
       side={desk.sheet.hand.side}
@@ -112,6 +113,8 @@ view PinButtons(note: Note) {
           note={note}
           pin={:edition(edition)}
           class="toned from-{edition.name}"
+          class.implied={note.is_implied_in(edition)}
+          aria-description={describe_implied([edition].filter(it => note.is_implied_in(it)))}
           disabled={finger is none}
         >
           if finger is some(number) { "{edition.letter}: {number}" } else { "{edition.letter}: –" }

@@ -4,7 +4,7 @@ import ../drawing/slurs { Slur }
 import ../rules/compare { mark_for }
 import ../rules/note { Choice, Note }
 import ../state/desk
-import ./marks { MarkSign }
+import ./marks { ImpliedSign, MarkSign }
 import ./staff { StaffDrawing }
 
 // The fingers take this much room above the staff's top.
@@ -30,7 +30,11 @@ pub view FingeredStaff(staff: Staff, first: Int, slurs: List<Slur>) {
   for i, head in staff.heads key i {
     note = desk.notes.get(first + i) else continue
     choice = desk.combined.choices[first + i]
-    <text class="finger {tone_of(note, choice)}" x={head.x} y={@top - 16.0}>"{choice.finger}"</text>
+    (tone, is_implied) = (tone_of(note, choice), note.is_implied(choice))
+    <text class="finger {tone}" class.implied={is_implied} x={head.x} y={@top - 16.0}>
+      "{choice.finger}"
+    </text>
+    if is_implied { <ImpliedSign class={tone} x={head.x} y={@top - 16.0}/> }
     if note.touch(choice.finger).is_awkward() {
       <MarkSign mark={:black_key} x={head.x + 10.0} y={@top - 31.0}/>
     }

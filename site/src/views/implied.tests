@@ -1,8 +1,23 @@
 // Working from the few fingers that an edition prints.
 import test_tabs { BrowserTab, css, open_blank_tab, open_tab }
-import ../helpers { choose, fingers_in, line_in, open_on, pick, select_note, text_of, type_phrase }
+import ../helpers {
+  all_fingers, attributes, open_saved, printed_lines, screen_lines, choose, fingers_in, line_in,
+  open_on, pick, select_note, text_of, type_phrase,
+}
+import ../rules/samples { sparse_passage }
 
 with test_tabs
+
+// The notes whose finger is drawn above the staff as printed, counted from 1.
+fn printed_on(tab: BrowserTab, lines: [Text]) -> List<Int> {
+  fingers = lines.flat_map(line => {
+    attributes(tab, "{line} .head", "cx").map(x => "{line} .finger[x='{x}']")
+  })
+
+  List
+    .filled_by(fingers.size, at => at + 1)
+    .filter(note => tab.count(css("{fingers[note - 1]}:not(.implied)")) == 1)
+}
 
 fn set_hand(tab: BrowserTab, label: Str) {
   tab.click("Pupil’s hand")
@@ -14,6 +29,10 @@ test "the fingers between the printed ones follow the pupil's reach, and aren't 
   tab = open_on("C4 E G C5 B A G", "1--5---", "1--5---")
   expect fingers_in(tab, 1) == "1235432"
   expect text_of(tab, ".verdict") == "Every step is within Hei Tung’s reach."
+  expect printed_on(tab, screen_lines(tab)) == [1, 4]
+    and printed_on(tab, printed_lines(tab)) == [1, 4]
+  expect text_of(tab, ".station:not(.implied)") == "1 / 5"
+    and tab.count(css(".station:has(.gaps)")) == 5
   tab.reload()
   tab.click("Edit phrase 1")
   expect tab.value("Fingers in A") == "1 - - 5 - - -"
@@ -22,6 +41,7 @@ test "the fingers between the printed ones follow the pupil's reach, and aren't 
   tab.click("Cancel")
   set_hand(tab, "Age 5–6")
   expect fingers_in(tab, 1) == "1355432" and text_of(tab, ".marked") == "3 / 4"
+  expect tab.is_visible("Some of these fingers are implied, not printed.")
   tab.click("Undo")
   expect fingers_in(tab, 1) == "1235432"
 }
@@ -38,6 +58,12 @@ test "each edition has its own line, and picking one pins its implied fingers to
   pick(tab, 1, "All from B")
   expect text_of(tab, ".phrase button[aria-pressed=true]") == "All from B"
   expect tab.count(css(".station[aria-pressed=true]")) == 8 and fingers_in(tab, 1) == "12341234"
+  select_note(tab, 4)
+  expect text_of(tab, ".commentary")
+    == "3 to 4 lies under the hand. This finger is implied, not printed."
+  expect text_of(tab, ".pins .implied") == "B: 4"
+  select_note(tab, 5)
+  expect text_of(tab, ".commentary") == "The thumb passes under 4, by 1 key."
 }
 
 test "one edition is enough, and a phrase with no finger at all is refused" {
@@ -105,6 +131,12 @@ test "the Minuet is fingered as before from the few fingers that a book would pr
   ) == before
   expect text_of(tab, ".joins li") == "A → B Note 9, E5, smoothly"
   expect fingers_in(tab, 1) == "5123451153123411" and fingers_in(tab, 2) == "4543234321212312"
+  expect printed_on(tab, screen_lines(tab)).filter(note => note <= 16) == [1, 2, 7, 9, 10, 11, 15]
+
+  // Only B prints the finger that they share on note 7.
+  shared = `[aria-label="Note 7: the shared finger 1"]`
+  expect tab.attribute(css(shared), "aria-description") == "Implied in A, not printed"
+  expect tab.count(css("{shared} .half-a")) == 1 and tab.count(css("{shared} .half-b")) == 0
 }
 
 // The release before implied fingers saved this, for C4 D E with 1-3 and 234.
@@ -125,8 +157,49 @@ test "a passage that was saved earlier opens with just its pins, and its blank i
   tab.visit("/")
   expect line_in(tab, :a) == "123" and fingers_in(tab, 1) == "123"
   expect text_of(tab, ".station[aria-pressed=true]") == "1 / 3"
+  expect tab.name_of(css(".station.implied")) == "Note 2: A’s finger 2"
   expect text_of(tab, ".phrase button[aria-pressed=true]") == ""
   tab.click("Edit phrase 1")
   tab.click("Save phrase")
   expect tab.stored(:local, "notebook") == saved_earlier
+}
+
+test "a marked run speaks of implied fingers just if either edition has one there" {
+  (b, is_said) = each(("15-", false), ("1-5", true), ("-55", true), ("", false))
+  tab = open_on("C4 C5 C", "15-", b)
+  expect text_of(tab, ".marked") == "1 / 2"
+  expect tab.is_visible("Some of these fingers are implied, not printed.") == is_said
+}
+
+test "the legend and the sheet's key explain an implied finger" {
+  tab = open_on("C4 D", "1-", "")
+  expect tab.is_visible("An implied finger above the staff. It’s a guess.")
+  tab.set_printing(true)
+  expect text_of(tab, ".paper footer .implied-key")
+    .ends_with("is implied, not printed in an edition.")
+  expect tab.count(css(".paper footer .dots")) == 1
+}
+
+test "only her own fingers and those that were typed are drawn as printed" {
+  set_time_limit(120s)
+  passage = sparse_passage(u64(each(1..=6)))
+  tab = open_saved(passage)
+  fingers = all_fingers(tab)
+  var expected = List<Int>()
+  for at, note in passage.phrases.flat_map(tune => tune.notes) {
+    if note.pin is :own(_) or note.a == fingers[at] or note.b == fingers[at] {
+      expected.push(at + 1)
+    }
+
+    for (letter, typed) in [("A", note.a), ("B", note.b)] {
+      station = `[aria-label^="Note ` + "{at + 1}: {letter}’s" + `"]`
+      expect tab.count(css("{station}:has(.half-a):has(.half-b)"))
+        == if typed is none { tab.count(css(station)) } else { 0 }
+    }
+  }
+
+  expect printed_on(tab, screen_lines(tab)) == expected
+  expect printed_on(tab, printed_lines(tab)) == expected
+  expect tab.count(css(".paper .line .dots")) == fingers.size - expected.size
+  expect tab.count(css(".system .dots")) == fingers.size - expected.size
 }

@@ -13,6 +13,8 @@ li { display: grid; grid-template-columns: 30px minmax(0, 1fr); align-items: cen
   font-size: 12px;
   font-weight: 700;
 }
+.implied { border-style: dotted }
+.sample { margin-left: 4px }
 .pinned { background: var(--tone) }
 .smooth { border-top: 2px solid var(--smooth); rotate: -25deg }
 .effortful { border-top: 1px dashed var(--smooth); rotate: -25deg }

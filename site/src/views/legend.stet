@@ -1,6 +1,7 @@
 // A key to the map under the staff. The editions' names are typed straight into it.
 import ../rules/tracks { Edition }
 import ../state/desk
+import ./marks { ImpliedIcon }
 
 pub view Legend() {
   <section>
@@ -18,6 +19,13 @@ pub view Legend() {
         </li>
       }
       <li class="from-both"><span class="ring"></span>"Same finger in both, so cross freely"</li>
+      <li class="from-both">
+        <span class="ring implied"></span>
+        "Implied, not printed. If only half is dotted, the other edition prints it."
+      </li>
+      <li>
+        <span class="sample"><ImpliedIcon/></span>"An implied finger above the staff. It’s a guess."
+      </li>
       <li><span class="smooth"></span>"A smooth place to cross"</li>
       <li><span class="effortful"></span>"A place to cross with some effort"</li>
       <li><span class="route"></span>"The combined fingering"</li>

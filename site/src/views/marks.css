@@ -5,3 +5,5 @@
 .crossing { stroke: var(--crossing) }
 .black_key { fill: #111; stroke: #fff }
 .mark-icon { display: inline-block; width: 22px; height: 18px; vertical-align: -4px; margin-right: 4px }
+.dots { stroke: var(--tone); stroke-width: 1.8; stroke-linecap: round; stroke-dasharray: 0 3.6; pointer-events: none }
+.implied-icon { --tone: var(--ink); fill: var(--tone); font-size: 15px; text-anchor: middle }

@@ -1,4 +1,5 @@
-// The signs for what's hard to play. Each has its own shape, so none depends on color.
+// The signs for what's hard to play, and for what's implied. Each has its own shape, so none
+// depends on color.
 import ../rules/compare { Mark }
 
 pub view MarkSign(mark: Mark, x: F64, y: F64) {
@@ -24,5 +25,17 @@ pub view MarkSign(mark: Mark, x: F64, y: F64) {
 pub view MarkIcon(mark: Mark) {
   <svg class="mark-icon" viewBox="-11 -9 22 18" aria-hidden="true">
     <MarkSign mark={mark} x={0.0} y={0.0}/>
+  </svg>
+}
+
+// The dotted line under an implied finger, whose number stands at this point.
+pub view ImpliedSign(x: F64, y: F64, ...line) {
+  <line class="dots" x1={x - 5.4} x2={x + 5.5} y1={y + 3.5} y2={y + 3.5} .../>
+}
+
+pub view ImpliedIcon() {
+  <svg class="mark-icon implied-icon" viewBox="-11 -12 22 18" aria-hidden="true">
+    <text>"3"</text>
+    <ImpliedSign x={0.0} y={0.0}/>
   </svg>
 }

@@ -6,7 +6,7 @@ import ../lesson/wording { describe_move }
 import ../rules/compare { Mark }
 import ../state/desk
 import ./fingered { FingeredStaff, headroom }
-import ./marks { MarkIcon }
+import ./marks { ImpliedIcon, MarkIcon }
 
 const width = 680.0
 const least_spacing = 30.0
@@ -44,6 +44,11 @@ pub view Paper() {
         <ColourKey tone="from-b" meaning={desk.sheet.name_of(:b)}/>
         <ColourKey tone="from-both" meaning="Both editions"/>
         <ColourKey tone="from-own" meaning="Teacher’s own"/>
+      </p>
+      <p class="implied-key">
+        <span>
+          <ImpliedIcon/>"A finger number over dots is implied, not printed in an edition."
+        </span>
       </p>
     </footer>
   </article>

@@ -12,6 +12,8 @@ path { fill: none; stroke-linecap: round; pointer-events: none }
 .target { fill: transparent }
 .blamed { stroke: var(--trouble); stroke-width: 2.5 }
 .ring { fill: var(--paper); stroke: var(--tone); stroke-width: 2; transition: scale 120ms }
-.station:hover .ring { scale: 1.2 }
+.gaps { stroke: var(--paper); stroke-width: 3; stroke-linecap: butt; stroke-dasharray: 2.75; stroke-dashoffset: -1.375; transition: scale 120ms }
+.implied text { font-weight: 400 }
+.station:hover :is(.ring, .gaps) { scale: 1.2 }
 .station[aria-pressed="true"] .ring { fill: var(--tone) }
 .station[aria-pressed="true"] text { fill: var(--paper) }

@@ -1,6 +1,7 @@
 // Under the staff, the two editions run like lines on a railway map. They meet where they give the
 // same finger, green links show where else to cross, and the combined route is highlighted.
 import ../drawing/engraving { Staff }
+import ../lesson/wording { describe_implied }
 import ../lesson/written { WrittenNote }
 import ../rules/compare { crossover, mark_for }
 import ../rules/note { Choice, Note, Pin, Source }
@@ -132,6 +133,12 @@ view Station(stop: Stop, offer: Choice) {
     :edition(edition) => "{edition.letter}’s"
   }
 
+  live implying = Edition.all.filter(edition => {
+    offer.source != :own
+      and stop.y(:edition(edition)) == stop.y(offer.source)
+      and stop.note.is_implied_in(edition)
+  })
+
   fn toggle() {
     pin: Pin = if offer.source is :edition(edition) and not @is_pinned {
       :edition(edition)
@@ -145,8 +152,10 @@ view Station(stop: Stop, offer: Choice) {
 
   <g
     class="station {tone_of(stop.note, offer)}"
+    class.implied={stop.note.is_implied(offer)}
     role="button"
     aria-label="Note {stop.at + 1}: {@owner} finger {offer.finger}"
+    aria-description={describe_implied(@implying)}
     aria-pressed={@is_pinned}
     transform="translate({stop.x} {stop.y(offer.source)})"
     tabindex="-1"
@@ -155,9 +164,23 @@ view Station(stop: Stop, offer: Choice) {
   >
     <circle class="target" class.blamed={@is_pinned and desk.blamed.has(stop.at)} r="15"/>
     <circle class="ring" r="10.5"/>
+    if not @implying.is_empty() {
+      <Gaps implying={@implying} is_shared={stop.note.is_shared()}/>
+    }
     <text y="4.5">"{offer.finger}"</text>
     if stop.note.touch(offer.finger).is_awkward() {
       <MarkSign mark={:black_key} x={11.0} y={-8.0}/>
     }
   </g>
+}
+
+// These make an implied finger's ring dotted. A shared ring's upper half is A's, and its lower B's.
+view Gaps(implying: List<Edition>, is_shared: Bool) {
+  for half in Edition.all {
+    if is_shared and not implying.has(half) { continue }
+    <path
+      class="gaps half-{half.name}"
+      d="M-10.5 0a10.5 10.5 0 0 {if half == :a { 1 } else { 0 }} 21 0"
+    />
+  }
 }

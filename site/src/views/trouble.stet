@@ -48,6 +48,11 @@ view Explanation(index: Int) {
   if not blamed.is_empty() and hopeless_run_around(hand, desk.notes, blockage) is some(run) {
     <p class="hopeless" role="status">{describe_hopeless(run)}</p>
   }
+  if desk.notes[blockage.first..=blockage.last].any(
+    note => note.is_a_implied or note.is_b_implied
+  ) {
+    <p class="guessed" role="status">"Some of these fingers are implied, not printed."</p>
+  }
   <p class="detail">
     <button class="link" on.click={cursor.go_to(at)}>
       "At note {at + 1}, {desk.notes[at].pitch.name()}"
