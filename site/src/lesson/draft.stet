@@ -103,6 +103,16 @@ pub fn Draft.melody_so_far(self) -> Melody {
   Melody {}
 }
 
+// The phrase without any edition that's still half typed, so that the other can be previewed.
+pub fn Draft.phrase_so_far(self) -> Phrase? {
+  Draft { ..self, a: @if_complete(:a), b: @if_complete(:b) }.phrase() catch _ { return none }
+}
+
+fn Draft.if_complete(self, edition: Edition) -> Text {
+  _ = @fingers(edition, @melody()) catch _ { return "" }
+  if edition == :a { @a } else { @b }
+}
+
 // Until the teacher says otherwise, the hand lifts only before a phrase and at a rest.
 pub fn connections(rhythm: [Symbol]) -> List<Bool> {
   var connected = List<Bool>(), is_sounding = false

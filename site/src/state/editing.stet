@@ -7,6 +7,7 @@ import ../lesson/revision { choices_lost, with_choices_from }
 import ../lesson/sheet { Sheet }
 import ../lesson/wording { describe_loss }
 import ../music/pitch { Pitch }
+import ../rules/note { Note }
 import ./cursor
 import ./desk
 import ./shelf
@@ -33,6 +34,21 @@ pub live target: Int? = if @session is some(open) { still_there(open) } else { n
 fn still_there(open: Session) -> Int? {
   phrase = try @destination.phrases.get(try open.index)
   if Draft.of(phrase) == open.opened_with { open.index } else { none }
+}
+
+// The draft's notes as they'd be once it was saved, since its lifts and the phrases around it affect
+// its implied fingers. There are none until an edition's fingers are complete.
+pub fn notes_if_saved(typed: Draft) -> List<Note> {
+  phrase = typed.phrase_so_far() else return []
+  var sheet = copy @destination
+  index = @target else sheet.phrases.size
+  if @target is none {
+    sheet.phrases.push(phrase)
+  } else {
+    sheet.phrases[index] = with_choices_from(sheet.phrases[index], phrase)
+  }
+
+  sheet.notes()[sheet.first_note_of(index)..sheet.first_note_of(index + 1)].list()
 }
 
 pub fn add_phrase() {

@@ -203,3 +203,35 @@ test "only her own fingers and those that were typed are drawn as printed" {
   expect tab.count(css(".paper .line .dots")) == fingers.size - expected.size
   expect tab.count(css(".system .dots")) == fingers.size - expected.size
 }
+
+fn previewed(tab: BrowserTab, edition: Str) -> Text {
+  tab.texts(css(".preview .from-{edition} text"))[1..].join("")
+}
+
+test "the preview implies an edition's fingers once they're all typed, whatever the other has" {
+  tab = open_tab("/")
+  choose(tab, "New passage")
+  tab.click("Add a phrase")
+  type_phrase(tab, "C4 E G C5 B A G", "1--5", "")
+  expect previewed(tab, "a") == "1––5???" and previewed(tab, "b") == "–––––––"
+  (b, shown) = each(("", "–––––––"), ("2-", "2–?????"), ("x", "???????"))
+  type_phrase(tab, "C4 E G C5 B A G", "1--5---", b)
+  expect previewed(tab, "a") == "1235432" and previewed(tab, "b") == shown
+  expect tab.texts(css(".preview .implied")).join("") == "23432"
+  expect tab.count(css(".preview .dots")) == 5
+}
+
+test "the preview has the fingers that saving gives, with the phrase before and the lifts" {
+  tab = open_on("C4 D E F G C5", "1----5", "")
+  set_hand(tab, "Age 5–6")
+  select_note(tab, 6)
+  tab.click("Lift the hand before this note")
+  tab.click("Edit phrase 1")
+  expect previewed(tab, "a") == "123455"
+  tab.click("Cancel")
+  tab.click("Add a phrase")
+  type_phrase(tab, "B4 A G", "--1", "--1")
+  expect previewed(tab, "a") == "431" and previewed(tab, "b") == "321"
+  tab.click("Save phrase")
+  expect line_in(tab, :a) == "123455431" and line_in(tab, :b) == "------321"
+}

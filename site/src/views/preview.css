@@ -3,3 +3,4 @@ p { text-align: center }
 svg { width: 100% }
 text { fill: var(--tone); font-size: 15px; font-weight: 700; text-anchor: middle }
 .missing { opacity: 0.35 }
+.implied { font-weight: 400 }
