@@ -20,6 +20,15 @@ pub fn Phrase.melody(self) -> Melody {
 
 // The notes for `with_implied_fingers` to work on. Until it has, each implied finger is the thumb.
 pub fn Phrase.notes_to_finger(self) -> List<Note> {
+  claim result.size == @notes.size
+  claim every at, written in @notes { written.is_kept_in(result[at]) }
+
+  // An edition has a finger on every note if it prints any in the phrase, and otherwise on none.
+  claim every note in result {
+    (note.a is not none) == (any written in @notes { written.a is not none })
+      and (note.b is not none) == (any written in @notes { written.b is not none })
+  }
+
   (in_a, in_b) = (is_numbered(@notes, :a), is_numbered(@notes, :b))
   @notes.map(note => Note {
     pitch: note.pitch,

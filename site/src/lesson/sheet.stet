@@ -42,10 +42,24 @@ pub fn Sheet.rename(edit self, edition: Edition, name: Str) {
   if edition == :a { @name_of_a = name } else { @name_of_b = name }
 }
 
+spec fn written_in(phrases: [Phrase]) -> [WrittenNote] { phrases.flat_map(phrase => phrase.notes) }
+
 // The whole passage, with its implied fingers. Elsewhere, a note is known by its place in this
 // list.
 pub fn Sheet.notes(self) -> List<Note> {
-  with_implied_fingers(@hand, @phrases.flat_map(phrase => phrase.notes_to_finger()))
+  spec written = written_in(@phrases)
+  claim result.size == written.size
+  claim every at, note in written { note.is_kept_in(result[at]) }
+
+  var notes = List<Note>()
+  for i, phrase in @phrases {
+    invariant notes.size == written_in(@phrases[..i]).size
+    invariant every at, note in written_in(@phrases[..i]) { note.is_kept_in(notes[at]) }
+
+    notes.append(phrase.notes_to_finger())
+  }
+
+  with_implied_fingers(@hand, notes)
 }
 
 pub fn Sheet.rhythm(self) -> List<Symbol> { @phrases.flat_map(phrase => phrase.rhythm) }

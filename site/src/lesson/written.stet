@@ -2,7 +2,7 @@
 import json { Json }
 import ../music/pitch { Pitch }
 import ../rules/hand { Finger }
-import ../rules/note { Pin }
+import ../rules/note { Note, Pin }
 import ../rules/tracks { Edition }
 
 pub data WrittenNote {
@@ -21,6 +21,21 @@ pub fn WrittenNote.printed(self, edition: Edition) -> Finger? {
 }
 
 pub fn WrittenNote.is_blank(self) -> Bool { @a is none and @b is none }
+
+// The note has all that was written, and any other finger that it has is known to be implied.
+pub spec fn WrittenNote.is_kept_in(self, note: Note) -> Bool {
+  (note.pitch, note.pin, note.is_connected) == (@pitch, @pin, @is_connected)
+    and (if @a is none {
+      note.is_a_implied == (note.a is not none)
+    } else {
+      note.a == @a and not note.is_a_implied
+    })
+    and (if @b is none {
+      note.is_b_implied == (note.b is not none)
+    } else {
+      note.b == @b and not note.is_b_implied
+    })
+}
 
 // An edition that prints any finger in a phrase has one for every note there, printed or implied.
 pub fn is_numbered(notes: [WrittenNote], edition: Edition) -> Bool {

@@ -69,6 +69,11 @@ pub fn Note.choice(self, track: Edition) -> Choice {
 
 // Whether to show a choice as implied. It isn't if either edition prints that finger here.
 pub fn Note.is_implied(self, choice: Choice) -> Bool {
+  claim (not result)
+    == (choice.source == :own
+      or (@a == choice.finger and not @is_a_implied)
+      or (@b == choice.finger and not @is_b_implied))
+
   choice.source != :own and Edition.all.all(edition => @printed(edition) != choice.finger)
 }
 

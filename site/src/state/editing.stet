@@ -36,8 +36,8 @@ fn still_there(open: Session) -> Int? {
   if Draft.of(phrase) == open.opened_with { open.index } else { none }
 }
 
-// The draft's notes as they'd be once it was saved, since its lifts and the phrases around it affect
-// its implied fingers. There are none until an edition's fingers are complete.
+// The draft's notes as they'd be once it was saved, since its lifts and the phrases around it
+// affect its implied fingers. There are none until an edition's fingers are complete.
 pub fn notes_if_saved(typed: Draft) -> List<Note> {
   phrase = typed.phrase_so_far() else return []
   var sheet = copy @destination
