@@ -113,7 +113,6 @@ fn fill_blanks(hand: Hand, line: [Place]) -> List<Finger?> {
   // Going backward, this gets the best way on from each finger that each note could have.
   var ways: List<List<Way>> = List.filled(line.size, [])
   for at in reverse 0..line.size {
-    invariant ways.size == line.size
     invariant every later in at + 1..line.size { are_ways_on(hand, line, later, ways[later]) }
 
     ways[at] = fingers_for(line[at].print).map(finger => Way {
