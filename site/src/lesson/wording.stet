@@ -5,6 +5,7 @@ import ../rules/hand { Hand, thumb }
 import ../rules/moves { Touch, distance, judge, limit }
 import ../rules/remedies { Remedy }
 import ../rules/tracks { Blockage, Edition }
+import ./likeness { Likeness }
 
 // `held` is the note before, unless the hand lifts.
 pub fn describe_step(hand: Hand, held: Touch?, to: Touch, is_implied: Bool = false) -> Text {
@@ -53,6 +54,15 @@ pub fn describe_move(hand: Hand, from: Touch, to: Touch) -> Text {
 pub fn describe_implied(editions: [Edition]) -> Text? {
   if editions.is_empty() { return none }
   "Implied in {editions.map(edition => Text(edition.letter)).join(" and ")}, not printed"
+}
+
+pub fn describe_likeness(likeness: Likeness) -> Text {
+  number = likeness.original + 1
+  match likeness.differences {
+    0 => "Same fingers as phrase {number}"
+    1 => "Repeats phrase {number}, but 1 finger differs"
+    else => "Repeats phrase {number}, but {likeness.differences} fingers differ"
+  }
 }
 
 pub fn describe_blockage(blockage: Blockage, blamed: [Int]) -> Text {

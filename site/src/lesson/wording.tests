@@ -16,3 +16,6 @@ test words_for {
 }
 
 expect describe_remedy(:lift([1, 2])) == "Lift before notes 2 and 3"
+
+expect describe_likeness(Likeness { original: 2, differences: 1 })
+  == "Repeats phrase 3, but 1 finger differs"

@@ -6,6 +6,8 @@
 }
 .phrase > header { display: flex; flex-wrap: wrap; align-items: center; gap: 8px }
 h2 { margin: 0; font-family: var(--font-heading); font-size: 19px }
+.likeness { color: var(--muted-foreground) }
+.likeness.differs { color: var(--caution); font-weight: 600 }
 .revise { margin-right: auto }
 .add { justify-self: center }
 .welcome { padding: 56px 20px; text-align: center }

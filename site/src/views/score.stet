@@ -3,7 +3,9 @@ import icons { Icon }
 import ../drawing/engraving { Staff, clef_width, engrave }
 import ../drawing/lines { break_lines }
 import ../drawing/slurs { slurs_over }
+import ../lesson/likeness { likeness_of }
 import ../lesson/phrase { Phrase, Pick }
+import ../lesson/wording { describe_likeness }
 import ../lesson/written { WrittenNote }
 import ../rules/tracks { Edition }
 import ../state/cursor
@@ -43,6 +45,9 @@ view PhraseCard(index: Int, phrase: Phrase) {
   <section class="phrase" id="phrase-{index + 1}" aria-label="Phrase {index + 1}">
     <header>
       <h2>"Phrase {index + 1}"</h2>
+      if likeness_of(desk.sheet, index, desk.combined.choices) is some(found) {
+        <span class="likeness" class.differs={found.differences > 0}>{describe_likeness(found)}</span>
+      }
       <button
         class="ghost small revise"
         aria-label="Edit phrase {index + 1}"
