@@ -1,13 +1,14 @@
 // Chooses a track for every note.
 import ./tracks { Blockage, Edition, Link, Step, can_arrive, is_blockage, is_passable }
 
-// One more closed link outweighs any amount of effort.
-data Cost { closed_links: Int = 0, effort: Int = 0 }
+// Each count outweighs any amount of those after it. A stray is a note that's off its wanted track.
+data Cost { closed_links: Int = 0, strays: Int = 0, effort: Int = 0 }
 Cost is Ordered
 
 fn Cost.plus(self, link: Link) -> Cost {
   Cost {
     closed_links: @closed_links + (if link.is_open { 0 } else { 1 }),
+    strays: @strays,
     effort: @effort + link.effort,
   }
 }
@@ -49,8 +50,13 @@ spec fn is_longest_open(steps: [Step], note: Int, track: Edition) -> Bool {
   }
 }
 
-// The route with the fewest closed links, and then the least effort. A tie goes to edition A.
-pub fn easiest(steps: [Step], blockages: [Blockage]) -> List<Edition> {
+// The route with the fewest closed links, then the fewest notes off the track that's `wanted` for
+// them, and then the least effort. A tie goes to edition A.
+pub fn easiest(
+  steps: [Step],
+  blockages: [Blockage],
+  wanted: Map<Int, Edition> = Map(),
+) -> List<Edition> {
   proved require every last in 0..=steps.size {
     every first in 0..last {
       if is_blockage(steps, first, last) { blockages.has(Blockage { first, last }) }
@@ -62,6 +68,7 @@ pub fn easiest(steps: [Step], blockages: [Blockage]) -> List<Edition> {
 
   var on_a: Route? = Route { tracks: [:a] }
   var on_b: Route? = Route { tracks: [:b] }
+  count_stray(edit on_a, edit on_b, wanted.get(0))
   for at, step in steps {
     invariant leads_to(steps, blockages, on_a, at, :a) and leads_to(steps, blockages, on_b, at, :b)
     invariant if is_longest_open(steps, at, :a) { on_a is not none }
@@ -75,6 +82,7 @@ pub fn easiest(steps: [Step], blockages: [Blockage]) -> List<Edition> {
 
     (on_a, on_b) =
       (extend(on_a, on_b, step, :a, may_force), extend(on_a, on_b, step, :b, may_force))
+    count_stray(edit on_a, edit on_b, wanted.get(at + 1))
   }
 
   // The track that has been open for longest always has a route.
@@ -98,6 +106,12 @@ fn follow(so_far: Route?, link: Link, to: Edition, may_force: Bool) -> Route? {
   route = try so_far
   if not link.is_open and not may_force { return none }
   Route { tracks: (copy route.tracks) + [to], cost: route.cost.plus(link) }
+}
+
+// Of the two routes to a note, the one that isn't on its wanted track has strayed once more.
+fn count_stray(edit on_a: Route?, edit on_b: Route?, wanted: Edition?) {
+  if wanted == :b and edit on_a is some(route) { route.cost.strays += 1 }
+  if wanted == :a and edit on_b is some(route) { route.cost.strays += 1 }
 }
 
 fn cheaper(take first: Route?, take second: Route?) -> Route? {

@@ -20,3 +20,26 @@ test "no route is better" (steps: [Step; 6]) {
   best = every_route(7).map(route => price(steps, route)).min()
   expect price(steps, route_through(steps)) == best
 }
+
+test "it takes a wanted track at any effort, but not by a closed link" {
+  var wanted = Map<Int, Edition>()
+  wanted[0] = :b
+  wanted[2] = :b
+  expect easiest([open("aa ba"), open("aa ab")], [], wanted) == [:b, :a, :b]
+  expect easiest([open("aa ba"), open("aa")], [], wanted) == [:b, :a, :a]
+}
+
+test "no route is better, when some tracks are wanted" (steps: [Step; 6], tracks: [Edition?; 7]) {
+  var wanted = Map<Int, Edition>()
+  for at, track in tracks {
+    if track is some(edition) { wanted[at] = edition }
+  }
+
+  best = every_route(7).map(route => price_with(wanted, steps, route)).min()
+  expect price_with(wanted, steps, easiest(steps, find_blockages(steps), wanted)) == best
+}
+
+fn price_with(wanted: Map<Int, Edition>, steps: [Step], route: [Edition]) -> (Int, Int, Int) {
+  (closed, effort) = price(steps, route)
+  (closed, wanted.count((at, track) => route[at] != track), effort)
+}
