@@ -1,5 +1,6 @@
 // Finds the phrases that repeat an earlier one, and compares their fingers.
 import ../rules/note { Choice }
+import ../rules/repeats { Repeat }
 import ./phrase { Phrase }
 import ./sheet { Sheet }
 
@@ -18,6 +19,20 @@ fn has_same_keys(one: Phrase, other: Phrase) -> Bool {
   }
 
   true
+}
+
+pub fn repeats_in(sheet: Sheet) -> List<Repeat> {
+  var repeats = List<Repeat>()
+  for index, phrase in sheet.phrases {
+    original = original_of(sheet, index) else continue
+    repeats.push(Repeat {
+      original: sheet.first_note_of(original),
+      first: sheet.first_note_of(index),
+      size: phrase.notes.size,
+    })
+  }
+
+  repeats
 }
 
 // `choices` is the whole passage's combined fingering. This is none unless the phrase is a repeat.

@@ -2,6 +2,7 @@
 import ./hand { Finger, Hand }
 import ./moves { Move, effort_of, is_in_reach, judge }
 import ./note { Choice, Note }
+import ./repeats { Repeat, wanted_fingers }
 import ./route { easiest, is_marked }
 import ./tracks { Blockage, Edition, Link, Step, can_arrive, find_blockages }
 
@@ -58,7 +59,7 @@ spec fn is_clear_of(marked: [Blockage], notes: [Note], choices: [Choice], at: In
   }
 }
 
-pub fn combine(hand: Hand, notes: [Note]) -> Plan {
+pub fn combine(hand: Hand, notes: [Note], repeats: [Repeat] = []) -> Plan {
   // Every note gets exactly one finger, from an edition or the teacher, and every pin is kept.
   claim result.choices.size == notes.size
   claim every at in 0..notes.size { notes[at].allows(result.choices[at]) }
@@ -99,9 +100,24 @@ pub fn combine(hand: Hand, notes: [Note]) -> Plan {
   claim result.blockages == blockages_in(hand, notes)
 
   blockages = blockages_in(hand, notes)
-  route = easiest(steps_through(hand, notes), blockages)
-  choices = List.filled_by(notes.size, at => notes[at].choice(route[at]))
+  choices = best_fit(hand, notes, wanted_fingers(hand, notes, repeats))
   Plan { joins: joins_in(notes, choices, blockages), choices, blockages }
+}
+
+// The fingering with the fewest steps out of reach, then the most `wanted` fingers, and then the
+// least effort.
+pub fn best_fit(hand: Hand, notes: [Note], wanted: [Finger?]) -> List<Choice> {
+  var wanted_tracks = Map<Int, Edition>()
+  for at, note in notes {
+    (on_a, on_b) = (note.choice(:a).finger == wanted[at], note.choice(:b).finger == wanted[at])
+    if on_a != on_b {
+      wanted_tracks[at] = if on_a { :a } else { :b }
+    }
+  }
+
+  steps = steps_through(hand, notes)
+  route = easiest(steps, find_blockages(steps), wanted_tracks)
+  List.filled_by(notes.size, at => notes[at].choice(route[at]))
 }
 
 pub fn blockages_in(hand: Hand, notes: [Note]) -> List<Blockage> {

@@ -1,4 +1,5 @@
 // The sheet that's open, and all that follows from it.
+import ../lesson/likeness { repeats_in }
 import ../lesson/phrase { Pick }
 import ../lesson/sheet { Sheet }
 import ../rules/blame { pins_to_blame }
@@ -10,7 +11,8 @@ import ./shelf
 
 pub live sheet = shelf.notebook.sheets[shelf.notebook.open]
 pub live notes = @sheet.notes()
-pub live combined = combine(@sheet.hand, @notes)
+pub live repeats = repeats_in(@sheet)
+pub live combined = combine(@sheet.hand, @notes, @repeats)
 
 pub live blamed =
   @combined.blockages.flat_map(blockage => pins_to_blame(@sheet.hand, @notes, blockage))

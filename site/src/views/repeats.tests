@@ -1,6 +1,8 @@
 // Fingering a repeated phrase the same way.
-import test_tabs { BrowserTab, css }
-import ../helpers { fingers_in, open_on, pick, text_of, type_phrase }
+import test_tabs { BrowserTab, css, role }
+import ../helpers {
+  attributes, fingers_in, line_in, open_on, pick, select_note, text_of, type_phrase,
+}
 
 with test_tabs
 
@@ -29,6 +31,82 @@ fn fingers(tab: BrowserTab) -> Text {
 // What each phrase says beside its heading.
 fn sayings(tab: BrowserTab) -> List<Text> {
   phrases_in(tab).map(phrase => text_of(tab, "#phrase-{phrase} > header .likeness"))
+}
+
+test "a repeat follows its original, and gets no pin" {
+  tab = open_with([run, run])
+  expect fingers(tab) == "12345 12345" and sayings(tab) == ["", "Same fingers as phrase 1"]
+  pick(tab, 1, "All from B")
+  for _ in ["as picked", "reloaded"] {
+    expect fingers(tab) == "12312 12312" and sayings(tab) == ["", "Same fingers as phrase 1"]
+    expect text_of(tab, ".joins li") == "" and tab.is_visible("No join is suggested.")
+    expect text_of(tab, "#phrase-2 [aria-pressed=true]") == "Best fit"
+    tab.reload()
+  }
+
+  tab.set_printing(true)
+  expect tab.texts(css(".paper .finger")).join("") == "1231212312"
+}
+
+test "the map, the keyboard and the counts have the fingers that follow" {
+  tab = open_with([run, run])
+  pick(tab, 1, "All from B")
+  select_note(tab, 9)
+  expect tab.is_visible(role(:img, "Finger 1 on F4"))
+  expect text_of(tab, ".commentary") == "The thumb passes under 3, by 1 key."
+  expect text_of(tab, ".pins [aria-pressed=true]") == "Best fit"
+  expect tab.texts(css(".tally b")) == ["0", "0", "2", "0"]
+
+  // The highlight runs between the lines where they share a finger, and then along B's.
+  heights = attributes(tab, "#phrase-2 .route", "d").map(path => Text(path.cut_last(' ').1 else ""))
+  expect heights == ["23", "23", "23", "46", "46"]
+}
+
+test "every repeat follows the first phrase with its keys, however it's timed" {
+  tab = open_with([run, "C5 D E F G", "C4/8 D E F | G/2 r", run])
+  pick(tab, 1, "All from B")
+  expect fingers(tab) == "12312 12345 12312 12312"
+  expect sayings(tab) == ["", "", "Same fingers as phrase 1", "Same fingers as phrase 1"]
+  tab.click("Edit phrase 1")
+  tab.click("Delete phrase")
+  expect fingers(tab) == "12345 12345 12345"
+  expect sayings(tab) == ["", "", "Same fingers as phrase 2"]
+}
+
+test "a repeat follows with implied fingers, and the editions' lines stay" {
+  tab = open_with([run, run], a: "1----", b: "1--1-")
+  tab.click("Note 4: B’s finger 1")
+  expect fingers(tab) == "12312 12312"
+  expect tab.texts(css("#phrase-2 .finger.implied")) == ["2", "3", "2"]
+  expect tab.texts(css("#phrase-2 .finger:not(.implied)")) == ["1", "1"]
+  expect line_in(tab, :a) == "1234512345" and line_in(tab, :b) == "1231212312"
+}
+
+test "a pin in a repeat comes first, and its free notes still follow" {
+  tab = open_with(["C4 D E r G", "C4 D E r G"], a: "1235", b: "2341")
+  pick(tab, 1, "All from B")
+  tab.click("Note 8: A’s finger 5")
+  expect fingers(tab) == "2341 2345"
+  expect sayings(tab) == ["", "Repeats phrase 1, but 1 finger differs"]
+}
+
+test "her own finger isn't copied to a repeat" {
+  tab = open_with(["C4 D E r G", "C4 D E r G"], a: "1235", b: "2345")
+  pick(tab, 1, "All from B")
+  select_note(tab, 4)
+  tab.click("Own finger 3")
+  expect fingers(tab) == "2343 2345"
+  expect sayings(tab) == ["", "Repeats phrase 1, but 1 finger differs"]
+}
+
+test "a repeat may be spelled differently, and stops following once a key is changed" {
+  tab = open_with(["D4 E F# G A", "D4 E Gb G A"])
+  pick(tab, 1, "All from B")
+  expect fingers(tab) == "12312 12312" and sayings(tab) == ["", "Same fingers as phrase 1"]
+  tab.click("Edit phrase 2")
+  tab.type("Notes", "D5 E Gb G A")
+  tab.click("Save phrase")
+  expect fingers(tab) == "12312 12345" and sayings(tab) == ["", ""]
 }
 
 test "picking in a repeat leaves its original, and the repeat says how many fingers differ" {
