@@ -1,6 +1,7 @@
 // A slow model of a passage, written from README.md, which tries every fingering. It shares no code
 // with the rules that it checks.
 import random
+import ../lesson/sheet { Sheet }
 import ../music/pitch { Accidental, Letter, Pitch }
 import ./hand { Finger, Hand, Pair, Preset, Side }
 import ./implied { Place }
@@ -82,6 +83,27 @@ pub fn count_breaks(hand: Hand, notes: [Note], fingers: [Finger]) -> Int {
 pub fn fewest_breaks(hand: Hand, notes: [Note]) -> Int {
   counts = every_fingering(notes).map(fingers => count_breaks(hand, notes, fingers))
   counts.min() else panic("every note has a finger")
+}
+
+pub fn least_breaking(hand: Hand, notes: [Note]) -> List<List<Finger>> {
+  fewest = fewest_breaks(hand, notes)
+  every_fingering(notes).filter(fingers => count_breaks(hand, notes, fingers) == fewest)
+}
+
+// For each note of a repeat, the place of the same note in its original, and then its own.
+pub fn repeated_notes(sheet: Sheet) -> List<(Int, Int)> {
+  var pairs = List<(Int, Int)>(), first_heard = Map<List<Int>, Int>(), start = 0
+  for phrase in sheet.phrases {
+    keys = phrase.notes.map(note => place_of(note.pitch))
+    original = copy first_heard.get_or_insert(copy keys, start)
+    if original != start {
+      for i in 0..keys.size { pairs.push((original + i, start + i)) }
+    }
+
+    start += keys.size
+  }
+
+  pairs
 }
 
 // Each bit of `freed` stands for a note of the run.

@@ -1,6 +1,6 @@
 // Has each repeated phrase follow its original.
 import ./hand { Finger, Hand }
-import ./note { Choice, Note }
+import ./note { Note }
 import ./plan { best_fit }
 
 // The `size` notes from `first` on have the same keys as the earlier ones from `original` on.
@@ -32,13 +32,21 @@ fn settle_original(hand: Hand, edit notes: List<Note>, wanted: [Finger?], repeat
 
   (start, stop) = notes_that_affect(notes, first, end)
   unpinned = List.filled_by(stop - start, i => {
-    if start + i < repeat.first { notes[start + i] } else { Note { ..notes[start + i], pin: :free } }
+    if start + i < repeat.first {
+      notes[start + i]
+    } else {
+      Note { ..notes[start + i], pin: :free }
+    }
   })
 
   var choices = best_fit(hand, unpinned, wanted[start..stop])
   if unpinned != notes[start..stop] {
-    to_keep: List<Finger?> =
-      List.filled_by(stop - start, i => if first <= start + i < end { choices[i].finger } else { none })
+    to_keep: List<Finger?> = List.filled_by(stop - start, i => if first <= start + i < end {
+      choices[i].finger
+    } else {
+      none
+    })
+
     choices = best_fit(hand, notes[start..stop], to_keep)
   }
 

@@ -59,3 +59,30 @@ pub fn sparse_passage(seed: u64) -> Sheet {
 
   Sheet { hand: drawn[0].0, phrases }
 }
+
+// Passages of five short phrases on three tunes, most of them connected. A tune that comes back has
+// pins of its own, and sometimes another printed finger.
+pub fn repeating_passages(seed: u64) -> List<Sheet> {
+  var dice = random.new(seed)
+  passages(seed)[..4].map(((hand, notes)) => {
+    tunes = [notes[..2], notes[2..4], notes[4..if dice.below(4) == 0 { 7 } else { 5 }]]
+    phrases = List.filled_by(5, _ => {
+      var written = tunes[dice.below(3)].map(note => WrittenNote { ..as_written(note), pin: :free })
+      written[0].is_connected = dice.below(4) > 0
+      if dice.below(4) == 0 { written[0].a = dice.below(5) + 1 }
+      var tune = in_crotchets(written)
+      for at in 0..tune.notes.size {
+        match dice.below(10) {
+          0 => tune.set_pin(at, :edition(:a))
+          1 | 2 => tune.set_pin(at, :edition(:b))
+          3 => tune.set_pin(at, :own(dice.below(5) + 1))
+          else => {}
+        }
+      }
+
+      tune
+    })
+
+    Sheet { hand, phrases }
+  })
+}
