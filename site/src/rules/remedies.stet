@@ -3,8 +3,9 @@ import ./blame { pins_to_blame }
 import ./compare { marks_in }
 import ./hand { Finger, Hand }
 import ./implied { with_implied_fingers }
-import ./note { Note }
+import ./note { Choice, Note }
 import ./plan { blockages_in, combine, move_between }
+import ./repeats { Repeat }
 import ./tracks { Blockage }
 
 pub type Remedy = unpin(notes: List<Int>) | own(note: Int, finger: Finger) | lift(notes: List<Int>)
@@ -25,8 +26,7 @@ fn Remedy.tried_on(self, hand: Hand, notes: [Note]) -> List<Note> {
 }
 
 // The note in a blockage that the combined fingering can't get to.
-pub fn breaking_note(hand: Hand, notes: [Note], blockage: Blockage) -> Int {
-  choices = combine(hand, notes).choices
+pub fn breaking_note(hand: Hand, notes: [Note], choices: [Choice], blockage: Blockage) -> Int {
   for at in blockage.first + 1..=blockage.last {
     move = move_between(hand, notes[at - 1], choices[at - 1].finger, notes[at], choices[at].finger)
     if not move.is_playable { return at }
@@ -36,13 +36,18 @@ pub fn breaking_note(hand: Hand, notes: [Note], blockage: Blockage) -> Int {
 }
 
 // Each of these clears the blockage, and makes no new one.
-pub fn remedies_for(hand: Hand, notes: [Note], blockage: Blockage) -> List<Remedy> {
+pub fn remedies_for(
+  hand: Hand,
+  notes: [Note],
+  repeats: [Repeat],
+  blockage: Blockage,
+) -> List<Remedy> {
   others = blockages_in(hand, notes).filter(other => other != blockage)
-  at = breaking_note(hand, notes, blockage)
+  at = breaking_note(hand, notes, combine(hand, notes, repeats).choices, blockage)
   found: List<Remedy?> = [
     unpinning(hand, notes, blockage, others),
-    best_own_finger(hand, notes, at, others),
-    lifting(hand, notes, at, others),
+    best_own_finger(hand, notes, repeats, at, others),
+    lifting(hand, notes, repeats, at, others),
   ]
   found.filter_map(remedy => remedy)
 }
@@ -86,7 +91,13 @@ fn pins_in_the_way(
   }
 }
 
-fn best_own_finger(hand: Hand, notes: [Note], at: Int, others: [Blockage]) -> Remedy? {
+fn best_own_finger(
+  hand: Hand,
+  notes: [Note],
+  repeats: [Repeat],
+  at: Int,
+  others: [Blockage],
+) -> Remedy? {
   var helpful = List<Remedy>()
   for place in [at, at - 1] {
     for finger in 1..=5 {
@@ -96,20 +107,22 @@ fn best_own_finger(hand: Hand, notes: [Note], at: Int, others: [Blockage]) -> Re
     }
   }
 
-  helpful.min_by(remedy => count_marks(hand, remedy.tried_on(hand, notes)))
+  helpful.min_by(remedy => count_marks(hand, remedy.tried_on(hand, notes), repeats))
 }
 
 // A lift can change the implied fingers around it, and so block another run. That gets a lift too.
 // Each is at a step that was still connected, so this ends.
-fn lifting(hand: Hand, notes: [Note], first: Int, others: [Blockage]) -> Remedy {
+fn lifting(hand: Hand, notes: [Note], repeats: [Repeat], first: Int, others: [Blockage]) -> Remedy {
   var lifts: List<Int> = [first]
   loop {
     remedy: Remedy = :lift(lifts.sorted())
     left = left_by(remedy, hand, notes, others) else return remedy
-    lifts.push(breaking_note(hand, remedy.tried_on(hand, notes), left))
+    tried = remedy.tried_on(hand, notes)
+    lifts.push(breaking_note(hand, tried, combine(hand, tried, repeats).choices, left))
   }
 }
 
-fn count_marks(hand: Hand, notes: [Note]) -> Int {
-  marks_in(hand, notes, combine(hand, notes).choices.map(choice => some(choice.finger))).size
+fn count_marks(hand: Hand, notes: [Note], repeats: [Repeat]) -> Int {
+  choices = combine(hand, notes, repeats).choices
+  marks_in(hand, notes, choices.map(choice => some(choice.finger))).size
 }

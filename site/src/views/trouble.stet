@@ -41,7 +41,7 @@ pub view Verdict() {
 view Explanation(index: Int) {
   blockage = desk.combined.blockages.get(index) else return
   hand = desk.sheet.hand
-  at = breaking_note(hand, desk.notes, blockage)
+  at = breaking_note(hand, desk.notes, desk.combined.choices, blockage)
   blamed = pins_to_blame(hand, desk.notes, blockage)
 
   <p class="cause" role="status">{describe_blockage(blockage, blamed)}</p>
@@ -60,7 +60,8 @@ view Explanation(index: Int) {
     ": {describe_move(hand, desk.touch_at(at - 1), desk.touch_at(at))}"
   </p>
   <div class="remedies">
-    for remedy in remedies_for(hand, desk.notes, blockage) key describe_remedy(remedy) {
+    for remedy in remedies_for(hand, desk.notes, desk.repeats, blockage)
+        key describe_remedy(remedy) {
       <button class="small" on.click={desk.apply(remedy)}>{describe_remedy(remedy)}</button>
     }
   </div>
