@@ -1,7 +1,6 @@
 // Phrases that are connected, so that following one can affect another.
 import ../lesson/examples
 import ../lesson/likeness { repeats_in }
-import ../lesson/phrase { Phrase }
 import ../lesson/sheet { Sheet }
 import ./hand { Preset }
 import ./model { least_breaking, repeated_notes }

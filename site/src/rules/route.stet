@@ -5,15 +5,21 @@ import ./tracks { Blockage, Edition, Link, Step, can_arrive, is_blockage, is_pas
 data Cost { closed_links: Int = 0, strays: Int = 0, effort: Int = 0 }
 Cost is Ordered
 
-fn Cost.plus(self, link: Link) -> Cost {
+fn Cost.plus(self, link: Link, is_stray: Bool) -> Cost {
   Cost {
     closed_links: @closed_links + (if link.is_open { 0 } else { 1 }),
-    strays: @strays,
+    strays: @strays + (if is_stray { 1 } else { 0 }),
     effort: @effort + link.effort,
   }
 }
 
-data Route { tracks: List<Edition>, cost: Cost = Cost {} }
+// The best way to a note on one track, which comes from this track at the note before.
+data Way { from: Edition, cost: Cost }
+data Ways { on_a: Way?, on_b: Way? }
+
+fn Ways.on(self, track: Edition) -> Way? {
+  if track == :a { @on_a } else { @on_b }
+}
 
 pub fn is_marked(blockages: [Blockage], step: Int) -> Bool {
   // A step is marked if both of its notes are in one run.
@@ -30,17 +36,18 @@ pub spec fn is_honest(steps: [Step], blockages: [Blockage], route: [Edition]) ->
     })
 }
 
-spec fn leads_to(
+// Any way to this track after step `at` carries on from another, by an open link or a marked step.
+spec fn carries_on(
   steps: [Step],
   blockages: [Blockage],
-  best: Route?,
-  note: Int,
-  track: Edition,
+  ways: [Ways],
+  at: Int,
+  to: Edition,
 ) -> Bool {
-  route = best else return true
-  route.tracks.size == note + 1
-    and route.tracks.last() == track
-    and is_honest(steps, blockages, route.tracks)
+  if not (0 <= at < min(steps.size, ways.size - 1)) { return false }
+  way = ways[at + 1].on(to) else return true
+  ways[at].on(way.from) is not none
+    and (steps[at].link(way.from, to).is_open or is_marked(blockages, at))
 }
 
 // No way to this note has been open for longer than the one on this track.
@@ -66,13 +73,15 @@ pub fn easiest(
   claim result.size == steps.size + 1
   claim is_honest(steps, blockages, result)
 
-  var on_a: Route? = Route { tracks: [:a] }
-  var on_b: Route? = Route { tracks: [:b] }
-  count_stray(edit on_a, edit on_b, wanted.get(0))
+  var ways: List<Ways> = [Ways { on_a: start(:a, wanted.get(0)), on_b: start(:b, wanted.get(0)) }]
   for at, step in steps {
-    invariant leads_to(steps, blockages, on_a, at, :a) and leads_to(steps, blockages, on_b, at, :b)
-    invariant if is_longest_open(steps, at, :a) { on_a is not none }
-    invariant if is_longest_open(steps, at, :b) { on_b is not none }
+    invariant ways.size == at + 1
+    invariant every earlier in 0..at {
+      every to: Edition { carries_on(steps, blockages, ways, earlier, to) }
+    }
+
+    invariant if is_longest_open(steps, at, :a) { ways[at].on_a is not none }
+    invariant if is_longest_open(steps, at, :b) { ways[at].on_b is not none }
 
     proof one_is_longest_open(steps, at)
     may_force = is_marked(blockages, at)
@@ -80,43 +89,56 @@ pub fn easiest(
       proof stays_passable(steps, at)
     }
 
-    (on_a, on_b) =
-      (extend(on_a, on_b, step, :a, may_force), extend(on_a, on_b, step, :b, may_force))
-    count_stray(edit on_a, edit on_b, wanted.get(at + 1))
+    wanted_next = wanted.get(at + 1)
+    ways.push(Ways {
+      on_a: extend(ways[at], step, :a, wanted_next, may_force),
+      on_b: extend(ways[at], step, :b, wanted_next, may_force),
+    })
   }
 
-  // The track that has been open for longest always has a route.
+  // The track that has been open for longest always has a way.
   proof one_is_longest_open(steps, steps.size)
 
-  // The claims would hold without this step, but only because giving up would be a panic.
-  prove on_a is not none or on_b is not none
-  best = cheaper(on_a, on_b) else panic("the step above proves that there's a route")
-  best.tracks
-}
-
-// The best route to track `to` at the next note.
-fn extend(on_a: Route?, on_b: Route?, step: Step, to: Edition, may_force: Bool) -> Route? {
-  cheaper(
-    follow(on_a, step.link(:a, to), to, may_force),
-    follow(on_b, step.link(:b, to), to, may_force),
+  last = ways[steps.size]
+  var route = List.filled(
+    steps.size + 1,
+    if is_no_dearer(last.on_a, last.on_b) { Edition.a } else { Edition.b },
   )
+  for at in reverse 0..steps.size {
+    invariant route.size == steps.size + 1 and ways[at].on(route[at]) is not none
+    invariant every later in at..steps.size {
+      steps[later].link(route[later], route[later + 1]).is_open or is_marked(blockages, later)
+    }
+
+    // The claims would hold without this step, but only because giving up would be a panic.
+    prove ways[at + 1].on(route[at + 1]) is not none
+    way = ways[at + 1].on(route[at + 1]) else panic("the step above proves that there's a way")
+    route[at] = way.from
+  }
+
+  route
 }
 
-fn follow(so_far: Route?, link: Link, to: Edition, may_force: Bool) -> Route? {
-  route = try so_far
+fn start(track: Edition, wanted: Edition?) -> Way {
+  Way { from: track, cost: Cost { strays: if wanted == track.other { 1 } else { 0 } } }
+}
+
+// The best way to track `to` at the next note.
+fn extend(ways: Ways, step: Step, to: Edition, wanted: Edition?, may_force: Bool) -> Way? {
+  is_stray = wanted == to.other
+  from_a = follow(ways, :a, step.link(:a, to), is_stray, may_force)
+  from_b = follow(ways, :b, step.link(:b, to), is_stray, may_force)
+  if is_no_dearer(from_a, from_b) { from_a } else { from_b }
+}
+
+fn follow(ways: Ways, from: Edition, link: Link, is_stray: Bool, may_force: Bool) -> Way? {
+  so_far = try ways.on(from)
   if not link.is_open and not may_force { return none }
-  Route { tracks: (copy route.tracks) + [to], cost: route.cost.plus(link) }
+  Way { from, cost: so_far.cost.plus(link, is_stray) }
 }
 
-// Of the two routes to a note, the one that isn't on its wanted track has strayed once more.
-fn count_stray(edit on_a: Route?, edit on_b: Route?, wanted: Edition?) {
-  if wanted == :b and edit on_a is some(route) { route.cost.strays += 1 }
-  if wanted == :a and edit on_b is some(route) { route.cost.strays += 1 }
-}
-
-fn cheaper(take first: Route?, take second: Route?) -> Route? {
-  is_first = first is some(one) and not (second is some(other) and other.cost < one.cost)
-  if is_first { first } else { second }
+fn is_no_dearer(first: Way?, second: Way?) -> Bool {
+  first is some(one) and not (second is some(other) and other.cost < one.cost)
 }
 
 proof fn arrives_from_later(steps: [Step], note: Int) {

@@ -43,3 +43,17 @@ fn price_with(wanted: Map<Int, Edition>, steps: [Step], route: [Edition]) -> (In
   (closed, effort) = price(steps, route)
   (closed, wanted.count((at, track) => route[at] != track), effort)
 }
+
+test "of the best routes, it takes A at the last note where they differ" (drawn: [Step; 6]) {
+  steps = drawn.map(step => Step {
+    a_to_a: with_small_effort(step.a_to_a),
+    a_to_b: with_small_effort(step.a_to_b),
+    b_to_a: with_small_effort(step.b_to_a),
+    b_to_b: with_small_effort(step.b_to_b),
+  })
+
+  best = every_route(7).min_by(route => (price(steps, route), route.reversed().map(it => Int(it))))
+  expect best == route_through(steps)
+}
+
+fn with_small_effort(link: Link) -> Link { Link { ..link, effort: link.effort % 2 } }

@@ -46,7 +46,9 @@ view PhraseCard(index: Int, phrase: Phrase) {
     <header>
       <h2>"Phrase {index + 1}"</h2>
       if likeness_of(desk.sheet, index, desk.combined.choices) is some(found) {
-        <span class="likeness" class.differs={found.differences > 0}>{describe_likeness(found)}</span>
+        <span class="likeness" class.differs={found.differences > 0}>
+          {describe_likeness(found)}
+        </span>
       }
       <button
         class="ghost small revise"
