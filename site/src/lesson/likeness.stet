@@ -1,4 +1,6 @@
 // Finds the phrases that repeat an earlier one, and compares their fingers.
+import ../music/keys { Key }
+import ../rules/hand { Finger }
 import ../rules/note { Choice }
 import ../rules/repeats { Repeat }
 import ./phrase { Phrase }
@@ -7,12 +9,25 @@ import ./sheet { Sheet }
 // A repeat's original, counted from 0, and how many of their fingers differ.
 pub data Likeness { original: Int, differences: Int }
 
+spec fn keys_of(phrase: Phrase) -> [Key] { phrase.notes.map(note => note.pitch.key()) }
+
 // The first phrase with this one's keys, if that's an earlier one.
 pub fn original_of(sheet: Sheet, phrase: Int) -> Int? {
+  require 0 <= phrase < sheet.phrases.size
+  spec tune = keys_of(sheet.phrases[phrase])
+  claim (result is none) == (every earlier in 0..phrase { keys_of(sheet.phrases[earlier]) != tune })
+  claim if result is some(original) {
+    0 <= original < phrase
+      and keys_of(sheet.phrases[original]) == tune
+      and (every earlier in 0..original { keys_of(sheet.phrases[earlier]) != tune })
+  }
+
   sheet.phrases[..phrase].find_where(earlier => has_same_keys(earlier, sheet.phrases[phrase]))
 }
 
 fn has_same_keys(one: Phrase, other: Phrase) -> Bool {
+  claim result == (keys_of(one) == keys_of(other))
+
   if one.notes.size != other.notes.size { return false }
   for at, note in one.notes {
     if note.pitch.key() != other.notes[at].pitch.key() { return false }
@@ -22,6 +37,9 @@ fn has_same_keys(one: Phrase, other: Phrase) -> Bool {
 }
 
 pub fn repeats_in(sheet: Sheet) -> List<Repeat> {
+  claim result.is_empty()
+    == (every phrase in 0..sheet.phrases.size { original_of(sheet, phrase) is none })
+
   var repeats = List<Repeat>()
   for index, phrase in sheet.phrases {
     original = original_of(sheet, index) else continue
@@ -35,8 +53,23 @@ pub fn repeats_in(sheet: Sheet) -> List<Repeat> {
   repeats
 }
 
+// The finger on note `i` of a phrase.
+spec fn finger_of(sheet: Sheet, choices: [Choice], phrase: Int, i: Int) -> Finger? {
+  if not (0 <= phrase < sheet.phrases.size) { return none }
+  choices.get(sheet.phrases[..phrase].sum(earlier => earlier.notes.size) + i)?.finger
+}
+
 // `choices` is the whole passage's combined fingering. This is none unless the phrase is a repeat.
 pub fn likeness_of(sheet: Sheet, phrase: Int, choices: [Choice]) -> Likeness? {
+  claim result?.original == original_of(sheet, phrase)
+
+  // No difference is counted just when every finger is the same as the original's.
+  claim if result is some(found) {
+    (found.differences == 0) == (every i in 0..sheet.phrases[phrase].notes.size {
+      finger_of(sheet, choices, phrase, i) == finger_of(sheet, choices, found.original, i)
+    })
+  }
+
   original = try original_of(sheet, phrase)
   (here, there) = (sheet.first_note_of(phrase), sheet.first_note_of(original))
   var differences = 0

@@ -57,6 +57,8 @@ pub fn describe_implied(editions: [Edition]) -> Text? {
 }
 
 pub fn describe_likeness(likeness: Likeness) -> Text {
+  claim result.starts_with("Same fingers") == (likeness.differences == 0)
+
   number = likeness.original + 1
   match likeness.differences {
     0 => "Same fingers as phrase {number}"

@@ -9,6 +9,10 @@ pub data Repeat { original: Int, first: Int, size: Int }
 // The finger that each note should get. Without a repeat, no finger is wanted more than another.
 // The repeats are in the passage's order.
 pub fn wanted_fingers(hand: Hand, notes: [Note], repeats: [Repeat]) -> List<Finger?> {
+  claim if repeats.is_empty() {
+    every finger in result { finger is none }
+  }
+
   var wanted: List<Finger?> = List.filled(notes.size, none)
   if repeats.is_empty() { return wanted }
 
