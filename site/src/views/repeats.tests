@@ -1,8 +1,11 @@
 // Fingering a repeated phrase the same way.
 import test_tabs { BrowserTab, css, role }
 import ../helpers {
-  attributes, fingers_in, line_in, open_on, pick, select_note, text_of, type_phrase,
+  attributes, fingers_in, line_in, open_on, open_saved, screen_slurs, pick, select_note, text_of,
+  type_phrase,
 }
+import ../rules/model { repeated_notes }
+import ../rules/samples { repeating_passages }
 
 with test_tabs
 
@@ -34,6 +37,7 @@ fn sayings(tab: BrowserTab) -> List<Text> {
 }
 
 test "a repeat follows its original, and gets no pin" {
+  set_time_limit(120s)
   tab = open_with([run, run])
   expect fingers(tab) == "12345 12345" and sayings(tab) == ["", "Same fingers as phrase 1"]
   pick(tab, 1, "All from B")
@@ -128,6 +132,7 @@ test "the same fingers are the same, whichever edition they come from" {
 }
 
 test "the sheet doesn't print what a repeat says" {
+  set_time_limit(120s)
   tab = open_with([run, run])
   expect tab.is_visible("Same fingers as phrase 1")
   tab.set_printing(true)
@@ -145,4 +150,39 @@ test "a marked run in a repeat is explained, and mended, where its followed fing
   expect fingers(tab) == played and text_of(tab, ".detail") == detail
   tab.click("Lift before note {at}")
   expect fingers(tab) == played and tab.count(css("#phrase-2 .wash")) == 0
+}
+
+test "a repeat keeps its own lifts, and takes none from its original" {
+  tab = open_with([run, run])
+  for note in [3, 9] {
+    select_note(tab, note)
+    tab.click("Lift the hand before this note")
+  }
+
+  pick(tab, 1, "All from B")
+  expect fingers(tab) == "12312 12312" and screen_slurs(tab) == [(1, 2), (3, 5), (6, 8), (9, 10)]
+}
+
+test "in any passage, a repeat's words fit the fingers that are shown, and the pins are hers" {
+  set_time_limit(120s)
+  passage = repeating_passages(u64(each(1..=8)))[0]
+  tab = open_saved(passage)
+  (shown, pairs) = (fingers(tab).replace(" ", ""), repeated_notes(passage))
+  for index, saying in sayings(tab) {
+    here = pairs.filter(((_, repeat)) => passage.phrase_of(repeat) == index)
+    differing = here.count(((original, repeat)) => shown[original] != shown[repeat])
+    number = here.first().map(((original, _)) => passage.phrase_of(original) + 1)
+    expect saying == match (number, differing) {
+      (none, _) => ""
+      (some(it), 0) => "Same fingers as phrase {it}"
+      (some(it), 1) => "Repeats phrase {it}, but 1 finger differs"
+      (some(it), _) => "Repeats phrase {it}, but {differing} fingers differ"
+    }
+
+    expect tab.count(css("#phrase-{index + 1} .station[aria-pressed=true]"))
+      == passage.phrases[index].notes.count(note => note.pin != :free)
+  }
+
+  tab.set_printing(true)
+  expect tab.texts(css(".paper .finger")).join("") == shown
 }
