@@ -75,7 +75,6 @@ pub fn easiest(
 
   var ways: List<Ways> = [Ways { on_a: start(:a, wanted.get(0)), on_b: start(:b, wanted.get(0)) }]
   for at, step in steps {
-    invariant ways.size == at + 1
     invariant every earlier in 0..at {
       every to: Edition { carries_on(steps, blockages, ways, earlier, to) }
     }
@@ -106,6 +105,8 @@ pub fn easiest(
   )
   for at in reverse 0..steps.size {
     invariant route.size == steps.size + 1 and ways[at].on(route[at]) is not none
+
+    // The route is read backward, and is honest as far as it has been read.
     invariant every later in at..steps.size {
       steps[later].link(route[later], route[later + 1]).is_open or is_marked(blockages, later)
     }
