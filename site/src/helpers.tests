@@ -47,6 +47,14 @@ pub fn type_phrase(tab: BrowserTab, notes: Str, a: Str, b: Str) {
   tab.type("Fingers in B", b)
 }
 
+// Edits a phrase's notes, and A's fingers too if they're given, and saves it.
+pub fn retype(tab: BrowserTab, phrase: Int, notes: Str, a: Str = "") {
+  tab.click("Edit phrase {phrase}")
+  tab.type("Notes", notes)
+  if not a.is_empty() { tab.type("Fingers in A", a) }
+  tab.click("Save phrase")
+}
+
 // A tab with a new passage of this one phrase, for the right hand of a child of 7 to 9.
 pub fn open_on(notes: Str, a: Str, b: Str) -> BrowserTab {
   tab = open_tab("/")

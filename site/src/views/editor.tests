@@ -1,5 +1,5 @@
 import test_tabs { css, open_tab }
-import ../helpers { fingers_in, line_in, pick, select_note, text_of, type_phrase }
+import ../helpers { fingers_in, line_in, open_on, pick, select_note, text_of, type_phrase }
 
 with test_tabs
 
@@ -69,6 +69,32 @@ test "correcting an octave keeps the teacher's own fingers" {
   tab.click("Save phrase")
   expect text_of(tab, "#phrase-3 .note-name") == "D5 / E5 / F5 / G5"
   expect fingers_in(tab, 3) == "1245" and tab.count(css(".toast")) == 0
+}
+
+test "Edit shows the octaves that she typed, so correcting one note moves no other" {
+  tab = open_on("C4 D4 E4 G4 C5 B4 A4", "1------", "")
+  tab.reload()
+  tab.click("Edit phrase 1")
+  expect tab.value("Notes") == "C4 D4 E4 G4 C5 B4 A4"
+  tab.type("Notes", tab.value("Notes").replace("G", "F"))
+  tab.click("Save phrase")
+  expect text_of(tab, ".note-name") == "C4 / D4 / E4 / F4 / C5 / B4 / A4"
+}
+
+test "Edit shows the lengths that she typed, and a note with none follows the one before" {
+  tab = open_on("C4/8 D/8 E/8 F", "1234", "")
+  tab.click("Edit phrase 1")
+  expect tab.value("Notes") == "C4/8 D/8 E/8 F"
+  tab.type("Notes", tab.value("Notes").replace("C4/8", "C5/4"))
+  tab.click("Save phrase")
+  expect text_of(tab, ".note-name") == "C5 / D5 / E5 / F5"
+
+  // The three quavers share a beam, which begins at the second note.
+  (stems, beams) =
+    (tab.bounding_boxes(css(".system .stem")), tab.bounding_boxes(css(".system .beam")))
+  expect beams.size == 1
+  expect stems.map(stem => stem.x > beams[0].x - 2.0 and stem.x < beams[0].x + beams[0].width + 2.0)
+    == [false, true, true, true]
 }
 
 test "an edit that loses pins says so, and Undo brings them back" {
