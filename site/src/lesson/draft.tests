@@ -1,3 +1,7 @@
+import json
+import ../music/pitch { Letter }
+import ../music/rhythm { Length, count_notes }
+
 fn typed(notes: Str, a: Str, b: Str) -> Draft {
   Draft { near: Pitch { letter: :c, octave: 4 }, notes, a, b }
 }
@@ -31,3 +35,67 @@ test "the hand lifts at a rest, and not at a bar line" {
 }
 
 expect typed("C D E/ F", "", "").melody_so_far().pitches.size == 2
+
+// A note as it's typed, or a rest if it has no letter.
+data Word { letter: Letter?, octave: MiddleOctave?, length: Length? }
+
+// There are few of these, so that a typed octave is often the one that would be assumed.
+type MiddleOctave = Int where 3 <= it <= 5
+
+fn Word.text(self) -> Text {
+  var text = "r"
+  if @letter is some(letter) {
+    text = letter.name.upper_ascii() + (@octave.map(octave => "{octave}") else "")
+  }
+
+  if @length is some(length) {
+    text.add("/{length.value.number}" + (if length.is_dotted { "." } else { "" }))
+  }
+
+  text
+}
+
+// This is none if the notes have wandered off the piano.
+fn saved(words: [Text]) -> Phrase? {
+  notes = words.count(word => not word.starts_with("r"))
+  tune = typed(words.join(" "), "1".repeat(notes), "").phrase() catch problem {
+    if not problem.message.ends_with("off the end of the piano.") { panic("{problem.message}") }
+    return none
+  }
+
+  json.try_decode<Phrase>(json.encode(tune)) else panic("a saved phrase can be read")
+}
+
+test "Edit shows each octave and length just where it was typed, and the first octave always" (
+  first: Letter,
+  rest: List<Word>,
+) {
+  (opening, words) = (Word { letter: first, octave: none, length: none }, rest.map(it => it.text()))
+  tune = saved([opening.text()] + words) else return
+  expect Draft.of(tune).notes
+    == (["{opening.text()}{tune.notes[0].pitch.octave}"] + words).join(" ")
+}
+
+test "changing one note in Edit changes no octave or length that was typed on another" (
+  drawn: [Word; 6],
+  letter: Letter,
+  octave: MiddleOctave?,
+  length: Length?,
+) {
+  changed = each(0..7)
+  words = [Word { letter: :c, octave: 4, length: none }] + drawn.list()
+  before = saved(words.map(word => word.text())) else return
+  var shown = Draft.of(before).notes.words().list().map(word => Text(word))
+  shown[changed] = Word { letter, octave, length }.text()
+  after = saved(shown) else return
+  for at, word in words {
+    if at == changed { continue }
+    if word.length is some(kept) {
+      expect after.rhythm[at] == :note(kept) or after.rhythm[at] == :rest(kept)
+    }
+
+    if word.letter is not none and word.octave is some(kept) {
+      expect after.notes[count_notes(after.rhythm[..at])].pitch.octave == kept
+    }
+  }
+}
