@@ -52,7 +52,7 @@ pub fn Draft.phrase(self) -> Phrase {
     fail Problem { field: :fingers(:b), message: "Give at least one finger in one edition." }
   }
 
-  Phrase { notes, rhythm: melody.rhythm }
+  Phrase { notes, rhythm: melody.rhythm, restated: melody.restated }
 }
 
 pub fn Draft.problem(self) -> Problem? {

@@ -87,5 +87,6 @@ pub fn phrase(notes: Str, a: Str, b: Str, lifts: [Int] = []) -> Phrase {
       is_connected: at > 0 and not lifts.has(at),
     }),
     rhythm: melody.rhythm,
+    restated: melody.restated,
   }
 }

@@ -1,21 +1,21 @@
 // A phrase is what the teacher types in one go, and what she picks from an edition.
 import json { Json }
-import ../music/notation { Melody }
+import ../music/notation { Melody, Restated }
 import ../music/rhythm { Symbol, count_notes }
 import ../rules/hand { thumb }
 import ../rules/note { Note, Pin }
 import ../rules/tracks { Edition }
 import ./written { WrittenNote, can_be_fingered, is_numbered }
 
-pub data Phrase { notes: List<WrittenNote>, rhythm: List<Symbol> }
+pub data Phrase { notes: List<WrittenNote>, rhythm: List<Symbol>, restated: List<Restated> = [] }
   where notes.size >= 1 and notes.size == count_notes(rhythm) and can_be_fingered(notes)
 
-pub Phrase is Json
+pub Phrase is Json { omits_defaults = true }
 
 pub type Pick = best_fit | edition(Edition)
 
 pub fn Phrase.melody(self) -> Melody {
-  Melody { pitches: @notes.map(note => note.pitch), rhythm: @rhythm }
+  Melody { pitches: @notes.map(note => note.pitch), rhythm: @rhythm, restated: @restated }
 }
 
 // The notes for `with_implied_fingers` to work on. Until it has, each implied finger is the thumb.
@@ -76,7 +76,7 @@ pub fn Phrase.pick(edit self, pick: Pick) {
     @notes[at] == WrittenNote { ..before, pin: @notes[at].pin }
   }
 
-  claim @rhythm == old @rhythm
+  claim @rhythm == old @rhythm and @restated == old @restated
 
   pin = @pin_for(pick)
   @notes = @notes.map(note => if note.pin is :own(_) { note } else { WrittenNote { ..note, pin } })

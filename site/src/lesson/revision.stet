@@ -20,6 +20,7 @@ spec fn only_corrects(before: [WrittenNote], after: [WrittenNote]) -> Bool {
 pub fn with_choices_from(before: Phrase, after: Phrase) -> Phrase {
   // The music and the printed fingers are as she typed them.
   claim result.rhythm == after.rhythm and result.notes.size == after.notes.size
+  claim result.restated == after.restated
   claim every at, typed in after.notes {
     WrittenNote { ..result.notes[at], pin: :free, is_connected: true }
       == WrittenNote { ..typed, pin: :free, is_connected: true }
@@ -57,7 +58,7 @@ pub fn with_choices_from(before: Phrase, after: Phrase) -> Phrase {
     note
   })
 
-  var kept = Phrase { notes, rhythm: after.rhythm }
+  var kept = Phrase { ..after, notes }
   if before.picked() is some(pick) { kept.pick(pick) }
   kept
 }

@@ -1,10 +1,20 @@
 // Reads and writes a melody as it's typed, such as "D5 G4/8 A B C | D/4 r".
+import json { Json }
 import ./keys
 import ./pitch { Accidental, Letter, Octave, Pitch }
 import ./rhythm { Length, Symbol, Value }
 
 // There's a pitch for each note in the rhythm.
-pub data Melody { pitches: List<Pitch> = [], rhythm: List<Symbol> = [] }
+pub data Melody {
+  pitches: List<Pitch> = [],
+  rhythm: List<Symbol> = [],
+  restated: List<Restated> = [],
+}
+
+// An octave or a length that was typed though it would have been assumed, by its place in the
+// rhythm. It keeps its note as it is when an earlier one is edited.
+pub type Restated = octave(Int) | length(Int)
+pub Restated is Json
 
 pub type Mistake = not_a_note(Text) | not_a_length(Text) | off_the_piano(Text)
 
@@ -51,7 +61,9 @@ pub fn read(typed: Str, near: Pitch) -> Melody {
 
     (name, suffix) = word.cut('/')
     if suffix is some(digits) {
-      length = read_length(digits) else fail Mistake.not_a_length(word)
+      given = read_length(digits) else fail Mistake.not_a_length(word)
+      if given == length { melody.restated.push(:length(melody.rhythm.size)) }
+      length = given
     }
 
     if name == "r" or name == "R" {
@@ -59,8 +71,13 @@ pub fn read(typed: Str, near: Pitch) -> Melody {
       continue
     }
 
-    pitch = read_pitch(name, melody.pitches.last() else near)
-    melody.pitches.push(pitch else fail Mistake.not_a_note(word))
+    pitch = read_pitch(name, melody.pitches.last() else near) else fail Mistake.not_a_note(word)
+    has_octave = name[name.size - 1].is_digit()
+    if has_octave and is_octave_assumed(pitch, melody.pitches.last()) {
+      melody.restated.push(:octave(melody.rhythm.size))
+    }
+
+    melody.pitches.push(pitch)
     melody.rhythm.push(:note(length))
   }
 
@@ -93,31 +110,34 @@ fn read_pitch(name: Str, near: Pitch) -> Pitch? {
   pitch
 }
 
-// This leaves out each octave and length that `read` would assume, but for the first octave.
+// This has the octaves and lengths that were typed, and the first note's octave in any case.
 pub fn write(melody: Melody) -> Text {
   var words = List<Text>(), last_length = Length {}, written = 0
-  for symbol in melody.rhythm {
-    match symbol {
-      :bar => words.push("|")
-      :rest(length) => words.push("r" + length_text(length, replace(edit last_length, length)))
-      :note(length) => {
-        name = pitch_text(melody.pitches[written], melody.pitches.get(written - 1))
-        words.push(name + length_text(length, replace(edit last_length, length)))
-        written += 1
-      }
+  for at, symbol in melody.rhythm {
+    var word = if symbol == :bar { "|" } else { "r" }
+    if symbol is :note(_) {
+      pitch = melody.pitches[written]
+      word = "{pitch.letter.name.upper_ascii()}{pitch.accidental.typed}"
+      is_assumed = is_octave_assumed(pitch, melody.pitches.get(written - 1))
+      if not is_assumed or melody.restated.has(:octave(at)) { word.add("{pitch.octave}") }
+      written += 1
     }
+
+    if symbol is :note(length) | :rest(length) {
+      if length != last_length or melody.restated.has(:length(at)) { word.add(length_text(length)) }
+      last_length = length
+    }
+
+    words.push(word)
   }
 
   words.join(" ")
 }
 
-fn pitch_text(pitch: Pitch, before: Pitch?) -> Text {
-  name = "{pitch.letter.name.upper_ascii()}{pitch.accidental.typed}"
-  is_assumed = before is some(near) and near.nearest_octave(pitch.letter) == pitch.octave
-  if is_assumed { name } else { "{name}{pitch.octave}" }
+fn is_octave_assumed(pitch: Pitch, before: Pitch?) -> Bool {
+  before is some(near) and near.nearest_octave(pitch.letter) == pitch.octave
 }
 
-fn length_text(length: Length, before: Length) -> Text {
-  if length == before { return "" }
+fn length_text(length: Length) -> Text {
   if length.is_dotted { "/{length.value.number}." } else { "/{length.value.number}" }
 }

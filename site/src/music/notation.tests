@@ -32,7 +32,7 @@ test "a mistake names its word" {
   expect names("C44") fails Mistake.off_the_piano("C44")
 }
 
-test "it writes no more than it has to" {
+test "it writes no more than was typed" {
   typed = "D5 G4/8 A B C | D/4. r/8 F#"
   expect write(read(typed, middle_c)) == typed
 }
