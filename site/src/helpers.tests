@@ -47,6 +47,12 @@ pub fn type_phrase(tab: BrowserTab, notes: Str, a: Str, b: Str) {
   tab.type("Fingers in B", b)
 }
 
+pub fn add_phrase(tab: BrowserTab, notes: Str, a: Str, b: Str) {
+  tab.click("Add a phrase")
+  type_phrase(tab, notes, a, b)
+  tab.click("Save phrase")
+}
+
 // Edits a phrase's notes, and A's fingers too if they're given, and saves it.
 pub fn retype(tab: BrowserTab, phrase: Int, notes: Str, a: Str = "") {
   tab.click("Edit phrase {phrase}")
@@ -59,9 +65,7 @@ pub fn retype(tab: BrowserTab, phrase: Int, notes: Str, a: Str = "") {
 pub fn open_on(notes: Str, a: Str, b: Str) -> BrowserTab {
   tab = open_tab("/")
   choose(tab, "New passage")
-  tab.click("Add a phrase")
-  type_phrase(tab, notes, a, b)
-  tab.click("Save phrase")
+  add_phrase(tab, notes, a, b)
   tab
 }
 

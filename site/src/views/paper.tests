@@ -1,7 +1,7 @@
 import test_tabs { BrowserTab, css, open_tab }
 import ../helpers {
-  all_fingers, attributes, choose, open_drawn, open_on, pick, printed_lines, printed_slurs,
-  screen_slurs, select_note, text_of, type_phrase,
+  add_phrase, all_fingers, attributes, choose, open_drawn, open_on, pick, printed_lines,
+  printed_slurs, retype, screen_lines, screen_slurs, select_note, text_of, type_phrase,
 }
 import ../rules/model { reaches }
 
@@ -146,4 +146,43 @@ test "a warning goes when a shorter passage is opened" {
   expect tab.count(css(".warning-line")) == 1
   choose(tab, "New passage")
   expect tab.count(css(".warning-line")) == 0 and tab.count(css(".paper footer")) == 1
+}
+
+// What's drawn on these lines from left to right, with n for a note, r for a rest and | for a bar
+// line.
+fn signs_on(tab: BrowserTab, lines: [Text]) -> Text {
+  var signs = ""
+  for line in lines {
+    var found = List<(F64, Text)>()
+    for (sign, class, name) in [
+      ("n", "head", "cx"), ("r", "rest", "transform"), ("|", "bar-line", "d"),
+    ] {
+      for place in 1..=tab.count(css("{line} .staff > *")) {
+        element = css("{line} .staff > .{class}:nth-child({place})")
+        if tab.count(element) == 0 { continue }
+        value = tab.attribute(element, name) else panic("a sign has a place")
+        x = value.replace("translate(", "").replace("M", "").cut(' ').0.to_float()
+        found.push((x else panic("a place begins with its x"), sign))
+      }
+    }
+
+    for (_, sign) in found.sorted_by(it => it.0) { signs.add(sign) }
+  }
+
+  signs
+}
+
+test "a bar line at the start of a phrase is printed once, unless it starts the passage" {
+  tab = open_on("| C4 D E F", "1234", "")
+  add_phrase(tab, "| G F E D |", "5432", "")
+  expect signs_on(tab, printed_lines(tab)) == "nnnn|nnnn|"
+  expect signs_on(tab, screen_lines(tab)) == "nnnnnnnn|"
+  tab.click("Edit phrase 2")
+  expect tab.value("Notes") == "| G4 F E D |"
+  expect signs_on(tab, [".preview svg"]) == "nnnn|"
+  tab.click("Cancel")
+  places = attributes(tab, ".paper .head", "cx")
+  retype(tab, 1, "| C4 D E F |")
+  expect signs_on(tab, printed_lines(tab)) == "nnnn|nnnn|"
+  expect attributes(tab, ".paper .head", "cx") == places
 }
