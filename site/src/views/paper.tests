@@ -1,3 +1,4 @@
+import random
 import test_tabs { BrowserTab, css, open_tab }
 import ../helpers {
   add_phrase, all_fingers, attributes, choose, open_drawn, open_on, pick, printed_lines,
@@ -185,4 +186,32 @@ test "a bar line at the start of a phrase is printed once, unless it starts the 
   retype(tab, 1, "| C4 D E F |")
   expect signs_on(tab, printed_lines(tab)) == "nnnn|nnnn|"
   expect attributes(tab, ".paper .head", "cx") == places
+}
+
+test "the sheet has one bar line wherever any were typed after a note or a rest, and no other" {
+  set_time_limit(120s)
+  var dice = random.new(u64(each(1..=4))), expected = ""
+  tab = open_tab("/")
+  choose(tab, "New passage")
+  for phrase in 1..=6 {
+    var words = List<Text>()
+    size = 1 + dice.below(9)
+    for at in 0..=size {
+      bars = [0, 0, 1, 2][dice.below(4)]
+      words.grow_by(bars, "|")
+      if bars > 0 and not expected.is_empty() and not expected.ends_with("|") { expected.add("|") }
+      if at == size { break }
+      is_note = at == size / 2 or dice.below(3) > 0
+      words.push(if is_note { "C4" } else { "r" })
+      expected.add(if is_note { "n" } else { "r" })
+    }
+
+    typed = words.join(" ")
+    add_phrase(tab, typed, "1".repeat(words.count(word => word == "C4")), "")
+    tab.click("Edit phrase {phrase}")
+    expect tab.value("Notes") == typed.replace("| |", "|")
+    tab.click("Cancel")
+  }
+
+  expect printed_lines(tab).size > 1 and signs_on(tab, printed_lines(tab)) == expected
 }
