@@ -1,6 +1,6 @@
 // One passage, fingered for one pupil.
 import json { Json }
-import ../music/rhythm { Symbol }
+import ../music/rhythm { Symbol, without_spare_bars }
 import ../rules/hand { Hand }
 import ../rules/implied { with_implied_fingers }
 import ../rules/note { Note, Pin }
@@ -62,7 +62,7 @@ pub fn Sheet.notes(self) -> List<Note> {
   with_implied_fingers(@hand, notes)
 }
 
-pub fn Sheet.rhythm(self) -> List<Symbol> { @phrases.flat_map(phrase => phrase.rhythm) }
+pub fn Sheet.rhythm(self) -> List<Symbol> { without_spare_bars(@phrases.flat_map(phrase => phrase.rhythm)) }
 
 pub fn Sheet.first_note_of(self, phrase: Int) -> Int {
   @phrases[..min(phrase, @phrases.size)].sum(earlier => earlier.notes.size)

@@ -55,7 +55,7 @@ pub fn read(typed: Str, near: Pitch) -> Melody {
   spaced = tidy(typed).replace("|", " | ")
   for word in spaced.words() {
     if word == "|" {
-      if melody.rhythm.last() is some(last) and last != :bar { melody.rhythm.push(:bar) }
+      if melody.rhythm.last() != :bar { melody.rhythm.push(:bar) }
       continue
     }
 

@@ -14,10 +14,10 @@ test "it reads what a Chinese input method types" {
   expect write(read("F♯\u{ff0f}４。", middle_c)) == "F#4/4."
 }
 
-test "a length lasts until the next, and spare bar lines are dropped" {
+test "a length lasts until the next, and a doubled bar line is one" {
   (quaver, dotted) = (Length { value: :quaver }, Length { is_dotted: true })
   expect read("| C/8 D|| r/4. E |", middle_c).rhythm
-    == [:note(quaver), :note(quaver), :bar, :rest(dotted), :note(dotted), :bar]
+    == [:bar, :note(quaver), :note(quaver), :bar, :rest(dotted), :note(dotted), :bar]
 }
 
 test "a mistake names its word" {

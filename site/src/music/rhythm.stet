@@ -24,6 +24,16 @@ pub Symbol is Json
 
 pub fn count_notes(rhythm: [Symbol]) -> Int { rhythm.count(symbol => symbol is :note(_)) }
 
+// A phrase may both start and end with a bar line. One is drawn only after a note or a rest.
+pub fn without_spare_bars(rhythm: [Symbol]) -> List<Symbol> {
+  var drawn = List<Symbol>()
+  for symbol in rhythm {
+    if symbol != :bar or (drawn.last() is some(last) and last != :bar) { drawn.push(symbol) }
+  }
+
+  drawn
+}
+
 // For each note, the ticks that it's held for and those of the rests after it.
 pub fn timings(rhythm: [Symbol]) -> List<(Int, Int)> {
   var found = List<(Int, Int)>()

@@ -3,6 +3,7 @@ import ../drawing/engraving { Staff, clef_width, engrave }
 import ../drawing/lines { break_lines }
 import ../lesson/draft { Draft }
 import ../lesson/fingering
+import ../music/rhythm { without_spare_bars }
 import ../rules/hand { Finger, Side }
 import ../rules/note { Note }
 import ../rules/tracks { Edition }
@@ -15,11 +16,12 @@ live width = min(screen.music_width, 700.0)
 
 pub view Preview(typed: Draft, side: Side) {
   live melody = typed.melody_so_far()
+  live rhythm = without_spare_bars(@melody.rhythm)
   live notes = editing.notes_if_saved(typed)
 
   <div class="preview">
-    if @melody.rhythm.is_empty() { <p class="muted">"The music appears here as you type."</p> }
-    for i, line in break_lines(@melody.rhythm, (@width - clef_width) / 28.0) key i {
+    if @rhythm.is_empty() { <p class="muted">"The music appears here as you type."</p> }
+    for i, line in break_lines(@rhythm, (@width - clef_width) / 28.0) key i {
       staff = engrave(line, @melody.pitches, side, @width, 44.0)
       <svg viewBox="-1 {staff.top() - 6.0} {@width + 2.0} {staff.bottom() - staff.top() + 56.0}">
         <StaffDrawing staff={staff}/>

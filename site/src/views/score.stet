@@ -7,6 +7,7 @@ import ../lesson/likeness { likeness_of }
 import ../lesson/phrase { Phrase, Pick }
 import ../lesson/wording { describe_likeness }
 import ../lesson/written { WrittenNote }
+import ../music/rhythm { without_spare_bars }
 import ../rules/tracks { Edition }
 import ../state/cursor
 import ../state/desk
@@ -39,6 +40,7 @@ pub view Score() {
 view PhraseCard(index: Int, phrase: Phrase) {
   live first = desk.sheet.first_note_of(index)
   live pitches = phrase.melody().pitches
+  live rhythm = without_spare_bars(phrase.rhythm)
   live first_blocked =
     List.filled_by(phrase.notes.size, i => @first + i).first_where(at => desk.is_blocked(at))
 
@@ -62,8 +64,7 @@ view PhraseCard(index: Int, phrase: Phrase) {
       }
       <PhrasePicker index={index} picked={phrase.picked()}/>
     </header>
-    for i, line in break_lines(phrase.rhythm, (screen.music_width - clef_width) / least_spacing)
-        key i {
+    for i, line in break_lines(@rhythm, (screen.music_width - clef_width) / least_spacing) key i {
       staff = engrave(line, @pitches, desk.sheet.hand.side, screen.music_width, widest_spacing)
       notes = phrase.notes[line.first..line.first + staff.heads.size]
       <System staff={staff} first={@first + line.first} notes={notes}/>
