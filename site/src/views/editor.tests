@@ -1,5 +1,5 @@
-import test_tabs { css, open_tab }
-import ../helpers { fingers_in, line_in, open_on, pick, select_note, text_of, type_phrase }
+import test_tabs { BrowserTab, css, open_tab }
+import ../helpers { fingers_in, line_in, open_on, pick, retype, select_note, text_of, type_phrase }
 
 with test_tabs
 
@@ -111,6 +111,49 @@ test "an edit that loses pins says so, and Undo brings them back" {
   type_phrase(tab, "E4", "5", "5")
   tab.click("Save phrase")
   expect tab.is_visible("Your pins or lifts on 2 notes couldn’t be kept. Undo takes the edit back.")
+}
+
+const lift = "Lift the hand before this note"
+
+// What the panel under the score shows for each note, as in "- 5 ^- ^4": her own finger or else a
+// dash, after a ^ if the hand lifts before it.
+fn choices_in(tab: BrowserTab) -> Text {
+  var shown = List<Text>()
+  for note in 1..=tab.count(css(".column")) {
+    select_note(tab, note)
+    pin = text_of(tab, ".pins [aria-pressed=true]").replace("Best fit", "-")
+    shown.push(if note > 1 and tab.is_checked(lift) { "^{pin}" } else { pin })
+  }
+
+  shown.join(" ")
+}
+
+test "her finger and her lift stay on their note when the same pitch is put in before it" {
+  length = each("/2", "")
+  tab = open_on("C4 D E | G{length} E |", "1-- --", "")
+  select_note(tab, 4)
+  tab.click("Own finger 5")
+  tab.click(lift)
+  retype(tab, 1, "C4 D E G | G{length} E |", a: "1--- --")
+  expect choices_in(tab) == "- - - - ^5 -" and tab.count(css(".toast")) == 0
+}
+
+test "her finger is lost with its note, and doesn't pass to the same pitch beside it" {
+  (before, after, a, undone) = each(
+    ("C4 D E G | G/2 E |", "C4 D E | G/2 E |", "1----", "- - - 4 - -"),
+    // Nothing tells these two apart, so the later is taken to be gone.
+    ("C4 E G G E", "C4 E G E", "1---", "- - - 4 -"),
+  )
+  tab = open_on(before, "{a}-", "")
+  select_note(tab, 4)
+  tab.click("Own finger 4")
+  retype(tab, 1, after, a: a)
+  expect tab.is_visible("Your pin or lift on G4 couldn’t be kept. Undo takes the edit back.")
+  expect choices_in(tab).replace(" ", "") == "-".repeat(a.size)
+  tab.click("Undo")
+  expect choices_in(tab) == undone
+  tab.click("Edit phrase 1")
+  expect tab.value("Notes") == before
 }
 
 test "Escape asks before it throws typing away" {
