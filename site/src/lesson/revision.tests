@@ -177,6 +177,50 @@ test "whichever notes are removed, the rest keep their pins in any octave" (
   expect with_choices_from(in_crotchets(notes), retyped).notes == left
 }
 
+// A note that's easily taken for its neighbours, and whether a bar line comes before it.
+data Lookalike { is_g: Bool, is_minim: Bool, starts_bar: Bool }
+
+// These notes between a C and an E, less the one that's `left_out`. Its bar line stays.
+fn phrase_of(notes: [Lookalike], ending: Str, left_out: Int?) -> Phrase {
+  var words: List<Text> = ["C4"], fingers = "1-"
+  for at, note in notes {
+    if note.starts_bar { words.push("|") }
+    if at == left_out { continue }
+    words.push((if note.is_g { "G4" } else { "A4" }) + (if note.is_minim { "/2" } else { "/4" }))
+    fingers.add("-")
+  }
+
+  typed("{words.join(" ")} {ending}", fingers, "").phrase()
+}
+
+fn places_pinned(tune: Phrase) -> List<Int> {
+  List.filled_by(tune.notes.size, at => Int(at)).filter(at => tune.notes[at].pin != :free)
+}
+
+test "whichever note comes or goes, no pin moves, but to the earlier of two that nothing tells apart" (
+  notes: [Lookalike; 5],
+) {
+  (ending, chosen) = (each("E4/4", "| E4/4"), each(0..5))
+  (longer, shorter) = (phrase_of(notes, ending, none), phrase_of(notes, ending, chosen))
+  var extra = chosen + 1
+  for other in chosen..5 {
+    same = phrase_of(notes, ending, other)
+    if same.notes == shorter.notes and same.rhythm == shorter.rhythm { extra = other + 1 }
+  }
+
+  for at in 0..longer.notes.size {
+    var pinned = copy longer
+    pinned.set_pin(at, :own(5))
+    kept = with_choices_from(pinned, shorter)
+    if at == extra {
+      expect places_pinned(kept) == [] and choices_lost(pinned, kept) == [at]
+    } else {
+      expect places_pinned(kept) == [if at < extra { at } else { at - 1 }]
+      expect places_pinned(with_choices_from(kept, longer)) == [at]
+    }
+  }
+}
+
 test "any phrase can be opened and saved, with every pin and lift as it was" (
   drawn: List<(Note, Bool)>,
 ) {
