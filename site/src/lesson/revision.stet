@@ -43,7 +43,7 @@ pub fn with_choices_from(before: Phrase, after: Phrase) -> Phrase {
     every at, earlier in before.notes { earlier.pin != :free or result.notes[at].pin == :free }
   }
 
-  places = origins(before.notes, after.notes)
+  places = origins(before, after)
   usual = connections(before.rhythm)
   notes = List.filled_by(after.notes.size, now => {
     var note = after.notes[now]
@@ -65,7 +65,7 @@ pub fn with_choices_from(before: Phrase, after: Phrase) -> Phrase {
 
 // The places in `before` of the notes whose pin or lift an edit didn't keep.
 pub fn choices_lost(before: Phrase, kept: Phrase) -> List<Int> {
-  spec came_from = origins(before.notes, kept.notes)
+  spec came_from = origins(before, kept)
   spec is_pick_kept = before.picked() is not none and kept.picked() == before.picked()
 
   // No pin goes without a word, unless its note has left a phrase that's still picked.
@@ -76,7 +76,7 @@ pub fn choices_lost(before: Phrase, kept: Phrase) -> List<Int> {
       or (earlier.pin is :edition(_) and is_pick_kept and not came_from.has(was))
   }
 
-  places = origins(before.notes, kept.notes)
+  places = origins(before, kept)
   usual = connections(before.rhythm)
   is_still_picked = before.picked() is some(pick) and kept.picked() == pick
   var lost = List<Int>()

@@ -98,6 +98,46 @@ test "of two notes on one key, the one with no printed finger is told from the o
   expect pins_after(("C G G", "15-"), "--4", ("C G", "15")) == "--"
 }
 
+// Where her pin on note `at` is after an edit, in phrases with a printed finger on just the first.
+fn moved(before: Str, at: Int, after: Str) -> List<Int> {
+  tunes = [before, after].map(notes => {
+    count = typed(notes, "", "").melody_so_far().pitches.size
+    typed(notes, "1" + "-".repeat(count - 1), "").phrase()
+  })
+
+  var pinned = copy tunes[0]
+  pinned.set_pin(at, :own(5))
+  places_pinned(with_choices_from(pinned, tunes[1]))
+}
+
+test "lengths tell two notes apart before bar lines do, and printed fingers before either" {
+  expect moved("C4 | G/2 E", 1, "C4 | G/4 G/2 E") == [2]
+  expect moved("C4 | G/2 E", 1, "C4 G/2 | G/4 E") == [1]
+  expect moved("C4 G/4. E", 1, "C4 G/4 G/4. E") == [2]
+  expect pins_after(("C G/2", "15"), "-4", ("C G/4 G/2", "15-")) == "-4-"
+}
+
+test "a note whose length or bar lines alone are corrected keeps its pin" {
+  expect moved("C4 G/4 G/2 G/4", 2, "C4 G/2 G/4 G/4") == [2]
+  expect moved("C4 G | G G", 2, "C4 G G | G") == [2]
+  expect moved("C4 G/2 E", 1, "C4 D G/8 E") == [2]
+}
+
+test "a bar line tells which of two notes has become a rest, or has taken a rest's place" {
+  expect moved("C4 | G G | E", 2, "C4 | r G | E") == [1]
+  expect moved("C4 G G | E", 1, "C4 r G | E") == []
+  expect moved("C4 G G | E", 1, "C4 G r | E") == [1]
+  expect moved("C4 | r G | E", 1, "C4 | G G | E") == [2]
+  expect moved("C4 G r | G E", 2, "C4 r | G E") == [1]
+}
+
+test "a pin stays put when the same note comes again after it, at the end of its bar or phrase" {
+  expect moved("C4 D E F |", 3, "C4 D E F G F |") == [3]
+  expect moved("C4 D | E F", 3, "C4 D | E F | E F") == [3]
+  expect moved("C4 | G/1", 1, "C4 | G/1 | G/1") == [1]
+  expect moved("C4 | G/1 | G/1", 2, "C4 | G/1") == []
+}
+
 // Part of a scale, with a finger printed only on its first note.
 fn scale_from(first: Int, end: Int) -> Phrase {
   letters = Letter.all[first..end].map(letter => "{letter.name}4").join(" ")
