@@ -156,6 +156,23 @@ test "her finger is lost with its note, and doesn't pass to the same pitch besid
   expect tab.value("Notes") == before
 }
 
+test "her lift is still there after a rest has come and gone" {
+  tab = open_on("C4 D E", "453", "423")
+  tab.click("Lift before note 3")
+  retype(tab, 1, "C4 D r E")
+  expect tab.count(css(".toast")) == 0
+  tab.reload()
+  retype(tab, 1, "C4 D E")
+  expect choices_in(tab) == "- - ^-" and tab.count(css(".marked, .toast")) == 0
+}
+
+test "a lift that only a rest gave goes with the rest, with no message" {
+  tab = open_on("C4 D r E F G", "12345", "")
+  expect choices_in(tab) == "- - ^- - -"
+  retype(tab, 1, "C4 D E F G")
+  expect choices_in(tab) == "- - - - -" and tab.count(css(".toast")) == 0
+}
+
 test "Escape asks before it throws typing away" {
   tab = open_tab("/")
   tab.click("Edit phrase 1")
