@@ -16,6 +16,11 @@ spec fn only_corrects(before: [WrittenNote], after: [WrittenNote]) -> Bool {
     })
 }
 
+// The hand lifts before the note, and not just for a rest or the start of the phrase.
+spec fn has_her_lift(phrase: Phrase, at: Int) -> Bool {
+  not phrase.notes[at].is_connected and connections(phrase.rhythm)[at]
+}
+
 // Keeps the teacher's pins and lifts on the notes that an edit left in, wherever they now are.
 pub fn with_choices_from(before: Phrase, after: Phrase) -> Phrase {
   // The music and the printed fingers are as she typed them.
@@ -74,6 +79,13 @@ pub fn choices_lost(before: Phrase, kept: Phrase) -> List<Int> {
       or result.has(was)
       or (any now, later in kept.notes { came_from[now] == was and later.pin == earlier.pin })
       or (earlier.pin is :edition(_) and is_pick_kept and not came_from.has(was))
+  }
+
+  // Nor does a lift that she put in. It's still hers, so this holds of the next edit too.
+  claim every was in 0..before.notes.size {
+    not has_her_lift(before, was)
+      or result.has(was)
+      or (any now in 0..kept.notes.size { came_from[now] == was and has_her_lift(kept, now) })
   }
 
   places = origins(before, kept)
