@@ -1,7 +1,7 @@
 // A phrase while it's being typed.
 import ../music/notation { Melody }
 import ../music/pitch { Pitch }
-import ../music/rhythm { Symbol }
+import ../music/rhythm { connections }
 import ../rules/hand { Finger }
 import ../rules/tracks { Edition }
 import ./fingering
@@ -111,15 +111,4 @@ pub fn Draft.phrase_so_far(self) -> Phrase? {
 fn Draft.if_complete(self, edition: Edition) -> Text {
   _ = @fingers(edition, @melody()) catch _ { return "" }
   if edition == :a { @a } else { @b }
-}
-
-// Until the teacher says otherwise, the hand lifts only before a phrase and at a rest.
-pub fn connections(rhythm: [Symbol]) -> List<Bool> {
-  var connected = List<Bool>(), is_sounding = false
-  for symbol in rhythm {
-    if symbol is :note(_) { connected.push(is_sounding) }
-    if symbol != :bar { is_sounding = symbol is :note(_) }
-  }
-
-  connected
 }

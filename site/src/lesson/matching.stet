@@ -11,8 +11,8 @@ type Beside = note | rest | bar | nothing
 table beside(symbol: Symbol?) -> Beside {
   some(:note(_)) => :note
   some(:rest(_)) => :rest
-  some(:bar) => :bar
-  none => :nothing
+  some(:bar)     => :bar
+  none           => :nothing
 }
 
 fn place_notes(phrase: Phrase) -> List<Placed> {

@@ -1,7 +1,7 @@
 // A phrase is what the teacher types in one go, and what she picks from an edition.
 import json { Json }
 import ../music/notation { Melody, Restated }
-import ../music/rhythm { Symbol, count_notes }
+import ../music/rhythm { Symbol, connections, count_notes }
 import ../rules/hand { thumb }
 import ../rules/note { Note, Pin }
 import ../rules/tracks { Edition }
@@ -49,6 +49,21 @@ pub fn Phrase.can_hold(self, pin: Pin) -> Bool {
 // A pin that the phrase can't hold leaves the note as it was.
 pub fn Phrase.set_pin(edit self, at: Int, pin: Pin) {
   if @can_hold(pin) { @notes[at].pin = pin }
+}
+
+// For each note, whether the teacher has put in a lift before it.
+pub fn Phrase.own_lifts(self) -> List<Bool> {
+  usual = connections(@rhythm)
+  List.filled_by(
+    @notes.size,
+    at => not @notes[at].is_connected and (usual[at] or @notes[at].has_hidden_lift),
+  )
+}
+
+// A lift that's put before the first note is the phrase's, and not that note's.
+pub fn Phrase.set_connected(edit self, at: Int, is_connected: Bool) {
+  @notes[at].is_connected = is_connected
+  @notes[at].has_hidden_lift = not is_connected and at > 0 and not connections(@rhythm)[at]
 }
 
 // Pins every note to the edition, or frees them if it has no fingers here. The teacher's own stay.

@@ -1,5 +1,5 @@
 // Carries the teacher's pins and lifts through an edit of their phrase.
-import ./draft { connections }
+import ../music/rhythm { connections }
 import ./matching { origins }
 import ./phrase { Phrase }
 import ./written { WrittenNote }
@@ -18,7 +18,8 @@ spec fn only_corrects(before: [WrittenNote], after: [WrittenNote]) -> Bool {
 
 // The hand lifts before the note, and not just for a rest or the start of the phrase.
 spec fn has_her_lift(phrase: Phrase, at: Int) -> Bool {
-  not phrase.notes[at].is_connected and connections(phrase.rhythm)[at]
+  not phrase.notes[at].is_connected
+    and (connections(phrase.rhythm)[at] or phrase.notes[at].has_hidden_lift)
 }
 
 // Keeps the teacher's pins and lifts on the notes that an edit left in, wherever they now are.
@@ -27,8 +28,8 @@ pub fn with_choices_from(before: Phrase, after: Phrase) -> Phrase {
   claim result.rhythm == after.rhythm and result.notes.size == after.notes.size
   claim result.restated == after.restated
   claim every at, typed in after.notes {
-    WrittenNote { ..result.notes[at], pin: :free, is_connected: true }
-      == WrittenNote { ..typed, pin: :free, is_connected: true }
+    WrittenNote { ..result.notes[at], pin: :free, is_connected: true, has_hidden_lift: false }
+      == WrittenNote { ..typed, pin: :free, is_connected: true, has_hidden_lift: false }
   }
 
   // A correction leaves each pin in its place, unless it leaves that edition no finger at all.
@@ -48,16 +49,31 @@ pub fn with_choices_from(before: Phrase, after: Phrase) -> Phrase {
     every at, earlier in before.notes { earlier.pin != :free or result.notes[at].pin == :free }
   }
 
+  // Whatever rests it adds or removes, it keeps each lift that she put within the phrase, and no
+  // rest's lift becomes hers.
+  claim if only_corrects(before.notes, after.notes) {
+    every at in 1..before.notes.size {
+      if has_her_lift(before, at) {
+        has_her_lift(result, at)
+      } else {
+        not has_her_lift(result, at) or has_her_lift(after, at)
+      }
+    }
+  }
+
   places = origins(before, after)
-  usual = connections(before.rhythm)
+  (usual, usual_now) = (connections(before.rhythm), connections(after.rhythm))
+  lifts = before.own_lifts()
   notes = List.filled_by(after.notes.size, now => {
     var note = after.notes[now]
     if places[now] is some(was) {
       earlier = before.notes[was]
       if after.can_hold(earlier.pin) { note.pin = earlier.pin }
-      if was > 0 and now > 0 and earlier.is_connected != usual[was] {
-        note.is_connected = earlier.is_connected
-      }
+
+      // It's the form that says whether the first note is connected.
+      is_chosen = lifts[was] or (was > 0 and earlier.is_connected != usual[was])
+      if is_chosen and now > 0 { note.is_connected = earlier.is_connected }
+      note.has_hidden_lift = lifts[was] and not note.is_connected and not usual_now[now]
     }
 
     note
@@ -81,24 +97,30 @@ pub fn choices_lost(before: Phrase, kept: Phrase) -> List<Int> {
       or (earlier.pin is :edition(_) and is_pick_kept and not came_from.has(was))
   }
 
-  // Nor does a lift that she put in. It's still hers, so this holds of the next edit too.
+  // Nor does a lift that she put in. It's still hers, so this holds of the next edit too. But
+  // she can take away the first note's herself, by connecting the phrase in the form.
   claim every was in 0..before.notes.size {
     not has_her_lift(before, was)
       or result.has(was)
       or (any now in 0..kept.notes.size { came_from[now] == was and has_her_lift(kept, now) })
+      or (was == 0 and came_from[0] == 0 and kept.notes[0].is_connected)
   }
 
   places = origins(before, kept)
-  usual = connections(before.rhythm)
+  (usual, lifts, lifts_kept) = (connections(before.rhythm), before.own_lifts(), kept.own_lifts())
   is_still_picked = before.picked() is some(pick) and kept.picked() == pick
   var lost = List<Int>()
   for was, earlier in before.notes {
-    later: WrittenNote? = places.find(was).map(now => kept.notes[now])
+    place = places.find(was)
+    later: WrittenNote? = place.map(now => kept.notes[now])
     has_left_pick = is_still_picked and later is none
     had_pin = earlier.pin is :own(_) or (earlier.pin is :edition(_) and not has_left_pick)
-    had_lift = was > 0 and earlier.is_connected != usual[was]
+    is_connected_in_form = was == 0 and place == 0 and kept.notes[0].is_connected
+    had_lift = lifts[was] and not is_connected_in_form
+    had_connection = was > 0 and earlier.is_connected and not usual[was]
     if (had_pin and later?.pin != earlier.pin)
-        or (had_lift and later?.is_connected != earlier.is_connected) {
+        or (had_lift and not (place is some(now) and lifts_kept[now]))
+        or (had_connection and later?.is_connected != true) {
       lost.push(was)
     }
   }

@@ -172,6 +172,26 @@ test "a lift that only came from a rest goes with it" {
   expect with_choices_from(typed("C r D", "12", "12").phrase(), after) == after
 }
 
+test "her lift on a note that comes to start its phrase waits there, unless the phrase is connected" {
+  var whole = typed("C D E", "123", "").phrase()
+  whole.set_connected(1, false)
+  cut = with_choices_from(whole, typed("D E", "23", "").phrase())
+  expect choices_lost(whole, cut) == []
+  expect with_choices_from(cut, typed("C D E", "123", "").phrase()) == whole
+
+  // The form takes it away. That's worth saying only if the form didn't show it.
+  connected = Draft { ..typed("D E", "23", ""), is_connected: true }.phrase()
+  expect with_choices_from(whole, connected) == connected and choices_lost(whole, connected) == [1]
+  expect with_choices_from(cut, connected) == connected and choices_lost(cut, connected) == []
+}
+
+test "a lift that's put before a phrase stays before the phrase" {
+  var before = Draft { ..typed("D E", "23", ""), is_connected: true }.phrase()
+  before.set_connected(0, false)
+  after = typed("C D E", "123", "").phrase()
+  expect with_choices_from(before, after) == after and choices_lost(before, after) == []
+}
+
 fn lost_by(before: Phrase, notes: Str, a: Str, b: Str) -> List<Int> {
   choices_lost(before, with_choices_from(before, typed(notes, a, b).phrase()))
 }

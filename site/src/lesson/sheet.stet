@@ -62,7 +62,9 @@ pub fn Sheet.notes(self) -> List<Note> {
   with_implied_fingers(@hand, notes)
 }
 
-pub fn Sheet.rhythm(self) -> List<Symbol> { without_spare_bars(@phrases.flat_map(phrase => phrase.rhythm)) }
+pub fn Sheet.rhythm(self) -> List<Symbol> {
+  without_spare_bars(@phrases.flat_map(phrase => phrase.rhythm))
+}
 
 pub fn Sheet.first_note_of(self, phrase: Int) -> Int {
   @phrases[..min(phrase, @phrases.size)].sum(earlier => earlier.notes.size)
@@ -94,8 +96,11 @@ pub fn Sheet.set_pin(edit self, at: Int, pin: Pin) {
   if index < @phrases.size { @phrases[index].set_pin(at - @first_note_of(index), pin) }
 }
 
-pub fn Sheet.set_connected(edit self, wanted: Int, is_connected: Bool) {
-  @change_notes((at, note) => if at == wanted { note.is_connected = is_connected })
+pub fn Sheet.set_connected(edit self, at: Int, is_connected: Bool) {
+  index = @phrase_of(at)
+  if index < @phrases.size {
+    @phrases[index].set_connected(at - @first_note_of(index), is_connected)
+  }
 }
 
 pub fn Sheet.apply(edit self, remedy: Remedy) {

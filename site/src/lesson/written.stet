@@ -12,9 +12,11 @@ pub data WrittenNote {
   pin: Pin = :free,
   // This is false if the hand lifts before the note.
   is_connected: Bool = true,
+  // The teacher put that lift in, though a rest or the start of the phrase would give one anyway.
+  has_hidden_lift: Bool = false,
 }
 
-pub WrittenNote is Json
+pub WrittenNote is Json { omits_defaults = true }
 
 pub fn WrittenNote.printed(self, edition: Edition) -> Finger? {
   if edition == :a { @a } else { @b }

@@ -1,4 +1,4 @@
-// Note lengths, rests and bar lines. They shape the score and the sound, and not the fingering.
+// Note lengths, rests and bar lines. They shape the score and the sound, and a rest gives a lift.
 import json { Json }
 
 // The number is how many fill a semibreve.
@@ -23,6 +23,19 @@ pub type Symbol = note(Length) | rest(Length) | bar
 pub Symbol is Json
 
 pub fn count_notes(rhythm: [Symbol]) -> Int { rhythm.count(symbol => symbol is :note(_)) }
+
+// Until the teacher says otherwise, the hand lifts only before a phrase and at a rest.
+pub fn connections(rhythm: [Symbol]) -> List<Bool> {
+  claim result.size == count_notes(rhythm)
+
+  var connected = List<Bool>(), is_sounding = false
+  for symbol in rhythm {
+    if symbol is :note(_) { connected.push(is_sounding) }
+    if symbol != :bar { is_sounding = symbol is :note(_) }
+  }
+
+  connected
+}
 
 // A phrase may both start and end with a bar line. One is drawn only after a note or a rest.
 pub fn without_spare_bars(rhythm: [Symbol]) -> List<Symbol> {
