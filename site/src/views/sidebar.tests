@@ -1,5 +1,5 @@
 import test_tabs { css, open_tab }
-import ../helpers { fingers_in, pick, text_of, type_phrase }
+import ../helpers { choose, fingers_in, pick, text_of, type_phrase }
 
 with test_tabs
 
@@ -73,6 +73,29 @@ test "an age sets every slider, and a slider keeps its arrow keys" {
   expect tab.value("1 to 5") == "16" and tab.value("Under 4") == "4"
   tab.press_in("1 to 5", "right")
   expect text_of(tab, ".dock h2") == "D5 note 1 of 32"
+}
+
+test "the arrow keys step after a click on a join or an age, but not on a slider" {
+  tab = open_tab("/")
+  tab.click(css(".joins li:first-child button"))
+  tab.press("right")
+  expect text_of(tab, ".dock h2") == "C5 note 10 of 32"
+  tab.press("left")
+  expect text_of(tab, ".dock h2") == "E5 note 9 of 32"
+  tab.click("Pupil’s hand")
+  tab.press_in("1 to 5", "right")
+  expect tab.value("1 to 5") == "13" and text_of(tab, ".dock h2") == "E5 note 9 of 32"
+  tab.click("Age 5–6")
+  tab.press("right")
+  expect text_of(tab, ".dock h2") == "C5 note 10 of 32"
+}
+
+test "the arrow keys step after a click on a way out, which then goes" {
+  tab = open_tab("/")
+  choose(tab, "Für Elise · Chun Yin")
+  tab.click("Unpin note 4")
+  tab.press("right")
+  expect text_of(tab, ".dock h2") == "D♯5 note 2 of 17"
 }
 
 test "the heading says whose hand it is" {
