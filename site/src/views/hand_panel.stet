@@ -58,6 +58,7 @@ view SpanSlider(pair: Pair) {
 
   <div class="span" id={pair.name}>
     <span>{@label}</span>
+    // The arrow keys move the slider, and don't step through the notes.
     <input
       type="range"
       min="0"
@@ -66,6 +67,7 @@ view SpanSlider(pair: Pair) {
       aria-valuetext={distance_text(@span)}
       value={@span}
       on.input={desk.change(it => it.hand.reach.set(pair, value), field: pair.name)}
+      on.keydown={if event.key.starts_with("Arrow") { event.stop_propagation() }}
     />
     <span class="reading">"{distance_text(@span)} " <small>{example_of(@span)}</small></span>
   </div>

@@ -17,8 +17,7 @@ pub fn show(wanted: Topic) {
 }
 
 pub view Sidebar() {
-  // Here the arrow keys belong to the tabs and the sliders, and don't step through the notes.
-  <aside on.keydown={if event.key.starts_with("Arrow") { event.stop_propagation() }}>
+  <aside>
     <div id="sidebar-top"></div>
     <tabs.Tabs
       id="topics"
