@@ -1,5 +1,8 @@
 # Reviews
 
+The four bugs below are fixed, and Edit now keeps the octaves and lengths that were typed. The owner
+has settled the other questions as the page behaves, and README.md gives those limits.
+
 ## 2027-01-08, of commit 93c21a3
 
 Two small bugs. I found no wrong finger, join or mark.
