@@ -1,7 +1,7 @@
 import json
 import random
 import test_tabs { BrowserTab, css, open_tab, role }
-import ../helpers { choose, fingers_in }
+import ../helpers { choose, fingers_in, text_of }
 
 with test_tabs
 
@@ -38,6 +38,17 @@ test "Undo shows the passage that it changes, though another was open at the Red
   tab.click("Redo")
   tab.click("Undo")
   expect tab.value("Title") == "Minuet in G" and fingers_in(tab, 1).starts_with("5")
+}
+
+test "a digit on a slider pins a finger, and Undo ends when another tab opens a passage" {
+  tab = open_tab("/")
+  tab.click("Pupil’s hand")
+  tab.press_in("1 to 5", "4")
+  expect text_of(tab, "#spread_1_5 .reading") == "6 keys C–B"
+  expect tab.name_of(css(".station.from-own")) == "Note 1: your own finger 4"
+  expect not tab.is_disabled("Undo")
+  choose(open_tab("/"), "Für Elise · Chun Yin")
+  expect tab.value("Title") == "Für Elise" and tab.is_disabled("Undo")
 }
 
 type Act = pin | type_title | add | duplicate | delete | open_next | undo | redo

@@ -1,5 +1,7 @@
-import test_tabs { BrowserTab, css, open_tab }
-import ../helpers { fingers_in, line_in, open_on, pick, retype, select_note, text_of, type_phrase }
+import test_tabs { BrowserTab, css, open_blank_tab, open_tab }
+import ../helpers {
+  add_phrase, choose, fingers_in, line_in, open_on, pick, retype, select_note, text_of, type_phrase,
+}
 
 with test_tabs
 
@@ -17,6 +19,15 @@ test "a phrase is previewed as it's typed, and carries on from the last note" {
   expect line_in(tab, :b).ends_with("234")
   expect text_of(tab, "#phrase-3 .note-name") == "B4 / C♯5 / D5"
   expect fingers_in(tab, 3) == "123" and text_of(tab, ".dock h2") == "B4 note 33 of 35"
+}
+
+test "a new phrase carries on in the octave of the one before, but starts in crotchets" {
+  tab = open_on("G4/8 A B", "123", "")
+  add_phrase(tab, "C D", "45", "")
+  expect text_of(tab, "#phrase-2 .note-name") == "C5 / D5"
+  expect tab.count(css("#phrase-1 .beam")) == 1 and tab.count(css("#phrase-2 .beam")) == 0
+  tab.click("Edit phrase 2")
+  expect tab.value("Notes") == "C5 D"
 }
 
 test "a left hand's first note is below middle C, if it has no octave" {
@@ -171,6 +182,92 @@ test "a lift that only a rest gave goes with the rest, with no message" {
   expect choices_in(tab) == "- - ^- - -"
   retype(tab, 1, "C4 D E F G")
   expect choices_in(tab) == "- - - - -" and tab.count(css(".toast")) == 0
+}
+
+test "her connection across a rest outlasts a correction, and goes with the rest" {
+  tab = open_on("C4 D r E F", "1234", "")
+  select_note(tab, 3)
+  tab.click(lift)
+  retype(tab, 1, "C5 D r E F")
+  expect choices_in(tab) == "- - - -"
+  retype(tab, 1, "C5 D E F")
+  retype(tab, 1, "C5 D r E F")
+  expect choices_in(tab) == "- - ^- -" and tab.count(css(".toast")) == 0
+}
+
+test "her connection across a rest is reported lost when its note goes" {
+  tab = open_on("C4 D r E F", "1234", "")
+  select_note(tab, 3)
+  tab.click(lift)
+  retype(tab, 1, "C4 D r F", a: "124")
+  expect tab.is_visible("Your pin or lift on E4 couldn’t be kept. Undo takes the edit back.")
+  expect choices_in(tab) == "- - ^-"
+}
+
+test "a connected phrase stays connected to whatever comes to be before it" {
+  tab = open_on("C4 D E", "123", "")
+  add_phrase(tab, "F4 G", "45", "")
+  tab.click("Add a phrase")
+  type_phrase(tab, "C4 D", "12", "")
+  tab.click("Connected to the phrase before, with no lift")
+  tab.click("Save phrase")
+  tab.click("Edit phrase 2")
+  tab.click("Delete phrase")
+  expect choices_in(tab) == "- - - - -"
+  select_note(tab, 4)
+  expect text_of(tab, ".commentary") == "3 to 1 lies under the hand."
+  retype(tab, 1, "C4 D E r")
+  expect choices_in(tab) == "- - - - -"
+}
+
+test "a copy for another pupil keeps the typed octaves, and her lift behind a rest" {
+  tab = open_on("C4 D E F", "1234", "2345")
+  tab.click("Note 2: B’s finger 3")
+  select_note(tab, 3)
+  tab.click(lift)
+  select_note(tab, 4)
+  tab.click("Own finger 1")
+  retype(tab, 1, "C4 D4 r E F")
+  expect choices_in(tab) == "- B: 3 ^- 1"
+  choose(tab, "Copy for another pupil")
+  tab.click("Edit phrase 1")
+  expect tab.value("Notes") == "C4 D4 r E F"
+  tab.type("Notes", "C4 D4 E F")
+  tab.click("Save phrase")
+  expect choices_in(tab) == "- - ^- -" and fingers_in(tab, 1) == "1234"
+}
+
+// An earlier release saved this, for "| C4 D4/4 r E" with her own lift before the E.
+const saved_earlier = `{"title":"","pupil":"Hei Tung","name_of_a":"","name_of_b":"",`
+  + `"hand":{"side":"right","reach":{"spans":[6,7,9,12,4,6,8,3,6,3,4,3,2]}},"phrases":[{"notes":[`
+  + `{"pitch":{"letter":"c","accidental":"natural","octave":4},"a":1,"pin":"free",`
+  + `"is_connected":false},`
+  + `{"pitch":{"letter":"d","accidental":"natural","octave":4},"a":2,"pin":"free"},`
+  + `{"pitch":{"letter":"e","accidental":"natural","octave":4},"a":3,"pin":"free",`
+  + `"is_connected":false,"has_hidden_lift":true}],`
+  + `"rhythm":["bar",{"note":{"value":"crotchet","is_dotted":false}},`
+  + `{"note":{"value":"crotchet","is_dotted":false}},`
+  + `{"rest":{"value":"crotchet","is_dotted":false}},`
+  + `{"note":{"value":"crotchet","is_dotted":false}}],"restated":[{"length":2},{"octave":2}]}]}`
+
+test "what was typed, and her lift behind a rest, are saved as an earlier release saved them" {
+  tab = open_on("| C4 D4/4 E", "123", "")
+  select_note(tab, 3)
+  tab.click(lift)
+  retype(tab, 1, "| C4 D4/4 r E")
+  saved = tab.stored(:local, "notebook") else panic("nothing was saved")
+  expect saved.starts_with(`{"sheets":[`) and saved.ends_with(saved_earlier + `],"open":3}`)
+}
+
+test "what was typed, and her lift behind a rest, are read from an earlier release" {
+  tab = open_blank_tab()
+  tab.store(:local, "notebook", `{"sheets":[` + saved_earlier + `],"open":0}`)
+  tab.visit("/")
+  tab.click("Edit phrase 1")
+  expect tab.value("Notes") == "| C4 D4/4 r E"
+  tab.type("Notes", "| C4 D4/4 E")
+  tab.click("Save phrase")
+  expect choices_in(tab) == "- - ^-" and tab.count(css(".toast")) == 0
 }
 
 test "Escape asks before it throws typing away" {

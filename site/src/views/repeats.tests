@@ -1,8 +1,8 @@
 // Fingering a repeated phrase the same way.
 import test_tabs { BrowserTab, css, role }
 import ../helpers {
-  attributes, fingers_in, line_in, open_on, open_saved, screen_slurs, pick, select_note, text_of,
-  type_phrase,
+  add_phrase, attributes, fingers_in, line_in, open_on, open_saved, screen_slurs, pick, select_note,
+  text_of, type_phrase,
 }
 import ../rules/model { repeated_notes }
 import ../rules/samples { repeating_passages }
@@ -84,6 +84,14 @@ test "a repeat follows with implied fingers, and the editions' lines stay" {
   expect tab.texts(css("#phrase-2 .finger.implied")) == ["2", "3", "2"]
   expect tab.texts(css("#phrase-2 .finger:not(.implied)")) == ["1", "1"]
   expect line_in(tab, :a) == "1234512345" and line_in(tab, :b) == "1231212312"
+}
+
+test "a repeat's implied fingers may differ from its original's, though they were typed alike" {
+  tab = open_on("F4 E D", "--1", "")
+  add_phrase(tab, "E4 F G", "3--", "")
+  add_phrase(tab, "F4 E D", "--1", "")
+  expect fingers(tab) == "321 345 431"
+  expect sayings(tab) == ["", "", "Repeats phrase 1, but 2 fingers differ"]
 }
 
 test "a pin in a repeat comes first, and its free notes still follow" {
