@@ -7,9 +7,8 @@ import ./lesson/phrase { Phrase }
 import ./lesson/sheet { Sheet }
 import ./music/rhythm { Length, Symbol, Value }
 import ./rules/hand { Finger }
-import ./rules/model { passages }
-import ./rules/samples { as_written }
 import ./rules/tracks { Edition }
+import ./samples { as_written, passages }
 
 // A phrase's combined fingers, as one string of digits.
 pub fn fingers_in(tab: BrowserTab, phrase: Int) -> Text {

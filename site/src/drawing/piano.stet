@@ -1,6 +1,6 @@
 // Places the keys of a keyboard, and a hand on them.
 import ../music/keys { Key, position }
-import ../rules/hand { Side, thumb }
+import ../rules/hand { Side }
 import ../rules/moves { Touch, is_crossed }
 
 pub const key_width = 30.0

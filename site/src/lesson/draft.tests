@@ -1,10 +1,7 @@
 import json
 import ../music/pitch { Letter }
 import ../music/rhythm { Length, count_notes }
-
-fn typed(notes: Str, a: Str, b: Str) -> Draft {
-  Draft { near: Pitch { letter: :c, octave: 4 }, notes, a, b }
-}
+import ../samples { typed }
 
 fn complaint(notes: Str, a: Str, b: Str) -> (Field, Text)? {
   problem = try typed(notes, a, b).problem()

@@ -1,4 +1,4 @@
-import ../rules/hand { Hand, Preset }
+import ../samples { child }
 import ./examples
 
 fn originals_in(tunes: [Str]) -> List<Int?> {
@@ -7,7 +7,7 @@ fn originals_in(tunes: [Str]) -> List<Int?> {
     examples.phrase(tune, "1".repeat(size), "-".repeat(size))
   })
 
-  sheet = Sheet { hand: Hand { side: :right, reach: Preset.medium.reach }, phrases }
+  sheet = Sheet { hand: child, phrases }
   List.filled_by(phrases.size, phrase => original_of(sheet, phrase))
 }
 

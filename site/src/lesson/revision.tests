@@ -2,18 +2,13 @@ import json
 import ../music/keys { is_on_piano }
 import ../music/pitch { Letter, Octave, Pitch }
 import ../music/rhythm { Length, Symbol }
-import ../rules/hand { Preset, Hand }
 import ../rules/note { Note, Pin }
-import ../rules/samples { as_written, in_crotchets }
+import ../samples { as_written, child, in_crotchets, typed }
 import ./draft { Draft }
 import ./examples
 import ./fingering
 import ./sheet { Sheet }
 import ./written { can_be_fingered }
-
-fn typed(notes: Str, a: Str, b: Str) -> Draft {
-  Draft { near: Pitch { letter: :c, octave: 4 }, notes, a, b }
-}
 
 test "opening a phrase and saving it changes nothing" {
   for example in examples.all() {
@@ -338,8 +333,7 @@ test "through any edits her lift stays until she removes it, or is reported as i
   all_work: [Work; 12],
 ) {
   var slots = List.filled(4, Slot {})
-  hand = Hand { side: :right, reach: Preset.medium.reach }
-  var passage = Sheet { hand, phrases: [phrase_from(slots)] }
+  var passage = Sheet { hand: child, phrases: [phrase_from(slots)] }
   for work in all_work {
     match work {
       :lift(step) | :connect(step) => {

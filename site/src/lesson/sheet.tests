@@ -1,5 +1,4 @@
-import ../rules/hand { Finger, Preset }
-import ../rules/samples { as_written, sparse_passage }
+import ../samples { as_written, child, sparse_passage }
 import ./examples
 
 test "a note is known by its place in the whole passage" {
@@ -13,8 +12,6 @@ test "a note is known by its place in the whole passage" {
 expect examples.minuet().first_note_of(1) == 16
 expect examples.all().map(example => example.notes().size) == [32, 17, 15]
 expect [0, 15, 16, 31].map(note => examples.minuet().phrase_of(note)) == [0, 0, 1, 1]
-
-const child = Hand { side: :right, reach: Preset.medium.reach }
 
 fn line_of(passage: Sheet, edition: Edition) -> Text {
   passage.notes()

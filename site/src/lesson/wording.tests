@@ -1,8 +1,8 @@
-import ../rules/hand { Finger, Preset }
+import ../rules/hand { Finger }
+import ../samples { child }
 
 // A move in the right hand of a child of 7 to 9, up from middle C.
 fn words_for(first: Finger, key: keys.Key, second: Finger) -> Text {
-  child = Hand { side: :right, reach: Preset.medium.reach }
   describe_step(child, Touch { key: 60, finger: first }, Touch { key, finger: second })
 }
 

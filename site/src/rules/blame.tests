@@ -1,9 +1,6 @@
-import ./hand { Preset }
-import ./model { passages, plays_with_freed }
+import ../samples { child, notes_of, passages }
+import ./model { plays_with_freed }
 import ./note { Pin }
-import ./samples { notes_of }
-
-const child = Hand { side: :right, reach: Preset.medium.reach }
 
 fn blamed_in(typed: Str, a: Str, b: Str, first: Pin, last: Pin) -> List<Int> {
   var notes = notes_of(typed, a, b)

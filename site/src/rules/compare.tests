@@ -1,7 +1,4 @@
-import ./hand { Preset }
-import ./samples { notes_of }
-
-const child = Hand { side: :right, reach: Preset.medium.reach }
+import ../samples { child, notes_of }
 
 test "a fingering's marks are found in order, and a blank earns none" {
   notes = notes_of("C F F# G C6 D", "1 2 1 1 - 1", "111111")

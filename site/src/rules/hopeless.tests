@@ -1,8 +1,5 @@
-import ./hand { Preset }
-import ./model { hopeless_in, passages }
-import ./samples { notes_of }
-
-const child = Hand { side: :right, reach: Preset.medium.reach }
+import ../samples { child, notes_of, passages }
+import ./model { hopeless_in }
 
 test "the run that's named is the first that trying every set of pins finds" (seed: u64) {
   for (hand, notes) in passages(seed) {

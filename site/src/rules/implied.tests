@@ -1,8 +1,9 @@
 import random
 import ../lesson/fingering
 import ../music/notation
+import ../samples { passages }
 import ./hand { Preset }
-import ./model { best_filling, passages }
+import ./model { best_filling }
 
 // The notes are all connected.
 fn filled(side: Side, age: Preset, notes: Str, printed: Str) -> Text {

@@ -1,11 +1,10 @@
 // A slow model of a passage, written from README.md, which tries every fingering. It shares no code
 // with the rules that it checks.
-import random
 import ../lesson/sheet { Sheet }
-import ../music/pitch { Accidental, Letter, Pitch }
-import ./hand { Finger, Hand, Pair, Preset, Side }
+import ../music/pitch { Pitch }
+import ./hand { Finger, Hand, Pair }
 import ./implied { Place }
-import ./note { Note, Pin }
+import ./note { Note }
 
 // Where the keys from C♭ up to B♯ lie, in halves of a white key from C.
 const places: [Int; 14] = [-2, 0, 1, 2, 3, 4, 6, 7, 8, 9, 10, 11, 12, 14]
@@ -176,49 +175,4 @@ pub fn best_filling(
   })
 
   best else panic("there's always a filling")
-}
-
-// Short passages for either hand, with black keys, blanks, lifts and every kind of pin.
-pub fn passages(seed: u64) -> List<(Hand, List<Note>)> {
-  var dice = random.new(seed)
-  List.filled_by(20, _ => {
-    hand = Hand { side: Side.all[dice.below(2)], reach: Preset.all[dice.below(4)].reach }
-    var notes: List<Note> = [Note { pitch: Pitch { letter: :b, octave: 3 }, a: 2, b: 3 }]
-    for at in 0..7 { notes.push(next_note(edit dice, hand, notes[at])) }
-    (hand, notes[1..].list())
-  })
-}
-
-fn next_note(edit dice: random.Rng, hand: Hand, last: Note) -> Note {
-  degree = last.pitch.degree() + dice.below(7) - 3
-  pitch = Pitch {
-    letter: Letter.all[degree % 7],
-    accidental: if dice.below(3) == 0 { Accidental.all[dice.below(3)] } else { :natural },
-    octave: degree / 7,
-  }
-
-  a = next_finger(edit dice, hand, last.pitch, last.a, pitch)
-  b = next_finger(edit dice, hand, last.pitch, last.b, pitch)
-  blank = dice.below(12)
-  pin: Pin = match dice.below(8) {
-    0 if blank != 0 => :edition(:a)
-    1 if blank != 1 => :edition(:b)
-    2 | 3 => :own(dice.below(5) + 1)
-    else => :free
-  }
-
-  Note {
-    pitch,
-    a: if blank == 0 { none } else { a },
-    b: if blank == 1 { none } else { b },
-    pin,
-    is_connected: dice.below(10) > 0,
-  }
-}
-
-// An edition mostly fits the hand. If it didn't, no blockage would be longer than two notes.
-fn next_finger(edit dice: random.Rng, hand: Hand, from: Pitch, last: Finger?, to: Pitch) -> Finger {
-  fitting = [1, 2, 3, 4, 5].filter(finger => reaches(hand, from, last else 3, to, finger))
-  if fitting.is_empty() or dice.below(5) == 0 { return dice.below(5) + 1 }
-  fitting[dice.below(fitting.size)]
 }

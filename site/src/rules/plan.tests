@@ -1,9 +1,7 @@
 import ../music/pitch { Letter, Pitch }
-import ./hand { Preset }
-import ./model { count_breaks, fewest_breaks, passages }
+import ../samples { child, passages }
+import ./model { count_breaks, fewest_breaks }
 import ./note { Pin }
-
-const child = Hand { side: :right, reach: Preset.medium.reach }
 
 // White keys upward from middle C.
 fn scale(a: [Finger], b: [Finger]) -> List<Note> {

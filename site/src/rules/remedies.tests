@@ -2,12 +2,10 @@ import ../lesson/examples
 import ../lesson/likeness { repeats_in }
 import ../lesson/sheet { Sheet }
 import ../music/pitch { Letter, Pitch }
+import ../samples { child, notes_of, passages, repeating_passages, sparse_passage }
 import ./hand { Preset }
-import ./model { fewest_breaks, passages }
+import ./model { fewest_breaks }
 import ./note { Pin }
-import ./samples { notes_of, repeating_passages, sparse_passage }
-
-const child = Hand { side: :right, reach: Preset.medium.reach }
 
 test "two pins that can't be joined are both to blame, and freeing either is enough" {
   var notes = notes_of("C D E F", "2345", "1234")

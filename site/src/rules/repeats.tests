@@ -2,12 +2,9 @@
 import ../lesson/examples
 import ../lesson/likeness { repeats_in }
 import ../lesson/sheet { Sheet }
-import ./hand { Preset }
+import ../samples { child, repeating_passages }
 import ./model { least_breaking, repeated_notes }
 import ./plan { combine }
-import ./samples { repeating_passages }
-
-const child = Hand { side: :right, reach: Preset.medium.reach }
 
 // The hand doesn't lift between these phrases.
 fn in_one_breath(phrases: [(Str, Str, Str)]) -> Sheet {

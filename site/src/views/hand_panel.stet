@@ -1,6 +1,6 @@
 // Where the teacher enters her pupil's reach. The score follows as she moves each slider.
 import ../music/keys { distance_text, example_of }
-import ../rules/hand { Pair, Preset, Side, Span, widest_span }
+import ../rules/hand { Pair, Preset, Side, widest_span }
 import ../state/desk
 
 pub view HandPanel() {

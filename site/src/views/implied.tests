@@ -1,10 +1,10 @@
 // Working from the few fingers that an edition prints.
 import test_tabs { BrowserTab, css, open_blank_tab, open_tab }
 import ../helpers {
-  all_fingers, attributes, open_saved, printed_lines, screen_lines, choose, fingers_in, line_in,
-  open_on, pick, select_note, text_of, type_phrase,
+  all_fingers, attributes, choose, fingers_in, line_in, open_on, open_saved, pick, printed_lines,
+  screen_lines, select_note, text_of, type_phrase,
 }
-import ../rules/samples { sparse_passage }
+import ../samples { sparse_passage }
 
 with test_tabs
 

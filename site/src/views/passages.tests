@@ -1,4 +1,4 @@
-import test_tabs { BrowserTab, css, open_blank_tab, open_tab }
+import test_tabs { BrowserTab, css, open_tab }
 import ../helpers { choose, fingers_in, open_on, pick, text_of, type_phrase }
 
 with test_tabs

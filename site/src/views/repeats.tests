@@ -1,11 +1,11 @@
 // Fingering a repeated phrase the same way.
 import test_tabs { BrowserTab, css, role }
 import ../helpers {
-  add_phrase, attributes, fingers_in, line_in, open_on, open_saved, screen_slurs, pick, select_note,
+  add_phrase, attributes, fingers_in, line_in, open_on, open_saved, pick, screen_slurs, select_note,
   text_of, type_phrase,
 }
 import ../rules/model { repeated_notes }
-import ../rules/samples { repeating_passages }
+import ../samples { repeating_passages }
 
 with test_tabs
 

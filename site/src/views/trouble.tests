@@ -1,9 +1,9 @@
 import test_tabs { BrowserTab, css, open_tab }
 import ../helpers { choose, fingers_in, open_on, open_saved, pick, select_note, text_of }
 import ../lesson/sheet { Sheet }
-import ../rules/model { hopeless_in, passages }
+import ../rules/model { hopeless_in }
 import ../rules/plan { blockages_in }
-import ../rules/samples { as_written, in_crotchets }
+import ../samples { as_written, in_crotchets, passages }
 
 with test_tabs
 
