@@ -2,6 +2,7 @@
 import json
 import random
 import test_tabs { BrowserTab, css, open_blank_tab, open_tab }
+import ./lesson/examples
 import ./lesson/notebook { Notebook }
 import ./lesson/phrase { Phrase }
 import ./lesson/sheet { Sheet }
@@ -90,10 +91,25 @@ pub fn open_drawn(seed: u64) -> (BrowserTab, Sheet) {
 
 // A tab in a browser that has just this passage.
 pub fn open_saved(passage: Sheet) -> BrowserTab {
+  open_stored(json.encode(Notebook { sheets: [passage] }))
+}
+
+// A tab in a browser that has saved this text.
+pub fn open_stored(text: Str) -> BrowserTab {
   tab = open_blank_tab()
-  tab.store(:local, "notebook", json.encode(Notebook { sheets: [passage] }))
+  tab.store(:local, "notebook", text)
   tab.visit("/")
   tab
+}
+
+pub fn saved_text(tab: BrowserTab) -> Text {
+  tab.stored(:local, "notebook") else panic("nothing was saved")
+}
+
+// A browser that has saved nothing yet has the examples.
+pub fn notebook_in(tab: BrowserTab) -> Notebook {
+  text = tab.stored(:local, "notebook") else return Notebook { sheets: examples.all() }
+  json.decode_saved<Notebook>(text)
 }
 
 // The combined fingers that the screen shows for the whole passage.

@@ -1,14 +1,7 @@
-import json
 import test_tabs { BrowserTab, css, open_tab }
-import ../helpers { choose, type_phrase }
-import ../lesson/notebook { Notebook }
+import ../helpers { choose, notebook_in, type_phrase }
 
 with test_tabs
-
-fn sheets_in(tab: BrowserTab) -> List<Sheet> {
-  saved = tab.stored(:local, "notebook") else panic("nothing was saved")
-  json.decode_saved<Notebook>(saved).sheets
-}
 
 fn delete_passage(tab: BrowserTab) {
   choose(tab, "Delete this passage")
@@ -25,7 +18,7 @@ test "whatever another tab does, the form changes its own passage and no other, 
   )
   (tab, other) = (open_tab("/"), open_tab("/"))
   choose(tab, "Für Elise · Chun Yin")
-  own = sheets_in(tab)[1]
+  own = notebook_in(tab).sheets[1]
   tab.click(opener)
   type_phrase(tab, "C D", "12", "12")
   match meanwhile {
@@ -42,9 +35,9 @@ test "whatever another tab does, the form changes its own passage and no other, 
     return
   }
 
-  before = sheets_in(tab)
+  before = notebook_in(tab).sheets
   tab.click(closer)
-  after = sheets_in(tab)
+  after = notebook_in(tab).sheets
   expect after.size == before.size
   for at, earlier in before { expect (after[at] != earlier) == (earlier == own) }
   if not before.has(own) { expect tab.count(css(".editor")) == 1 }

@@ -1,7 +1,6 @@
-import json
 import random
 import test_tabs { BrowserTab, css, open_tab, role }
-import ../helpers { choose, fingers_in, text_of }
+import ../helpers { choose, fingers_in, notebook_in, text_of }
 
 with test_tabs
 
@@ -52,11 +51,6 @@ test "a digit on a slider pins a finger, and Undo ends when another tab opens a 
 }
 
 type Act = pin | type_title | add | duplicate | delete | open_next | undo | redo
-
-fn notebook_in(tab: BrowserTab) -> Notebook {
-  text = tab.stored(:local, "notebook") else return Notebook { sheets: examples.all() }
-  json.decode_saved<Notebook>(text)
-}
 
 // The focus may be in a field, which would take the key for itself.
 fn press_shortcut(tab: BrowserTab, key: Str) { tab.press_in(role(:button, "Help"), key) }

@@ -1,6 +1,7 @@
-import test_tabs { BrowserTab, css, open_blank_tab, open_tab }
+import test_tabs { BrowserTab, css, open_tab }
 import ../helpers {
-  add_phrase, choose, fingers_in, line_in, open_on, pick, retype, select_note, text_of, type_phrase,
+  add_phrase, choose, fingers_in, line_in, open_on, open_stored, pick, retype, saved_text,
+  select_note, text_of, type_phrase,
 }
 
 with test_tabs
@@ -34,11 +35,8 @@ test "a left hand's first note is below middle C, if it has no octave" {
   tab = open_tab("/")
   tab.click("Pupil’s hand")
   tab.click("Left")
-  tab.click("Passages")
-  tab.click("New passage")
-  tab.click("Add a phrase")
-  type_phrase(tab, "C D", "54", "43")
-  tab.click("Save phrase")
+  choose(tab, "New passage")
+  add_phrase(tab, "C D", "54", "43")
   expect text_of(tab, ".note-name") == "C3 / D3"
 }
 
@@ -67,17 +65,13 @@ test "an edit keeps a pin on its note" {
 
 test "correcting an octave keeps the teacher's own fingers" {
   tab = open_tab("/")
-  tab.click("Add a phrase")
-  type_phrase(tab, "D4 E F G", "1234", "1234")
-  tab.click("Save phrase")
+  add_phrase(tab, "D4 E F G", "1234", "1234")
   for (note, finger) in [(35, 4), (36, 5)] {
     select_note(tab, note)
     tab.click("Own finger {finger}")
   }
 
-  tab.click("Edit phrase 3")
-  tab.type("Notes", "D5 E F G")
-  tab.click("Save phrase")
+  retype(tab, 3, "D5 E F G")
   expect text_of(tab, "#phrase-3 .note-name") == "D5 / E5 / F5 / G5"
   expect fingers_in(tab, 3) == "1245" and tab.count(css(".toast")) == 0
 }
@@ -255,14 +249,12 @@ test "what was typed, and her lift behind a rest, are saved as an earlier releas
   select_note(tab, 3)
   tab.click(lift)
   retype(tab, 1, "| C4 D4/4 r E")
-  saved = tab.stored(:local, "notebook") else panic("nothing was saved")
+  saved = saved_text(tab)
   expect saved.starts_with(`{"sheets":[`) and saved.ends_with(saved_earlier + `],"open":3}`)
 }
 
 test "what was typed, and her lift behind a rest, are read from an earlier release" {
-  tab = open_blank_tab()
-  tab.store(:local, "notebook", `{"sheets":[` + saved_earlier + `],"open":0}`)
-  tab.visit("/")
+  tab = open_stored(`{"sheets":[` + saved_earlier + `],"open":0}`)
   tab.click("Edit phrase 1")
   expect tab.value("Notes") == "| C4 D4/4 r E"
   tab.type("Notes", "| C4 D4/4 E")

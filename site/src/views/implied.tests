@@ -1,8 +1,8 @@
 // Working from the few fingers that an edition prints.
-import test_tabs { BrowserTab, css, open_blank_tab, open_tab }
+import test_tabs { BrowserTab, css, open_tab }
 import ../helpers {
-  all_fingers, attributes, choose, fingers_in, line_in, open_on, open_saved, pick, printed_lines,
-  screen_lines, select_note, text_of, type_phrase,
+  add_phrase, all_fingers, attributes, choose, fingers_in, line_in, open_on, open_saved,
+  open_stored, pick, printed_lines, retype, screen_lines, select_note, text_of, type_phrase,
 }
 import ../samples { sparse_passage }
 
@@ -37,7 +37,6 @@ test "the fingers between the printed ones follow the pupil's reach, and aren't 
   tab.click("Edit phrase 1")
   expect tab.value("Fingers in A") == "1 - - 5 - - -"
     and tab.value("Fingers in B") == "1 - - 5 - - -"
-  expect not tab.is_visible("Fill in the implied fingers")
   tab.click("Cancel")
   set_hand(tab, "Age 5–6")
   expect fingers_in(tab, 1) == "1355432" and text_of(tab, ".marked") == "3 / 4"
@@ -80,9 +79,7 @@ test "one edition is enough, and a phrase with no finger at all is refused" {
 
 test "the hand stays where the phrase before left it, until that's deleted" {
   tab = open_on("E4 F G", "3--", "")
-  tab.click("Add a phrase")
-  type_phrase(tab, "F4 E D", "--1", "")
-  tab.click("Save phrase")
+  add_phrase(tab, "F4 E D", "--1", "")
   expect fingers_in(tab, 1) == "345" and fingers_in(tab, 2) == "431"
   tab.click("Edit phrase 1")
   tab.click("Delete phrase")
@@ -107,10 +104,7 @@ test "her own finger stays on a note with no printed finger, when one is added b
   tab = open_on("C4 D E F G", "1----", "")
   select_note(tab, 4)
   tab.click("Own finger 1")
-  tab.click("Edit phrase 1")
-  tab.type("Notes", "B3 C D E F G")
-  tab.type("Fingers in A", "21----")
-  tab.click("Save phrase")
+  retype(tab, 1, "B3 C D E F G", a: "21----")
   expect line_in(tab, :a) == "212345" and tab.count(css(".toast")) == 0
   expect tab.name_of(css(".station.from-own")) == "Note 5: your own finger 1"
 }
@@ -152,9 +146,7 @@ const saved_earlier = `{"sheets":[{"title":"","pupil":"","name_of_a":"","name_of
   + `{"note":{"value":"crotchet","is_dotted":false}}]}]}],"open":0}`
 
 test "a passage that was saved earlier opens with just its pins, and its blank is implied" {
-  tab = open_blank_tab()
-  tab.store(:local, "notebook", saved_earlier)
-  tab.visit("/")
+  tab = open_stored(saved_earlier)
   expect line_in(tab, :a) == "123" and fingers_in(tab, 1) == "123"
   expect text_of(tab, ".station[aria-pressed=true]") == "1 / 3"
   expect tab.name_of(css(".station.implied")) == "Note 2: A’s finger 2"

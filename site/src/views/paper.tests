@@ -2,7 +2,7 @@ import random
 import test_tabs { BrowserTab, css, open_tab }
 import ../helpers {
   add_phrase, all_fingers, attributes, choose, open_drawn, open_on, pick, printed_lines,
-  printed_slurs, retype, screen_lines, screen_slurs, select_note, text_of, type_phrase,
+  printed_slurs, retype, screen_lines, screen_slurs, select_note, text_of,
 }
 import ../rules/model { reaches }
 
@@ -32,11 +32,8 @@ test "the printout names the hand, and has each note on its line with its finger
   tab = open_tab("/")
   tab.click("Pupil’s hand")
   tab.click("Left")
-  tab.click("Passages")
-  tab.click("New passage")
-  tab.click("Add a phrase")
-  type_phrase(tab, "G2 B D", "531", "531")
-  tab.click("Save phrase")
+  choose(tab, "New passage")
+  add_phrase(tab, "G2 B D", "531", "531")
   tab.set_printing(true)
   expect tab.is_visible("Left hand, fingered for Hei Tung") and tab.is_visible(css(".paper .bass"))
 

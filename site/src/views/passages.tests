@@ -1,5 +1,7 @@
 import test_tabs { BrowserTab, css, open_tab }
-import ../helpers { choose, fingers_in, open_on, pick, text_of, type_phrase }
+import ../helpers {
+  add_phrase, choose, fingers_in, open_on, pick, saved_text, text_of, type_phrase,
+}
 
 with test_tabs
 
@@ -8,9 +10,7 @@ test "a new passage is for the same pupil, and is still there after a reload" {
   choose(tab, "New passage")
   tab.type("Title", "茉莉花")
   tab.type("Name of edition B", "Henle")
-  tab.click("Add a phrase")
-  type_phrase(tab, "E G A", "1 2 3", "1 3 4")
-  tab.click("Save phrase")
+  add_phrase(tab, "E G A", "1 2 3", "1 3 4")
   pick(tab, 1, "All from B")
   tab.reload()
   expect fingers_in(tab, 1) == "134" and tab.value("Name of edition B") == "Henle"
@@ -85,7 +85,7 @@ test "a draft whose passage has gone isn't saved after a no, or if yet another h
 
 // Another tab renames the passage, and this one doesn't hear of it.
 fn miss_a_change(tab: BrowserTab) {
-  saved = tab.stored(:local, "notebook") else panic("nothing was saved")
+  saved = saved_text(tab)
   tab.store(:local, "notebook", saved.replace("Minuet in G", "Menuett"), is_heard: false)
 }
 
@@ -109,9 +109,7 @@ test "nor does a pick, Redo, opening a passage or saving a phrase erase a missed
     "redo" => tab.click("Redo")
     "open" => choose(tab, "Für Elise · Chun Yin")
     else => {
-      tab.click("Add a phrase")
-      type_phrase(tab, "C D", "12", "12")
-      tab.click("Save phrase")
+      add_phrase(tab, "C D", "12", "12")
       expect tab.value("Notes") == "C D"
     }
   }
@@ -132,7 +130,7 @@ test "saved text that leaves a note or a pin with no finger is refused" {
   (label, removed) = each(("Best fit", `"a":5,"b":4,`), ("All from A", `"a":5,`))
   tab = open_on("C4 C", "55", "44")
   pick(tab, 1, label)
-  saved = tab.stored(:local, "notebook") else panic("nothing was saved")
+  saved = saved_text(tab)
   tab.store(:local, "notebook", saved.replace(removed, ""))
   tab.reload()
   expect tab.is_visible("Your saved passages couldn’t be read, so these are the examples.")

@@ -1,8 +1,8 @@
 // Fingering a repeated phrase the same way.
 import test_tabs { BrowserTab, css, role }
 import ../helpers {
-  add_phrase, attributes, fingers_in, line_in, open_on, open_saved, pick, screen_slurs, select_note,
-  text_of, type_phrase,
+  add_phrase, attributes, fingers_in, line_in, open_on, open_saved, pick, retype, screen_slurs,
+  select_note, text_of,
 }
 import ../rules/model { repeated_notes }
 import ../samples { repeating_passages }
@@ -14,12 +14,7 @@ const run = "C4 D E F G"
 // A new passage of these phrases, each with the same printed fingers.
 fn open_with(tunes: [Str], a: Str = "12345", b: Str = "12312") -> BrowserTab {
   tab = open_on(tunes[0], a, b)
-  for tune in tunes[1..] {
-    tab.click("Add a phrase")
-    type_phrase(tab, tune, a, b)
-    tab.click("Save phrase")
-  }
-
+  for tune in tunes[1..] { add_phrase(tab, tune, a, b) }
   tab
 }
 
@@ -115,9 +110,7 @@ test "a repeat may be spelled differently, and stops following once a key is cha
   tab = open_with(["D4 E F# G A", "D4 E Gb G A"])
   pick(tab, 1, "All from B")
   expect fingers(tab) == "12312 12312" and sayings(tab) == ["", "Same fingers as phrase 1"]
-  tab.click("Edit phrase 2")
-  tab.type("Notes", "D5 E Gb G A")
-  tab.click("Save phrase")
+  retype(tab, 2, "D5 E Gb G A")
   expect fingers(tab) == "12312 12345" and sayings(tab) == ["", ""]
 }
 
@@ -132,9 +125,7 @@ test "picking in a repeat leaves its original, and the repeat says how many fing
 
 test "the same fingers are the same, whichever edition they come from" {
   tab = open_with([run])
-  tab.click("Add a phrase")
-  type_phrase(tab, run, "12312", "12345")
-  tab.click("Save phrase")
+  add_phrase(tab, run, "12312", "12345")
   pick(tab, 2, "All from B")
   expect fingers(tab) == "12345 12345" and sayings(tab) == ["", "Same fingers as phrase 1"]
 }

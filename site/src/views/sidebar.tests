@@ -1,5 +1,5 @@
 import test_tabs { css, open_tab }
-import ../helpers { choose, fingers_in, pick, text_of, type_phrase }
+import ../helpers { add_phrase, choose, fingers_in, pick, text_of }
 
 with test_tabs
 
@@ -25,9 +25,7 @@ test "a join that takes some effort isn't called smooth" {
     ("C4 D", "35", "21", "D4, by a thumb crossing"),
   )
   tab = open_tab("/")
-  tab.click("Add a phrase")
-  type_phrase(tab, notes, a, b)
-  tab.click("Save phrase")
+  add_phrase(tab, notes, a, b)
   tab.click("Note 33: A’s finger {a[..1]}")
   tab.click("Note 34: B’s finger {b[1..]}")
   expect text_of(tab, ".joins li:last-child") == "A → B Note 34, {words}"
