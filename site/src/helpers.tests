@@ -4,8 +4,8 @@ import random
 import test_tabs { BrowserTab, css, open_blank_tab, open_tab }
 import ./lesson/examples
 import ./lesson/notebook { Notebook }
+import ./lesson/passage { Passage }
 import ./lesson/phrase { Phrase }
-import ./lesson/sheet { Sheet }
 import ./music/rhythm { Length, Symbol, Value }
 import ./rules/hand { Finger }
 import ./rules/tracks { Edition }
@@ -70,7 +70,7 @@ pub fn open_on(notes: Str, a: Str, b: Str) -> BrowserTab {
 }
 
 // A tab on a passage of several lines, with bars and rests, and some silences longer than a line.
-pub fn open_drawn(seed: u64) -> (BrowserTab, Sheet) {
+pub fn open_drawn(seed: u64) -> (BrowserTab, Passage) {
   var dice = random.new(seed), phrases = List<Phrase>()
   drawn = passages(seed)
   for (_, notes) in drawn[..5] {
@@ -85,13 +85,13 @@ pub fn open_drawn(seed: u64) -> (BrowserTab, Sheet) {
     phrases.push(Phrase { notes: notes.map(as_written), rhythm })
   }
 
-  passage = Sheet { hand: drawn[0].0, phrases }
+  passage = Passage { hand: drawn[0].0, phrases }
   (open_saved(passage), passage)
 }
 
 // A tab in a browser that has just this passage.
-pub fn open_saved(passage: Sheet) -> BrowserTab {
-  open_stored(json.encode(Notebook { sheets: [passage] }))
+pub fn open_saved(passage: Passage) -> BrowserTab {
+  open_stored(json.encode(Notebook { passages: [passage] }))
 }
 
 // A tab in a browser that has saved this text.
@@ -108,7 +108,7 @@ pub fn saved_text(tab: BrowserTab) -> Text {
 
 // A browser that has saved nothing yet has the examples.
 pub fn notebook_in(tab: BrowserTab) -> Notebook {
-  text = tab.stored(:local, "notebook") else return Notebook { sheets: examples.all() }
+  text = tab.stored(:local, "notebook") else return Notebook { passages: examples.all() }
   json.decode_saved<Notebook>(text)
 }
 

@@ -2,8 +2,8 @@
 import random
 import ./lesson/draft { Draft }
 import ./lesson/examples
+import ./lesson/passage { Passage }
 import ./lesson/phrase { Phrase }
-import ./lesson/sheet { Sheet }
 import ./lesson/written { WrittenNote }
 import ./music/pitch { Accidental, Letter, Pitch }
 import ./music/rhythm { Length, Symbol }
@@ -85,7 +85,7 @@ fn next_finger(edit dice: random.Rng, hand: Hand, from: Pitch, last: Finger?, to
 }
 
 // Three phrases with few printed fingers, and pins of every kind. Some have only one edition.
-pub fn sparse_passage(seed: u64) -> Sheet {
+pub fn sparse_passage(seed: u64) -> Passage {
   var dice = random.new(seed), phrases = List<Phrase>()
   drawn = passages(seed)
   for (_, notes) in drawn[..3] {
@@ -113,12 +113,12 @@ pub fn sparse_passage(seed: u64) -> Sheet {
     phrases.push(tune)
   }
 
-  Sheet { hand: drawn[0].0, phrases }
+  Passage { hand: drawn[0].0, phrases }
 }
 
 // Passages of five short phrases on three tunes, most of them connected. A tune that comes back has
 // pins of its own, and sometimes another printed finger.
-pub fn repeating_passages(seed: u64) -> List<Sheet> {
+pub fn repeating_passages(seed: u64) -> List<Passage> {
   var dice = random.new(seed)
   passages(seed)[..4].map(((hand, notes)) => {
     tunes = [notes[..2], notes[2..4], notes[4..if dice.below(4) == 0 { 7 } else { 5 }]]
@@ -139,6 +139,6 @@ pub fn repeating_passages(seed: u64) -> List<Sheet> {
       tune
     })
 
-    Sheet { hand, phrases }
+    Passage { hand, phrases }
   })
 }

@@ -3,13 +3,13 @@ import ../music/notation
 import ../music/pitch { Pitch }
 import ../rules/hand { Hand, Preset }
 import ./fingering
+import ./passage { Passage }
 import ./phrase { Phrase }
-import ./sheet { Sheet }
 import ./written { WrittenNote }
 
 // Neither edition fits this hand by itself, and together they do.
-pub fn minuet() -> Sheet {
-  Sheet {
+pub fn minuet() -> Passage {
+  Passage {
     title: "Minuet in G",
     pupil: "Hei Tung",
     name_of_a: "Blue book",
@@ -32,11 +32,11 @@ pub fn minuet() -> Sheet {
 }
 
 // Two pins here leave no playable join.
-pub fn fur_elise() -> Sheet {
+pub fn fur_elise() -> Passage {
   var opening = phrase("E5/16 D# | E D# E B D C | A/8 r/16", "54 | 545243 | 1", "43 | 434132 | 1")
   opening.set_pin(3, :edition(:a))
   opening.set_pin(4, :edition(:b))
-  Sheet {
+  Passage {
     title: "Für Elise",
     pupil: "Chun Yin",
     hand: Hand { side: :right, reach: Preset.large.reach },
@@ -52,8 +52,8 @@ pub fn fur_elise() -> Sheet {
   }
 }
 
-pub fn left_hand_scale() -> Sheet {
-  Sheet {
+pub fn left_hand_scale() -> Passage {
+  Passage {
     title: "B♭ major scale",
     pupil: "Hei Tung",
     hand: Hand { side: :left, reach: Preset.medium.reach },
@@ -67,7 +67,7 @@ pub fn left_hand_scale() -> Sheet {
   }
 }
 
-pub fn all() -> List<Sheet> { [minuet(), fur_elise(), left_hand_scale()] }
+pub fn all() -> List<Passage> { [minuet(), fur_elise(), left_hand_scale()] }
 
 // The hand lifts before the first note, and before those that `lifts` lists.
 pub fn phrase(notes: Str, a: Str, b: Str, lifts: [Int] = []) -> Phrase {

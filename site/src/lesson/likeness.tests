@@ -7,8 +7,8 @@ fn originals_in(tunes: [Str]) -> List<Int?> {
     examples.phrase(tune, "1".repeat(size), "-".repeat(size))
   })
 
-  sheet = Sheet { hand: child, phrases }
-  List.filled_by(phrases.size, phrase => original_of(sheet, phrase))
+  passage = Passage { hand: child, phrases }
+  List.filled_by(phrases.size, phrase => original_of(passage, phrase))
 }
 
 test "the original is the first phrase with the same keys" {

@@ -19,8 +19,8 @@ test "a notebook that was saved by an earlier release is read as it was" {
   tune.set_pin(0, :edition(:b))
   tune.set_pin(1, :own(4))
   left_hand = Hand { side: :left, reach: Preset.small.reach }
-  expect json.decode_saved<Notebook>(saved).sheets == [
-    Sheet {
+  expect json.decode_saved<Notebook>(saved).passages == [
+    Passage {
       title: "茉莉花",
       pupil: "Hei Tung",
       name_of_b: "Henle",
@@ -40,6 +40,6 @@ test "any passage that's saved can be read again" (
   if not can_be_fingered(notes) { return }
   tune = Phrase { notes, rhythm: [Symbol.note(Length {})] + rest.map(pair => Symbol.note(pair.1)) }
 
-  written = Notebook { sheets: [Sheet { title, hand, phrases: [tune] }] }
+  written = Notebook { passages: [Passage { title, hand, phrases: [tune] }] }
   expect json.try_decode<Notebook>(json.encode(written)) == written
 }

@@ -6,7 +6,7 @@ import ../rules/note { Note }
 import ../samples { as_written, child, typed }
 import ./draft { Draft }
 import ./examples
-import ./sheet { Sheet }
+import ./passage { Passage }
 import ./written { can_be_fingered }
 
 test "opening a phrase and saving it changes nothing" {
@@ -143,7 +143,7 @@ test "through any edits her lift stays until she removes it, or is reported as i
   all_work: [Work; 12],
 ) {
   var slots = List.filled(4, Slot {})
-  var passage = Sheet { hand: child, phrases: [phrase_from(slots)] }
+  var passage = Passage { hand: child, phrases: [phrase_from(slots)] }
   for work in all_work {
     match work {
       :lift(step) | :connect(step) => {

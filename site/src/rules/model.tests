@@ -1,6 +1,6 @@
 // A slow model of a passage, written from README.md, which tries every fingering. It shares no code
 // with the rules that it checks.
-import ../lesson/sheet { Sheet }
+import ../lesson/passage { Passage }
 import ../music/pitch { Pitch }
 import ./hand { Finger, Hand, Pair }
 import ./implied { Place }
@@ -90,9 +90,9 @@ pub fn least_breaking(hand: Hand, notes: [Note]) -> List<List<Finger>> {
 }
 
 // For each note of a repeat, the place of the same note in its original, and then its own.
-pub fn repeated_notes(sheet: Sheet) -> List<(Int, Int)> {
+pub fn repeated_notes(passage: Passage) -> List<(Int, Int)> {
   var pairs = List<(Int, Int)>(), first_heard = Map<List<Int>, Int>(), start = 0
-  for phrase in sheet.phrases {
+  for phrase in passage.phrases {
     keys = phrase.notes.map(note => place_of(note.pitch))
     original = copy first_heard.get_or_insert(copy keys, start)
     if original != start {

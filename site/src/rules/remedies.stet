@@ -10,7 +10,7 @@ import ./tracks { Blockage }
 
 pub type Remedy = unpin(notes: List<Int>) | own(note: Int, finger: Finger) | lift(notes: List<Int>)
 
-// The notes as they'd be once the sheet had taken the remedy.
+// The notes as they'd be once the passage had taken the remedy.
 fn Remedy.tried_on(self, hand: Hand, notes: [Note]) -> List<Note> {
   var tried: List<Note> = copy notes
   match self {

@@ -1,6 +1,6 @@
 import ../lesson/examples
 import ../lesson/likeness { repeats_in }
-import ../lesson/sheet { Sheet }
+import ../lesson/passage { Passage }
 import ../music/pitch { Letter, Pitch }
 import ../samples { child, notes_of, passages, repeating_passages, sparse_passage }
 import ./hand { Preset }
@@ -86,7 +86,9 @@ test "unpinning frees no pin that could stay" (seed: u64) {
   }
 }
 
-test "each remedy works on the sheet itself, whatever it does to the implied fingers" (seed: u64) {
+test "each remedy works on the passage itself, whatever it does to the implied fingers" (
+  seed: u64,
+) {
   passage = sparse_passage(seed)
   (hand, notes) = (passage.hand, passage.notes())
   before = blockages_in(hand, notes)
@@ -104,7 +106,7 @@ test "each remedy works on the sheet itself, whatever it does to the implied fin
 }
 
 test "a lift that would move the trouble to the next step comes with another" {
-  var passage = Sheet { hand: child, phrases: [examples.phrase("E4 A4 G F", "4--1", "----")] }
+  var passage = Passage { hand: child, phrases: [examples.phrase("E4 A4 G F", "4--1", "----")] }
   passage.set_pin(2, :own(3))
   blockage = Blockage { first: 0, last: 1 }
   expect blockages_in(child, passage.notes()) == [blockage]

@@ -1,59 +1,60 @@
 // Phrases that are connected, so that following one can affect another.
 import ../lesson/examples
 import ../lesson/likeness { repeats_in }
-import ../lesson/sheet { Sheet }
+import ../lesson/passage { Passage }
 import ../samples { child, repeating_passages }
 import ./model { least_breaking, repeated_notes }
 import ./plan { combine }
 
 // The hand doesn't lift between these phrases.
-fn in_one_breath(phrases: [(Str, Str, Str)]) -> Sheet {
-  var sheet = Sheet {
+fn in_one_breath(phrases: [(Str, Str, Str)]) -> Passage {
+  var passage = Passage {
     hand: child,
     phrases: phrases.map(((tune, a, b)) => examples.phrase(tune, a, b)),
   }
 
-  sheet.change_notes((at, note) => note.is_connected = at > 0)
-  sheet
+  passage.change_notes((at, note) => note.is_connected = at > 0)
+  passage
 }
 
-fn fingers_of(sheet: Sheet) -> List<Finger> {
-  combine(sheet.hand, sheet.notes(), repeats_in(sheet)).choices.map(choice => choice.finger)
+fn fingers_of(passage: Passage) -> List<Finger> {
+  combine(passage.hand, passage.notes(), repeats_in(passage)).choices.map(choice => choice.finger)
 }
 
-fn fingers_afresh(sheet: Sheet) -> List<Finger> {
-  combine(sheet.hand, sheet.notes()).choices.map(choice => choice.finger)
+fn fingers_afresh(passage: Passage) -> List<Finger> {
+  combine(passage.hand, passage.notes()).choices.map(choice => choice.finger)
 }
 
 test "picking a repeat doesn't pull its original along, though that would save a join" {
-  var sheet = in_one_breath([("C4 D E", "123", "234"), ("C4 D E", "123", "234")])
-  expect fingers_of(sheet) == [1, 2, 3, 1, 2, 3]
-  sheet.phrases[1].pick(:edition(:b))
-  expect fingers_afresh(sheet) == [2, 3, 4, 2, 3, 4]
-  expect fingers_of(sheet) == [1, 2, 3, 2, 3, 4]
+  var passage = in_one_breath([("C4 D E", "123", "234"), ("C4 D E", "123", "234")])
+  expect fingers_of(passage) == [1, 2, 3, 1, 2, 3]
+  passage.phrases[1].pick(:edition(:b))
+  expect fingers_afresh(passage) == [2, 3, 4, 2, 3, 4]
+  expect fingers_of(passage) == [1, 2, 3, 2, 3, 4]
 }
 
 test "an original that can't reach its repeat's pin changes at as few notes as it can" {
-  var sheet = in_one_breath([("C4 D E D", "1232", "2343"), ("C4 D E D", "1232", "2343")])
-  expect fingers_of(sheet) == [1, 2, 3, 2, 1, 2, 3, 2]
-  sheet.set_pin(4, :edition(:b))
-  expect fingers_of(sheet) == [1, 2, 4, 3, 2, 3, 4, 3]
+  var passage = in_one_breath([("C4 D E D", "1232", "2343"), ("C4 D E D", "1232", "2343")])
+  expect fingers_of(passage) == [1, 2, 3, 2, 1, 2, 3, 2]
+  passage.set_pin(4, :edition(:b))
+  expect fingers_of(passage) == [1, 2, 4, 3, 2, 3, 4, 3]
 }
 
 test "a repeat differs sooner than put a step out of reach" {
-  var sheet = in_one_breath([("C4 D E", "234", "345"), ("C4 D E", "234", "345"), ("F4", "5", "5")])
-  sheet.phrases[0].pick(:edition(:b))
-  expect fingers_of(sheet) == [3, 4, 5, 2, 3, 4, 5]
+  var passage =
+    in_one_breath([("C4 D E", "234", "345"), ("C4 D E", "234", "345"), ("F4", "5", "5")])
+  passage.phrases[0].pick(:edition(:b))
+  expect fingers_of(passage) == [3, 4, 5, 2, 3, 4, 5]
 }
 
 test "a phrase gives way to the repeat after it, even if it has a repeat of its own later" {
   opening = ("C4 D E", "123", "234")
   answer = ("F4 E D", "432", "543")
-  var sheet = in_one_breath([opening, answer, opening, answer])
-  sheet.set_connected(3, false)
-  sheet.phrases[0].pick(:edition(:b))
-  expect fingers_afresh(sheet) == [2, 3, 4, 4, 3, 2, 1, 2, 3, 4, 3, 2]
-  expect fingers_of(sheet) == [2, 3, 4, 5, 4, 3, 2, 3, 4, 5, 4, 3]
+  var passage = in_one_breath([opening, answer, opening, answer])
+  passage.set_connected(3, false)
+  passage.phrases[0].pick(:edition(:b))
+  expect fingers_afresh(passage) == [2, 3, 4, 4, 3, 2, 1, 2, 3, 4, 3, 2]
+  expect fingers_of(passage) == [2, 3, 4, 5, 4, 3, 2, 3, 4, 5, 4, 3]
 }
 
 fn count_differences(places: [Int], one: [Finger], other: [Finger]) -> Int {
@@ -63,9 +64,9 @@ fn count_differences(places: [Int], one: [Finger], other: [Finger]) -> Int {
 test "no fingering has fewer breaks, or with these originals, repeats that differ less" (
   seed: u64,
 ) {
-  for sheet in repeating_passages(seed) {
-    (chosen, pairs) = (fingers_of(sheet), repeated_notes(sheet))
-    rivals = least_breaking(sheet.hand, sheet.notes())
+  for passage in repeating_passages(seed) {
+    (chosen, pairs) = (fingers_of(passage), repeated_notes(passage))
+    rivals = least_breaking(passage.hand, passage.notes())
     expect rivals.has(chosen)
     differences = rivals
       .filter(rival => pairs.all(((original, _)) => rival[original] == chosen[original]))
@@ -75,19 +76,19 @@ test "no fingering has fewer breaks, or with these originals, repeats that diffe
   }
 }
 
-fn unpinned_from(sheet: Sheet, first: Int) -> Sheet {
-  var unpinned = copy sheet
+fn unpinned_from(passage: Passage, first: Int) -> Passage {
+  var unpinned = copy passage
   unpinned.change_notes((at, note) => if at >= first { note.pin = :free })
   unpinned
 }
 
 test "pins from its first repeat on move an original no more than the reach demands" (seed: u64) {
-  for sheet in repeating_passages(seed) {
-    chosen = fingers_of(sheet)
-    var rivals = least_breaking(sheet.hand, sheet.notes()), settled = List<Int>()
-    for repeat in repeats_in(sheet) {
+  for passage in repeating_passages(seed) {
+    chosen = fingers_of(passage)
+    var rivals = least_breaking(passage.hand, passage.notes()), settled = List<Int>()
+    for repeat in repeats_in(passage) {
       if settled.has(repeat.original) { continue }
-      unpinned = unpinned_from(sheet, repeat.first)
+      unpinned = unpinned_from(passage, repeat.first)
 
       // No repeat follows before the first, so its original is fingered as any phrase would be.
       ideal = if settled.is_empty() { fingers_afresh(unpinned) } else { fingers_of(unpinned) }
@@ -105,13 +106,14 @@ test "pins from its first repeat on move an original no more than the reach dema
 
 test "where the hand lifts around every repeat, no other phrase changes" (seed: u64) {
   for drawn in repeating_passages(seed) {
-    var sheet = copy drawn
+    var passage = copy drawn
     for repeat in repeats_in(drawn) {
-      sheet.set_connected(repeat.first, false)
-      sheet.set_connected(repeat.first + repeat.size, false)
+      passage.set_connected(repeat.first, false)
+      passage.set_connected(repeat.first + repeat.size, false)
     }
 
-    (chosen, afresh, pairs) = (fingers_of(sheet), fingers_afresh(sheet), repeated_notes(sheet))
+    (chosen, afresh, pairs) =
+      (fingers_of(passage), fingers_afresh(passage), repeated_notes(passage))
     for at, finger in chosen {
       expect finger == afresh[at] or pairs.any(((_, repeat)) => repeat == at)
     }

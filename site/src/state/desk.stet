@@ -1,7 +1,7 @@
-// The sheet that's open, and all that follows from it.
+// The passage that's open, and all that follows from it.
 import ../lesson/likeness { repeats_in }
+import ../lesson/passage { Passage }
 import ../lesson/phrase { Pick }
-import ../lesson/sheet { Sheet }
 import ../rules/blame { pins_to_blame }
 import ../rules/moves { Move, Touch }
 import ../rules/note { Pin }
@@ -9,13 +9,13 @@ import ../rules/plan { combine, move_between }
 import ../rules/remedies { Remedy }
 import ./shelf
 
-pub live sheet = shelf.notebook.sheets[shelf.notebook.open]
-pub live notes = @sheet.notes()
-pub live repeats = repeats_in(@sheet)
-pub live combined = combine(@sheet.hand, @notes, @repeats)
+pub live passage = shelf.notebook.passages[shelf.notebook.open]
+pub live notes = @passage.notes()
+pub live repeats = repeats_in(@passage)
+pub live combined = combine(@passage.hand, @notes, @repeats)
 
 pub live blamed =
-  @combined.blockages.flat_map(blockage => pins_to_blame(@sheet.hand, @notes, blockage))
+  @combined.blockages.flat_map(blockage => pins_to_blame(@passage.hand, @notes, blockage))
 
 pub fn is_all_playable() -> Bool { @combined.blockages.is_empty() }
 
@@ -27,11 +27,11 @@ pub fn touch_at(at: Int) -> Touch { @notes[at].touch(@combined.choices[at].finge
 pub fn move_to(at: Int) -> Move {
   if not (0 < at < @notes.size) { return :lift }
   (first, second) = (@combined.choices[at - 1].finger, @combined.choices[at].finger)
-  move_between(@sheet.hand, @notes[at - 1], first, @notes[at], second)
+  move_between(@passage.hand, @notes[at - 1], first, @notes[at], second)
 }
 
-pub fn change(make_change: fn(edit Sheet), field: Str = "") {
-  shelf.change(notebook => make_change(edit notebook.sheets[notebook.open]), field: field)
+pub fn change(make_change: fn(edit Passage), field: Str = "") {
+  shelf.change(notebook => make_change(edit notebook.passages[notebook.open]), field: field)
 }
 
 pub fn set_pin(at: Int, pin: Pin) { change(it => it.set_pin(at, pin)) }

@@ -1,10 +1,10 @@
-// The phrase that's being typed. Nothing reaches the sheet until it's saved.
+// The phrase that's being typed. Nothing reaches the passage until it's saved.
 import widgets/dialog
 import widgets/toasts
 import ../lesson/draft { Draft }
+import ../lesson/passage { Passage }
 import ../lesson/phrase { Phrase }
 import ../lesson/revision { choices_lost, with_choices_from }
-import ../lesson/sheet { Sheet }
 import ../lesson/wording { describe_loss }
 import ../music/pitch { Pitch }
 import ../rules/note { Note }
@@ -12,20 +12,20 @@ import ./cursor
 import ./desk
 import ./shelf
 
-// `index` is none for a new phrase. `sheet` was open when the typing began, at this `place`.
-pub data Session { index: Int?, opened_with: Draft, sheet: Sheet, place: Int }
+// `index` is none for a new phrase. `passage` was open when the typing began, at this `place`.
+pub data Session { index: Int?, opened_with: Draft, passage: Passage, place: Int }
 
 pub var session: Session? = none
 
-// Where the phrase's own sheet is now. This is none if another tab has changed or deleted it.
+// Where the phrase's own passage is now. This is none if another tab has changed or deleted it.
 live home: Int? = if @session is some(open) {
-  shelf.notebook.place_of(open.sheet, open.place)
+  shelf.notebook.place_of(open.passage, open.place)
 } else {
   none
 }
 
-// The sheet that the phrase would be saved in.
-pub live destination = shelf.notebook.sheets[@home else shelf.notebook.open]
+// The passage that the phrase would be saved in.
+pub live destination = shelf.notebook.passages[@home else shelf.notebook.open]
 
 // If the phrase has gone, the draft is added as a new one, and doesn't overwrite whatever is in its
 // place.
@@ -40,30 +40,30 @@ fn still_there(open: Session) -> Int? {
 // affect its implied fingers. There are none until an edition's fingers are complete.
 pub fn notes_if_saved(typed: Draft) -> List<Note> {
   phrase = typed.phrase_so_far() else return []
-  var sheet = copy @destination
-  index = @target else sheet.phrases.size
+  var passage = copy @destination
+  index = @target else passage.phrases.size
   if @target is none {
-    sheet.phrases.push(phrase)
+    passage.phrases.push(phrase)
   } else {
-    sheet.phrases[index] = with_choices_from(sheet.phrases[index], phrase)
+    passage.phrases[index] = with_choices_from(passage.phrases[index], phrase)
   }
 
-  sheet.notes()[sheet.first_note_of(index)..sheet.first_note_of(index + 1)].list()
+  passage.notes()[passage.first_note_of(index)..passage.first_note_of(index + 1)].list()
 }
 
 pub fn add_phrase() {
-  octave = if desk.sheet.hand.side == :right { 4 } else { 3 }
+  octave = if desk.passage.hand.side == :right { 4 } else { 3 }
   near = desk.notes.last()?.pitch else Pitch { letter: :f, octave }
   begin(none, Draft { near })
 }
 
-pub fn edit_phrase(index: Int) { begin(index, Draft.of(desk.sheet.phrases[index])) }
+pub fn edit_phrase(index: Int) { begin(index, Draft.of(desk.passage.phrases[index])) }
 
 fn begin(index: Int?, opened_with: Draft) {
-  @session = Session { index, opened_with, sheet: desk.sheet, place: shelf.notebook.open }
+  @session = Session { index, opened_with, passage: desk.passage, place: shelf.notebook.open }
 }
 
-// Returns true once the sheet that's open is the phrase's own, or one that the teacher agrees to.
+// Returns true once the passage that's open is the phrase's own, or one that the teacher agrees to.
 fn open_destination(verb: Str) -> Bool {
   if shelf.catch_up() { return false }
   if @home is some(place) {
@@ -71,14 +71,14 @@ fn open_destination(verb: Str) -> Bool {
     return true
   }
 
-  asked_about = desk.sheet
+  asked_about = desk.passage
   is_sure = await dialog.confirm(
     "{verb} this phrase in “{asked_about.label()}”?",
     detail: "The passage that you began in has been changed or deleted in another tab.",
     accept: verb,
     decline: "Keep typing",
   )
-  is_sure and not shelf.catch_up() and @home is none and desk.sheet == asked_about
+  is_sure and not shelf.catch_up() and @home is none and desk.passage == asked_about
 }
 
 // A draft that can't be saved yet stays open.
@@ -87,15 +87,15 @@ pub action save(typed: Draft) {
 
   phrase = typed.phrase() catch _ { return }
   if not await open_destination("Save") { return }
-  index = @target else desk.sheet.phrases.size
+  index = @target else desk.passage.phrases.size
   if @target is none { desk.change(it => it.phrases.push(phrase)) } else { revise(index, phrase) }
 
   @session = none
-  cursor.go_to(desk.sheet.first_note_of(index))
+  cursor.go_to(desk.passage.first_note_of(index))
 }
 
 fn revise(index: Int, typed: Phrase) {
-  before = copy desk.sheet.phrases[index]
+  before = copy desk.passage.phrases[index]
   kept = with_choices_from(before, typed)
   lost = choices_lost(before, kept).map(at => before.notes[at].pitch)
   desk.change(it => it.phrases[index] = copy kept)

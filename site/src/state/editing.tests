@@ -18,7 +18,7 @@ test "whatever another tab does, the form changes its own passage and no other, 
   )
   (tab, other) = (open_tab("/"), open_tab("/"))
   choose(tab, "Für Elise · Chun Yin")
-  own = notebook_in(tab).sheets[1]
+  own = notebook_in(tab).passages[1]
   tab.click(opener)
   type_phrase(tab, "C D", "12", "12")
   match meanwhile {
@@ -35,9 +35,9 @@ test "whatever another tab does, the form changes its own passage and no other, 
     return
   }
 
-  before = notebook_in(tab).sheets
+  before = notebook_in(tab).passages
   tab.click(closer)
-  after = notebook_in(tab).sheets
+  after = notebook_in(tab).passages
   expect after.size == before.size
   for at, earlier in before { expect (after[at] != earlier) == (earlier == own) }
   if not before.has(own) { expect tab.count(css(".editor")) == 1 }

@@ -16,7 +16,7 @@ pub var is_playing = false
 pub var is_muted = false
 pub var tempo = Tempo.steady
 
-live timing = timings(desk.sheet.rhythm())
+live timing = timings(desk.passage.rhythm())
 
 pub fn set_tempo(chosen: Tempo) { @tempo = chosen }
 pub fn toggle_mute() { @is_muted = not @is_muted }

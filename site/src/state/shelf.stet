@@ -14,8 +14,11 @@ var history = History<Change?>.new(max_steps: 100)
 var last_field = ""
 
 // Undo would erase another tab's work, so that ends the history.
-live saved =
-  storage.slot("notebook", Notebook { sheets: examples.all() }, on.outside_change: forget_history())
+live saved = storage.slot(
+  "notebook",
+  Notebook { passages: examples.all() },
+  on.outside_change: forget_history(),
+)
 
 pub live notebook = @saved.value
 pub live is_unreadable = @saved.is_unreadable

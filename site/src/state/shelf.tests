@@ -68,7 +68,7 @@ fn perform(tab: BrowserTab, act: Act, turn: Int) {
     :open_next => {
       now = notebook_in(tab)
       tab.click("Passages")
-      tab.click(css("[role=menuitemradio]:nth-of-type({(now.open + 1) % now.sheets.size + 1})"))
+      tab.click(css("[role=menuitemradio]:nth-of-type({(now.open + 1) % now.passages.size + 1})"))
     }
     :undo => press_shortcut(tab, "ctrl+z")
     :redo => press_shortcut(tab, "ctrl+shift+z")
@@ -101,7 +101,7 @@ test "Undo and Redo bring back all as it was just before and just after a change
         expect after == before
         continue
       }
-      :open_next => expect after.sheets == before.sheets
+      :open_next => expect after.passages == before.passages
       :type_title if is_typing => changes[done - 1].1 = copy after
       else => {
         if after == before { continue }
@@ -112,6 +112,6 @@ test "Undo and Redo bring back all as it was just before and just after a change
     }
 
     is_typing = act == :type_title
-    expect tab.value("Title") == after.sheets[after.open].title
+    expect tab.value("Title") == after.passages[after.open].title
   }
 }

@@ -21,7 +21,7 @@ pub view Dock() {
     <div class="controls">
       <Stepper note={note}/>
       <p class="commentary" class.trouble={not desk.move_to(cursor.at).is_playable} role="status">
-        {describe_step(desk.sheet.hand, held, playing, is_implied: note.is_implied(choice))}
+        {describe_step(desk.passage.hand, held, playing, is_implied: note.is_implied(choice))}
       </p>
       <PinButtons note={note}/>
       <label class="lift">
@@ -38,7 +38,7 @@ pub view Dock() {
       class={tone_of(note, choice)}
       aria-label="Finger {playing.finger} on {note.pitch.name()}"
       played={keys_in_view()}
-      side={desk.sheet.hand.side}
+      side={desk.passage.hand.side}
       playing={playing}
       held={held}
     />
@@ -47,8 +47,8 @@ pub view Dock() {
 
 // The keyboard holds still for a phrase, and has the note that leads into that.
 fn keys_in_view() -> List<Key> {
-  phrase = desk.sheet.phrase_of(cursor.at)
-  (first, end) = (desk.sheet.first_note_of(phrase), desk.sheet.first_note_of(phrase + 1))
+  phrase = desk.passage.phrase_of(cursor.at)
+  (first, end) = (desk.passage.first_note_of(phrase), desk.passage.first_note_of(phrase + 1))
   desk.notes[max(first - 1, 0)..end].map(note => note.pitch.key())
 }
 

@@ -55,7 +55,7 @@ fn count_marks() -> List<Count> {
   })
 }
 
-fn marks_of(fingers: [Finger?]) -> List<Mark> { marks_in(desk.sheet.hand, desk.notes, fingers) }
+fn marks_of(fingers: [Finger?]) -> List<Mark> { marks_in(desk.passage.hand, desk.notes, fingers) }
 
 view Tally() {
   live columns = [

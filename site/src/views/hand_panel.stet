@@ -9,14 +9,14 @@ pub view HandPanel() {
       "Pupil"
       <input
         id="pupil"
-        value={desk.sheet.pupil}
+        value={desk.passage.pupil}
         on.input={desk.change(it => it.pupil = copy value, field: "pupil")}
       />
     </label>
     <div class="segmented" role="group" aria-label="Which hand">
       for side in [Side.left, Side.right] {
         <button
-          aria-pressed={desk.sheet.hand.side == side}
+          aria-pressed={desk.passage.hand.side == side}
           on.click={desk.change(it => it.hand.side = side)}
         >
           if side == :left { "Left" } else { "Right" }
@@ -32,7 +32,7 @@ pub view HandPanel() {
     <div class="segmented" role="group" aria-label="Start from an age">
       for preset in Preset.all {
         <button
-          aria-pressed={desk.sheet.hand.reach == preset.reach}
+          aria-pressed={desk.passage.hand.reach == preset.reach}
           on.click={desk.change(it => it.hand.reach = preset.reach)}
         >
           {preset.label}
@@ -53,7 +53,7 @@ pub view HandPanel() {
 }
 
 view SpanSlider(pair: Pair) {
-  live span = desk.sheet.hand.reach.span(pair)
+  live span = desk.passage.hand.reach.span(pair)
   live label = if pair.is_crossed { "Under {pair.high}" } else { "{pair.low} to {pair.high}" }
 
   <div class="span" id={pair.name}>

@@ -13,7 +13,7 @@ pub view Legend() {
           <input
             aria-label="Name of edition {edition.letter}"
             placeholder="Name of edition {edition.letter}"
-            value={if edition == :a { desk.sheet.name_of_a } else { desk.sheet.name_of_b }}
+            value={if edition == :a { desk.passage.name_of_a } else { desk.passage.name_of_b }}
             on.input={desk.change(it => it.rename(edition, value), field: edition.name)}
           />
         </li>

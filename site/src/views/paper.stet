@@ -15,21 +15,21 @@ const widest_spacing = 52.0
 // The treble clef's tail hangs this far below the rest of a line.
 const room_for_clef = 8.0
 
-live lines = break_lines(desk.sheet.rhythm(), (width - clef_width) / least_spacing)
-live printout = Printout(desk.sheet.hand, desk.notes, desk.combined.choices)
+live lines = break_lines(desk.passage.rhythm(), (width - clef_width) / least_spacing)
+live printout = Printout(desk.passage.hand, desk.notes, desk.combined.choices)
 
 pub view Paper() {
   live pitches = desk.notes.map(note => note.pitch)
 
   <article class="paper">
-    <h1>{desk.sheet.heading()}</h1>
+    <h1>{desk.passage.heading()}</h1>
     <p class="for">
-      if desk.sheet.hand.side == :right { "Right hand" } else { "Left hand" }
-      if not desk.sheet.pupil.is_blank() { ", fingered for {desk.sheet.pupil_name()}" }
+      if desk.passage.hand.side == :right { "Right hand" } else { "Left hand" }
+      if not desk.passage.pupil.is_blank() { ", fingered for {desk.passage.pupil_name()}" }
     </p>
     for i, line in @lines key i {
       <PaperLine
-        staff={engrave(line, @pitches, desk.sheet.hand.side, width, widest_spacing)}
+        staff={engrave(line, @pitches, desk.passage.hand.side, width, widest_spacing)}
         first={line.first}
       />
     }
@@ -40,8 +40,8 @@ pub view Paper() {
       </p>
       <p>
         "Finger colours:"
-        <ColourKey tone="from-a" meaning={desk.sheet.name_of(:a)}/>
-        <ColourKey tone="from-b" meaning={desk.sheet.name_of(:b)}/>
+        <ColourKey tone="from-a" meaning={desk.passage.name_of(:a)}/>
+        <ColourKey tone="from-b" meaning={desk.passage.name_of(:b)}/>
         <ColourKey tone="from-both" meaning="Both editions"/>
         <ColourKey tone="from-own" meaning="Teacher’s own"/>
       </p>
@@ -77,7 +77,7 @@ view Warnings() {
     <p class="warning-line">
       <MarkIcon mark={:beyond}/>
       <b>"Lift the hand before note {place + 1} of line {line + 1}, {name}. "</b>
-      {describe_move(desk.sheet.hand, desk.touch_at(at - 1), desk.touch_at(at))}
+      {describe_move(desk.passage.hand, desk.touch_at(at - 1), desk.touch_at(at))}
     </p>
   }
 }

@@ -1,4 +1,4 @@
-// The menu of the teacher's sheets.
+// The menu of the teacher's passages.
 import icons { Icon }
 import widgets/dialog
 import widgets/menus
@@ -10,9 +10,9 @@ import ./sidebar
 pub view PassagesMenu() {
   <menus.Menu class="ghost">
     view label() { <Icon name={icons.library}/> "Passages" }
-    for index, sheet in shelf.notebook.sheets key index {
+    for index, passage in shelf.notebook.passages key index {
       <menus.RadioItem checked={index == shelf.notebook.open} on.click={open(index)}>
-        {sheet.label()}
+        {passage.label()}
       </menus.RadioItem>
     }
     <hr/>
@@ -41,13 +41,13 @@ fn copy_open() {
 action delete_open() {
   skip if running
 
-  asked_about = desk.sheet
+  asked_about = desk.passage
   is_sure = await dialog.confirm(
     "Delete “{asked_about.heading()}”?",
     accept: "Delete",
     is_destructive: true,
   )
 
-  // Another tab may have opened a different sheet while the question was up.
-  if is_sure and desk.sheet == asked_about { shelf.change(it => it.delete_open()) }
+  // Another tab may have opened a different passage while the question was up.
+  if is_sure and desk.passage == asked_about { shelf.change(it => it.delete_open()) }
 }

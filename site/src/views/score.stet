@@ -23,8 +23,10 @@ const widest_spacing = 64.0
 live slurs = slurs_over(desk.notes)
 
 pub view Score() {
-  for index, phrase in desk.sheet.phrases key index { <PhraseCard index={index} phrase={phrase}/> }
-  if desk.sheet.phrases.is_empty() {
+  for index, phrase in desk.passage.phrases key index {
+    <PhraseCard index={index} phrase={phrase}/>
+  }
+  if desk.passage.phrases.is_empty() {
     <div class="phrase welcome">
       <h2>"Begin with the first phrase"</h2>
       <p>
@@ -38,7 +40,7 @@ pub view Score() {
 }
 
 view PhraseCard(index: Int, phrase: Phrase) {
-  live first = desk.sheet.first_note_of(index)
+  live first = desk.passage.first_note_of(index)
   live pitches = phrase.melody().pitches
   live rhythm = without_spare_bars(phrase.rhythm)
   live first_blocked =
@@ -47,7 +49,7 @@ view PhraseCard(index: Int, phrase: Phrase) {
   <section class="phrase" id="phrase-{index + 1}" aria-label="Phrase {index + 1}">
     <header>
       <h2>"Phrase {index + 1}"</h2>
-      if likeness_of(desk.sheet, index, desk.combined.choices) is some(found) {
+      if likeness_of(desk.passage, index, desk.combined.choices) is some(found) {
         <span class="likeness" class.differs={found.differences > 0}>
           {describe_likeness(found)}
         </span>
@@ -65,7 +67,7 @@ view PhraseCard(index: Int, phrase: Phrase) {
       <PhrasePicker index={index} picked={phrase.picked()}/>
     </header>
     for i, line in break_lines(@rhythm, (screen.music_width - clef_width) / least_spacing) key i {
-      staff = engrave(line, @pitches, desk.sheet.hand.side, screen.music_width, widest_spacing)
+      staff = engrave(line, @pitches, desk.passage.hand.side, screen.music_width, widest_spacing)
       notes = phrase.notes[line.first..line.first + staff.heads.size]
       <System staff={staff} first={@first + line.first} notes={notes}/>
     }

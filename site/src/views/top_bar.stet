@@ -9,19 +9,19 @@ import ./sidebar
 pub view TopBar() {
   <header class="top-bar">
     <div class="titles">
-      <h1 class="sr-only">{desk.sheet.heading()}</h1>
+      <h1 class="sr-only">{desk.passage.heading()}</h1>
       <input
         id="title"
         aria-label="Title"
         placeholder="Untitled passage"
         autocomplete="off"
-        value={desk.sheet.title}
+        value={desk.passage.title}
         on.input={desk.change(it => it.title = copy value, field: "title")}
       />
       <p>
         "Two fingerings, combined for "
         <button class="link" on.click={sidebar.show(:hand)}>
-          "{desk.sheet.pupil_name()}’s {desk.sheet.hand.side.name} hand"
+          "{desk.passage.pupil_name()}’s {desk.passage.hand.side.name} hand"
         </button>
       </p>
     </div>
@@ -65,7 +65,7 @@ fn ask_and_print() {
 
   if not desk.is_all_playable() {
     is_sure = await dialog.confirm(
-      "Some of this is beyond {desk.sheet.pupil_name()}’s hand",
+      "Some of this is beyond {desk.passage.pupil_name()}’s hand",
       detail: "The sheet will mark each place, and say to lift the hand there.",
       accept: "Print anyway",
     )

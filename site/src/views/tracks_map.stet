@@ -74,7 +74,7 @@ fn curve(x1: F64, y1: F64, x2: F64, y2: F64) -> Text {
 }
 
 view Highlight(from: Stop, to: Stop) {
-  move = move_between(desk.sheet.hand, from.note, from.choice.finger, to.note, to.choice.finger)
+  move = move_between(desk.passage.hand, from.note, from.choice.finger, to.note, to.choice.finger)
 
   <path
     class={if move.is_playable { "route" } else { "broken-route" }}
@@ -85,7 +85,7 @@ view Highlight(from: Stop, to: Stop) {
 view Rail(from: Stop, to: Stop, edition: Edition) {
   first = from.note.finger_in(edition) else return
   second = to.note.finger_in(edition) else return
-  move = move_between(desk.sheet.hand, from.note, first, to.note, second)
+  move = move_between(desk.passage.hand, from.note, first, to.note, second)
 
   // Each rail keeps to its own side, so that both show where they run together.
   offset = if edition == :a { -2.0 } else { 2.0 }
@@ -107,7 +107,7 @@ view Crossover(from: Stop, to: Stop, edition: Edition) {
   // Next to a shared note, the editions' own rails already make the crossing.
   if from.note.is_shared() or to.note.is_shared() { return }
 
-  ease = crossover(desk.sheet.hand, from.note, to.note, edition) else return
+  ease = crossover(desk.passage.hand, from.note, to.note, edition) else return
 
   <path
     class="crossover to-{edition.name} {ease.name}"

@@ -13,12 +13,12 @@ pub view Verdict() {
   if desk.notes.is_empty() { return }
   if @blockages.is_empty() {
     <p class="verdict fine" role="status">
-      "Every step is within {desk.sheet.pupil_name()}’s reach."
+      "Every step is within {desk.passage.pupil_name()}’s reach."
     </p>
   } else {
     <section class="verdict blocked" tabindex="-1">
       <h2>
-        "{@blockages.size.with_noun("place", "places")} beyond {desk.sheet.pupil_name()}’s hand"
+        "{@blockages.size.with_noun("place", "places")} beyond {desk.passage.pupil_name()}’s hand"
       </h2>
       if @blockages.size > 1 {
         <div class="places">
@@ -40,7 +40,7 @@ pub view Verdict() {
 
 view Explanation(index: Int) {
   blockage = desk.combined.blockages.get(index) else return
-  hand = desk.sheet.hand
+  hand = desk.passage.hand
   at = breaking_note(hand, desk.notes, desk.combined.choices, blockage)
   blamed = pins_to_blame(hand, desk.notes, blockage)
 

@@ -1,6 +1,6 @@
 import test_tabs { BrowserTab, css, open_tab }
 import ../helpers { choose, fingers_in, open_on, open_saved, pick, select_note, text_of }
-import ../lesson/sheet { Sheet }
+import ../lesson/passage { Passage }
 import ../rules/model { hopeless_in }
 import ../rules/plan { blockages_in }
 import ../samples { as_written, in_crotchets, passages }
@@ -132,7 +132,7 @@ test "the page says that unpinning won't be enough just where trying every way a
   set_time_limit(120s)
   var said = 0, unsaid = 0
   for (hand, drawn) in passages(1) + passages(2) {
-    passage = Sheet { hand, phrases: [in_crotchets(drawn.map(as_written))] }
+    passage = Passage { hand, phrases: [in_crotchets(drawn.map(as_written))] }
     notes = passage.notes()
     blaming =
       blockages_in(hand, notes).filter(run => not pins_to_blame(hand, notes, run).is_empty())

@@ -9,7 +9,7 @@ import ../rules/tracks { Edition }
 import ./phrase { Phrase }
 import ./written { WrittenNote }
 
-pub data Sheet {
+pub data Passage {
   title: Text = "",
   pupil: Text = "",
   name_of_a: Text = "",
@@ -18,27 +18,27 @@ pub data Sheet {
   phrases: List<Phrase> = [],
 }
 
-pub Sheet is Json
+pub Passage is Json
 
-pub fn Sheet.heading(self) -> Text {
+pub fn Passage.heading(self) -> Text {
   if @title.is_blank() { "Untitled passage" } else { @title }
 }
 
-pub fn Sheet.pupil_name(self) -> Text {
+pub fn Passage.pupil_name(self) -> Text {
   if @pupil.is_blank() { "your pupil" } else { @pupil.trim() }
 }
 
 // Two pupils may have the same passage.
-pub fn Sheet.label(self) -> Text {
+pub fn Passage.label(self) -> Text {
   if @pupil.is_blank() { @heading() } else { "{@heading()} · {@pupil_name()}" }
 }
 
-pub fn Sheet.name_of(self, edition: Edition) -> Text {
+pub fn Passage.name_of(self, edition: Edition) -> Text {
   name = if edition == :a { @name_of_a } else { @name_of_b }
   if name.is_blank() { "Edition {edition.letter}" } else { name.trim() }
 }
 
-pub fn Sheet.rename(edit self, edition: Edition, name: Str) {
+pub fn Passage.rename(edit self, edition: Edition, name: Str) {
   if edition == :a { @name_of_a = name } else { @name_of_b = name }
 }
 
@@ -46,7 +46,7 @@ spec fn written_in(phrases: [Phrase]) -> [WrittenNote] { phrases.flat_map(phrase
 
 // The whole passage, with its implied fingers. Elsewhere, a note is known by its place in this
 // list.
-pub fn Sheet.notes(self) -> List<Note> {
+pub fn Passage.notes(self) -> List<Note> {
   spec written = written_in(@phrases)
   claim result.size == written.size
   claim every at, note in written { note.is_kept_in(result[at]) }
@@ -62,15 +62,15 @@ pub fn Sheet.notes(self) -> List<Note> {
   with_implied_fingers(@hand, notes)
 }
 
-pub fn Sheet.rhythm(self) -> List<Symbol> {
+pub fn Passage.rhythm(self) -> List<Symbol> {
   without_spare_bars(@phrases.flat_map(phrase => phrase.rhythm))
 }
 
-pub fn Sheet.first_note_of(self, phrase: Int) -> Int {
+pub fn Passage.first_note_of(self, phrase: Int) -> Int {
   @phrases[..min(phrase, @phrases.size)].sum(earlier => earlier.notes.size)
 }
 
-pub fn Sheet.phrase_of(self, note: Int) -> Int {
+pub fn Passage.phrase_of(self, note: Int) -> Int {
   var end = 0
   for index, phrase in @phrases {
     end += phrase.notes.size
@@ -80,7 +80,7 @@ pub fn Sheet.phrase_of(self, note: Int) -> Int {
   @phrases.size
 }
 
-pub fn Sheet.change_notes(edit self, change: fn(Int, edit WrittenNote)) {
+pub fn Passage.change_notes(edit self, change: fn(Int, edit WrittenNote)) {
   var at = 0
   for edit phrase in @phrases {
     for i in 0..phrase.notes.size {
@@ -91,19 +91,19 @@ pub fn Sheet.change_notes(edit self, change: fn(Int, edit WrittenNote)) {
 }
 
 // A passage with no notes has none to pin.
-pub fn Sheet.set_pin(edit self, at: Int, pin: Pin) {
+pub fn Passage.set_pin(edit self, at: Int, pin: Pin) {
   index = @phrase_of(at)
   if index < @phrases.size { @phrases[index].set_pin(at - @first_note_of(index), pin) }
 }
 
-pub fn Sheet.set_connected(edit self, at: Int, is_connected: Bool) {
+pub fn Passage.set_connected(edit self, at: Int, is_connected: Bool) {
   index = @phrase_of(at)
   if index < @phrases.size {
     @phrases[index].set_connected(at - @first_note_of(index), is_connected)
   }
 }
 
-pub fn Sheet.apply(edit self, remedy: Remedy) {
+pub fn Passage.apply(edit self, remedy: Remedy) {
   match remedy {
     :unpin(places) => for at in places { @set_pin(at, :free) }
     :own(at, finger) => @set_pin(at, :own(finger))

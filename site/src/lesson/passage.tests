@@ -13,7 +13,7 @@ expect examples.minuet().first_note_of(1) == 16
 expect examples.all().map(example => example.notes().size) == [32, 17, 15]
 expect [0, 15, 16, 31].map(note => examples.minuet().phrase_of(note)) == [0, 0, 1, 1]
 
-fn line_of(passage: Sheet, edition: Edition) -> Text {
+fn line_of(passage: Passage, edition: Edition) -> Text {
   passage.notes()
     .map(note => if note.finger_in(edition) is some(it) { "{it}" } else { "-" })
     .join("")
@@ -21,9 +21,9 @@ fn line_of(passage: Sheet, edition: Edition) -> Text {
 
 test "the hand stays where it was in the phrase before" {
   (up, down) = (examples.phrase("E4 F G", "3--", "---"), examples.phrase("F4 E D", "--1", "---"))
-  passage = Sheet { hand: child, phrases: [up, down] }
+  passage = Passage { hand: child, phrases: [up, down] }
   expect line_of(passage, :a) == "345431" and line_of(passage, :b) == "------"
-  expect line_of(Sheet { hand: child, phrases: [down] }, :a) == "321"
+  expect line_of(Passage { hand: child, phrases: [down] }, :a) == "321"
 }
 
 test "an edition stays blank in a phrase where it prints nothing, and starts afresh after it" {
@@ -32,7 +32,7 @@ test "an edition stays blank in a phrase where it prints nothing, and starts afr
     examples.phrase("G4 G", "--", "-2"),
     examples.phrase("F4 E D", "--1", "4--"),
   ]
-  passage = Sheet { hand: child, phrases }
+  passage = Passage { hand: child, phrases }
   expect line_of(passage, :a) == "345--321" and line_of(passage, :b) == "---12432"
 }
 
