@@ -8,8 +8,8 @@ import ./state/editing
 import ./state/shelf
 import ./views/dock { Dock }
 import ./views/editor { Editor }
-import ./views/paper { Paper }
 import ./views/score { Score }
+import ./views/sheet { Sheet }
 import ./views/sidebar { Sidebar }
 import ./views/top_bar { TopBar }
 
@@ -36,7 +36,7 @@ view Page() {
       <Dock/>
       <Sidebar/>
     </div>
-    <Paper/>
+    <Sheet/>
     if editing.session is some(open) { <Editor opened_with={open.opened_with}/> }
     <ConfirmDialog/>
     <ToastList/>

@@ -118,7 +118,7 @@ pub fn all_fingers(tab: BrowserTab) -> List<Finger> {
 }
 
 // These select each line of music, in order.
-pub fn printed_lines(tab: BrowserTab) -> List<Text> { each_of(tab, ".paper .line") }
+pub fn printed_lines(tab: BrowserTab) -> List<Text> { each_of(tab, ".sheet .line") }
 
 pub fn screen_lines(tab: BrowserTab) -> List<Text> {
   phrases = List.filled_by(tab.count(css("section.phrase")), i => "#phrase-{i + 1}")

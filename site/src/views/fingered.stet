@@ -1,4 +1,4 @@
-// A line of music with the combined fingering above it, for the screen and for paper.
+// A line of music with the combined fingering above it, for the screen and the sheet.
 import ../drawing/engraving { Staff }
 import ../drawing/slurs { Slur }
 import ../rules/compare { mark_for }

@@ -167,9 +167,9 @@ test "the legend and the sheet's key explain an implied finger" {
   tab = open_on("C4 D", "1-", "")
   expect tab.is_visible("An implied finger above the staff. It’s a guess.")
   tab.set_printing(true)
-  expect text_of(tab, ".paper footer .implied-key")
+  expect text_of(tab, ".sheet footer .implied-key")
     .ends_with("is implied, not printed in an edition.")
-  expect tab.count(css(".paper footer .dots")) == 1
+  expect tab.count(css(".sheet footer .dots")) == 1
 }
 
 test "only her own fingers and those that were typed are drawn as printed" {
@@ -192,7 +192,7 @@ test "only her own fingers and those that were typed are drawn as printed" {
 
   expect printed_on(tab, screen_lines(tab)) == expected
   expect printed_on(tab, printed_lines(tab)) == expected
-  expect tab.count(css(".paper .line .dots")) == fingers.size - expected.size
+  expect tab.count(css(".sheet .line .dots")) == fingers.size - expected.size
   expect tab.count(css(".system .dots")) == fingers.size - expected.size
 }
 

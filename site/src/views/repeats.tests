@@ -44,7 +44,7 @@ test "a repeat follows its original, and gets no pin" {
   }
 
   tab.set_printing(true)
-  expect tab.texts(css(".paper .finger")).join("") == "1231212312"
+  expect tab.texts(css(".sheet .finger")).join("") == "1231212312"
 }
 
 test "the map, the keyboard and the counts have the fingers that follow" {
@@ -183,5 +183,5 @@ test "in any passage, a repeat's words fit the fingers that are shown, and the p
   }
 
   tab.set_printing(true)
-  expect tab.texts(css(".paper .finger")).join("") == shown
+  expect tab.texts(css(".sheet .finger")).join("") == shown
 }

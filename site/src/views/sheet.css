@@ -1,4 +1,4 @@
-.paper { display: none }
+.sheet { display: none }
 h1 { margin: 0; font-size: 30px; text-align: center }
 .for { margin: 4px 0 20px; font: italic 16px var(--font-heading); text-align: center }
 .line { display: block; width: 100%; margin-bottom: 20px; break-inside: avoid }
@@ -9,5 +9,5 @@ footer p { display: flex; flex-wrap: wrap; gap: 4px 20px; margin: 6px 0 }
 .colour-key svg { display: inline-block; width: 10px; height: 10px; margin-right: 5px; fill: var(--tone) }
 
 @media print {
-  .paper { display: block }
+  .sheet { display: block }
 }

@@ -14,33 +14,33 @@ fn tones_in(tab: BrowserTab) -> List<Text> {
   classes.filter_map(names => Text(try (try names.cut_text("from-").1).words().list().first()))
 }
 
-test "the printout has one finger for each note, and says where each came from" {
+test "the sheet has one finger for each note, and says where each came from" {
   tab = open_tab("/")
   pick(tab, 2, "All from A")
   select_note(tab, 7)
   tab.click("Own finger 2")
-  expect not tab.is_visible(css(".paper"))
+  expect not tab.is_visible(css(".sheet"))
   tab.set_printing(true)
   expect tab.is_visible("Right hand, fingered for Hei Tung") and not tab.is_visible(css(".app"))
-  expect tab.texts(css(".paper .finger")).join("") == "5123452153123411" + "3432145432123423"
+  expect tab.texts(css(".sheet .finger")).join("") == "5123452153123411" + "3432145432123423"
   expect tones_in(tab)[..17].join(" ") == "a both both both a a own both b b b b b b both both a"
   expect tab.count(css(".warning-line")) == 0
   expect tab.is_visible("Blue book") and tab.is_visible("Orange book")
 }
 
-test "the printout names the hand, and has each note on its line with its finger above it" {
+test "the sheet names the hand, and has each note on its line with its finger above it" {
   tab = open_tab("/")
   tab.click("Pupil’s hand")
   tab.click("Left")
   choose(tab, "New passage")
   add_phrase(tab, "G2 B D", "531", "531")
   tab.set_printing(true)
-  expect tab.is_visible("Left hand, fingered for Hei Tung") and tab.is_visible(css(".paper .bass"))
+  expect tab.is_visible("Left hand, fingered for Hei Tung") and tab.is_visible(css(".sheet .bass"))
 
   // These are the lowest three lines of the bass staff.
   for at, y in ["36", "27", "18"] {
-    head = css(".paper .head:nth-of-type({at + 1})")
-    finger = css(".paper .finger", text: "{5 - 2 * at}")
+    head = css(".sheet .head:nth-of-type({at + 1})")
+    finger = css(".sheet .finger", text: "{5 - 2 * at}")
     expect tab.attribute(head, "cy") == y
     expect tab.attribute(finger, "x") == tab.attribute(head, "cx")
   }
@@ -56,7 +56,7 @@ test "a fingering that's out of reach is printed only after a question, and with
   tab.set_printing(true)
   expect text_of(tab, ".warning-line")
     == "Lift the hand before note 9 of line 1, E5. 1 to 3 would span 5 keys. The reach is 3½ keys."
-  expect tab.count(css(".paper .line .beyond")) == 1
+  expect tab.count(css(".sheet .line .beyond")) == 1
 }
 
 test "the printed slur stops where the sheet says to lift, and the screen's runs on" {
@@ -77,16 +77,16 @@ test "a note that's left alone by a step out of reach is printed with no slur" {
 test "the Minuet is printed with no letters under its notes, and a key to its colours" {
   tab = open_tab("/")
   tab.set_printing(true)
-  expect tab.texts(css(".paper .line text")).join("") == "♯5123451153123411" + "♯4543234321212312"
-  expect text_of(tab, ".paper footer .from-a") == "Blue book"
-  expect text_of(tab, ".paper footer .from-b") == "Orange book"
+  expect tab.texts(css(".sheet .line text")).join("") == "♯5123451153123411" + "♯4543234321212312"
+  expect text_of(tab, ".sheet footer .from-a") == "Blue book"
+  expect text_of(tab, ".sheet footer .from-b") == "Orange book"
 }
 
 test "a printed line has only fingers and accidentals, and the key explains each finger's colour" {
   set_time_limit(120s)
   (tab, passage) = open_drawn(u64(each(1..=3)))
   tab.set_printing(true)
-  for text in tab.texts(css(".paper .line text")) {
+  for text in tab.texts(css(".sheet .line text")) {
     expect text is "1" | "2" | "3" | "4" | "5" | "♯" | "♭" | "♮"
   }
 
@@ -97,8 +97,8 @@ test "a printed line has only fingers and accidentals, and the key explains each
     ("from-both", "Both editions"),
     ("from-own", "Teacher’s own"),
   ] {
-    expect text_of(tab, ".paper footer .{tone}") == meaning
-    explained += tab.count(css(".paper .finger.{tone}"))
+    expect text_of(tab, ".sheet footer .{tone}") == meaning
+    explained += tab.count(css(".sheet .finger.{tone}"))
   }
 
   expect explained == passage.notes().size
@@ -143,7 +143,7 @@ test "a warning goes when a shorter passage is opened" {
   tab.click("Own finger 5")
   expect tab.count(css(".warning-line")) == 1
   choose(tab, "New passage")
-  expect tab.count(css(".warning-line")) == 0 and tab.count(css(".paper footer")) == 1
+  expect tab.count(css(".warning-line")) == 0 and tab.count(css(".sheet footer")) == 1
 }
 
 // What's drawn on these lines from left to right, with n for a note, r for a rest and | for a bar
@@ -179,10 +179,10 @@ test "a bar line at the start of a phrase is printed once, unless it starts the 
   expect tab.value("Notes") == "| G4 F E D |"
   expect signs_on(tab, [".preview svg"]) == "nnnn|"
   tab.click("Cancel")
-  places = attributes(tab, ".paper .head", "cx")
+  places = attributes(tab, ".sheet .head", "cx")
   retype(tab, 1, "| C4 D E F |")
   expect signs_on(tab, printed_lines(tab)) == "nnnn|nnnn|"
-  expect attributes(tab, ".paper .head", "cx") == places
+  expect attributes(tab, ".sheet .head", "cx") == places
 }
 
 test "the sheet has one bar line wherever any were typed after a note or a rest, and no other" {

@@ -5,13 +5,13 @@ import ../rules/plan { can_play, move_between }
 import ./slurs { Slur, slurs_over }
 
 // The sheet says to lift the hand before each of the notes in `breaks`.
-pub type Printout { pub readonly slurs: List<Slur>, pub readonly breaks: List<Int> }
+pub type SheetLifts { pub readonly slurs: List<Slur>, pub readonly breaks: List<Int> }
   // It never slurs a step at which it says to lift.
   claim every slur in @slurs {
     every at in @breaks { at <= slur.first or at > slur.last }
   }
 
-pub fn Printout.new(hand: Hand, notes: [Note], choices: [Choice]) -> Printout {
+pub fn SheetLifts.new(hand: Hand, notes: [Note], choices: [Choice]) -> SheetLifts {
   require choices.size == notes.size
 
   // It says to lift at each step that's out of reach, and at no other.
@@ -36,5 +36,5 @@ pub fn Printout.new(hand: Hand, notes: [Note], choices: [Choice]) -> Printout {
     if not move.is_playable { breaks.push(at) }
   }
 
-  Printout { slurs: slurs_over(notes, breaks: breaks), breaks }
+  SheetLifts { slurs: slurs_over(notes, breaks: breaks), breaks }
 }

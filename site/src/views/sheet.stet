@@ -1,7 +1,7 @@
 // The sheet that the pupil takes home. It's all that's printed.
 import ../drawing/engraving { Staff, clef_width, engrave }
 import ../drawing/lines { break_lines, locate }
-import ../drawing/printout { Printout }
+import ../drawing/sheet_lifts { SheetLifts }
 import ../lesson/wording { describe_move }
 import ../rules/compare { Mark }
 import ../state/desk
@@ -16,19 +16,19 @@ const widest_spacing = 52.0
 const room_for_clef = 8.0
 
 live lines = break_lines(desk.passage.rhythm(), (width - clef_width) / least_spacing)
-live printout = Printout(desk.passage.hand, desk.notes, desk.combined.choices)
+live lifts = SheetLifts(desk.passage.hand, desk.notes, desk.combined.choices)
 
-pub view Paper() {
+pub view Sheet() {
   live pitches = desk.notes.map(note => note.pitch)
 
-  <article class="paper">
+  <article class="sheet">
     <h1>{desk.passage.heading()}</h1>
     <p class="for">
       if desk.passage.hand.side == :right { "Right hand" } else { "Left hand" }
       if not desk.passage.pupil.is_blank() { ", fingered for {desk.passage.pupil_name()}" }
     </p>
     for i, line in @lines key i {
-      <PaperLine
+      <SheetLine
         staff={engrave(line, @pitches, desk.passage.hand.side, width, widest_spacing)}
         first={line.first}
       />
@@ -54,11 +54,11 @@ pub view Paper() {
   </article>
 }
 
-view PaperLine(staff: Staff, first: Int) {
+view SheetLine(staff: Staff, first: Int) {
   (top, bottom) = (staff.top() - headroom, staff.bottom() + room_for_clef)
 
   <svg class="line" viewBox="-1 {top} {width + 2.0} {bottom - top}">
-    <FingeredStaff staff={staff} first={first} slurs={@printout.slurs}/>
+    <FingeredStaff staff={staff} first={first} slurs={@lifts.slurs}/>
   </svg>
 }
 
@@ -71,7 +71,7 @@ view ColourKey(tone: Literal, meaning: Str) {
 }
 
 view Warnings() {
-  for at in @printout.breaks {
+  for at in @lifts.breaks {
     (line, place) = locate(@lines, at)
     name = desk.notes[at].pitch.name()
     <p class="warning-line">
