@@ -27,7 +27,7 @@ pub fn pins_to_blame(hand: Hand, notes: [Note], blockage: Blockage) -> List<Int>
   blamed
 }
 
-// Each note that's blamed is a pinned one in the marked run, and its pin matters.
+// Each note that's blamed is a pinned one in the blocked run, and its pin matters.
 pub proof fn blamed_pins_matter(hand: Hand, notes: [Note], run: Blockage, at: Int) {
   require blockages_in(hand, notes).has(run) and pins_to_blame(hand, notes, run).has(at)
   claim run.has_note(at) and notes[at].pin != :free
@@ -35,7 +35,7 @@ pub proof fn blamed_pins_matter(hand: Hand, notes: [Note], run: Blockage, at: In
     or tips_the_balance(hand, notes, run, at, [run.first])
     or tips_the_balance(hand, notes, run, at, [run.last])
 
-  runs.marks_are_exact(hand, notes, run)
+  runs.blockages_are_exact(hand, notes, run)
   only_the_ends_count(hand, notes, run, [run.last, run.first], [run.first, run.last])
   only_the_ends_count(hand, notes, run, [], [at])
   only_the_ends_count(hand, notes, run, [run.first], [run.first, run.last])
@@ -53,7 +53,7 @@ pub proof fn pins_that_matter_are_blamed(
   require blockages_in(hand, notes).has(run) and tips_the_balance(hand, notes, run, at, others)
   claim pins_to_blame(hand, notes, run).has(at)
 
-  runs.marks_are_exact(hand, notes, run)
+  runs.blockages_are_exact(hand, notes, run)
   is_one_of_four(hand, notes, run, others)
   is_one_of_four(hand, notes, run, others + [at])
 }
@@ -63,7 +63,7 @@ pub proof fn editions_are_blamed_fairly(hand: Hand, notes: [Note], run: Blockage
   require blockages_in(hand, notes).has(run) and pins_to_blame(hand, notes, run).is_empty()
   claim not is_playable(hand, notes, freed, run.first, run.last)
 
-  runs.marks_are_exact(hand, notes, run)
+  runs.blockages_are_exact(hand, notes, run)
   is_one_of_four(hand, notes, run, freed)
 }
 

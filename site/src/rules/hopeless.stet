@@ -17,11 +17,11 @@ spec fn is_hopeless(hand: Hand, notes: [Note], run: Blockage) -> Bool {
     and not is_stuck(hand, notes, run.first, run.last - 1)
 }
 
-// The first hopeless run that `marked` lies within.
-pub fn hopeless_run_around(hand: Hand, notes: [Note], marked: Blockage) -> Blockage? {
-  claim if result is some(run) { is_hopeless(hand, notes, run) and run.has_run(marked) }
+// The first hopeless run that `blockage` lies within.
+pub fn hopeless_run_around(hand: Hand, notes: [Note], blockage: Blockage) -> Blockage? {
+  claim if result is some(run) { is_hopeless(hand, notes, run) and run.has_run(blockage) }
   claim every other: Blockage {
-    if is_hopeless(hand, notes, other) and other.has_run(marked) {
+    if is_hopeless(hand, notes, other) and other.has_run(blockage) {
       result is some(run) and run.last <= other.last
     }
   }
@@ -32,7 +32,7 @@ pub fn hopeless_run_around(hand: Hand, notes: [Note], marked: Blockage) -> Block
     dead_ends_are_hopeless(hand, notes, run)
   }
 
-  dead_ends(hand, notes).first_where(run => run.has_run(marked))
+  dead_ends(hand, notes).first_where(run => run.has_run(blockage))
 }
 
 // Freeing every pin isn't the best that can be done, since the teacher's own finger may be the only

@@ -4,9 +4,9 @@ import ./model { hopeless_in }
 test "the run that's named is the first that trying every set of pins finds" (seed: u64) {
   for (hand, notes) in passages(seed) {
     hopeless = hopeless_in(hand, notes).map(((first, last)) => Blockage { first, last })
-    for marked in plan.blockages_in(hand, notes) {
-      expect hopeless_run_around(hand, notes, marked)
-        == hopeless.first_where(run => run.first <= marked.first and marked.last <= run.last)
+    for blockage in plan.blockages_in(hand, notes) {
+      expect hopeless_run_around(hand, notes, blockage)
+        == hopeless.first_where(run => run.first <= blockage.first and blockage.last <= run.last)
     }
   }
 }

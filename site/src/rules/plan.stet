@@ -3,7 +3,7 @@ import ./hand { Finger, Hand }
 import ./moves { Move, effort_of, is_in_reach, judge }
 import ./note { Choice, Note }
 import ./repeats { Repeat, wanted_fingers }
-import ./route { easiest, is_marked }
+import ./route { easiest, is_step_blocked }
 import ./tracks { Blockage, Edition, Link, Step, can_arrive, find_blockages }
 
 // The fingering changes to this edition at this note.
@@ -53,9 +53,9 @@ spec fn is_part_of_change(notes: [Note], choices: [Choice], at: Int, step: Int) 
     and (every between in step + 1..at { edition_of(notes[between], choices[between]) is none })
 }
 
-spec fn is_clear_of(marked: [Blockage], notes: [Note], choices: [Choice], at: Int) -> Bool {
+spec fn is_clear_of(blockages: [Blockage], notes: [Note], choices: [Choice], at: Int) -> Bool {
   every step in 0..at {
-    if is_part_of_change(notes, choices, at, step) { not is_marked(marked, step) }
+    if is_part_of_change(notes, choices, at, step) { not is_step_blocked(blockages, step) }
   }
 }
 
@@ -67,25 +67,26 @@ pub fn combine(hand: Hand, notes: [Note], repeats: [Repeat] = []) -> Plan {
   // A suggested join is never beyond the pupil's reach.
   claim every join in result.joins { can_take_step(hand, notes, result.choices, join.note - 1) }
 
-  // Nor is any step on the way from the one edition to the other, and none is in a marked run.
+  // Nor is any step on the way from the one edition to the other, and none is in a blocked run.
   claim every join in result.joins {
     every step in 0..join.note {
       if is_part_of_change(notes, result.choices, join.note, step) {
-        can_take_step(hand, notes, result.choices, step) and not is_marked(result.blockages, step)
+        can_take_step(hand, notes, result.choices, step)
+          and not is_step_blocked(result.blockages, step)
       }
     }
   }
 
-  // Nor is any other step, unless its notes are marked.
+  // Nor is any other step, unless its notes are blocked.
   claim every at in 0..notes.size - 1 {
     can_take_step(hand, notes, result.choices, at)
-      or (any marked in result.blockages { marked.first <= at and at + 1 <= marked.last })
+      or (any blockage in result.blockages { blockage.first <= at and at + 1 <= blockage.last })
   }
 
   // Each join is a change to the edition that it names.
   claim every join in result.joins { changes_to(notes, result.choices, join.note, join.to) }
 
-  // Each change of edition that keeps clear of the marked runs is listed, once and in order.
+  // Each change of edition that keeps clear of the blocked runs is listed, once and in order.
   claim every at in 1..notes.size {
     every to: Edition {
       if changes_to(notes, result.choices, at, to)
@@ -130,14 +131,14 @@ pub fn move_between(hand: Hand, from: Note, first: Finger, to: Note, second: Fin
   if to.is_connected { judge(hand, from.touch(first), to.touch(second)) } else { :lift }
 }
 
-fn joins_in(notes: [Note], choices: [Choice], marked: [Blockage]) -> List<Join> {
+fn joins_in(notes: [Note], choices: [Choice], blockages: [Blockage]) -> List<Join> {
   require choices.size == notes.size
   proved require every at in 0..notes.size { notes[at].allows(choices[at]) }
-  claim every join in result { is_clear_of(marked, notes, choices, join.note) }
+  claim every join in result { is_clear_of(blockages, notes, choices, join.note) }
   claim every join in result { changes_to(notes, choices, join.note, join.to) }
   claim every at in 1..notes.size {
     every to: Edition {
-      if changes_to(notes, choices, at, to) and is_clear_of(marked, notes, choices, at) {
+      if changes_to(notes, choices, at, to) and is_clear_of(blockages, notes, choices, at) {
         result.has(Join { note: at, to })
       }
     }
@@ -153,14 +154,14 @@ fn joins_in(notes: [Note], choices: [Choice], marked: [Blockage]) -> List<Join> 
     invariant is_clear
       == (at == 0
         or edition_of(notes[at - 1], choices[at - 1]) is not none
-        or is_clear_of(marked, notes, choices, at - 1))
+        or is_clear_of(blockages, notes, choices, at - 1))
 
-    // A marked step spoils any join until the hand lifts, or a note belongs to an edition again.
+    // A blocked step spoils any join until the hand lifts, or a note belongs to an edition again.
     if at > 0 {
-      is_clear = not notes[at].is_connected or (is_clear and not is_marked(marked, at - 1))
+      is_clear = not notes[at].is_connected or (is_clear and not is_step_blocked(blockages, at - 1))
     }
 
-    prove is_clear == is_clear_of(marked, notes, choices, at)
+    prove is_clear == is_clear_of(blockages, notes, choices, at)
     :edition(to) = here.source else continue
     if notes[at].is_shared() { continue }
     if following == to.other and is_clear { joins.push(Join { note: at, to }) }
@@ -230,16 +231,21 @@ fn followed(note: Note, track: Edition) -> Edition {
 }
 
 // There are no false alarms. However the fingers are chosen from the editions and the pins, each
-// marked run of notes has a step that's beyond the pupil.
-pub proof fn marks_are_deserved(hand: Hand, notes: [Note], choices: [Choice], marked: Blockage) {
+// blocked run of notes has a step that's beyond the pupil.
+pub proof fn blockages_are_deserved(
+  hand: Hand,
+  notes: [Note],
+  choices: [Choice],
+  blockage: Blockage,
+) {
   require choices.size == notes.size
   require every at in 0..notes.size { notes[at].allows(choices[at]) }
-  require blockages_in(hand, notes).has(marked)
-  claim 0 <= marked.first < marked.last < notes.size
-  claim any at in marked.first..marked.last { not can_take_step(hand, notes, choices, at) }
+  require blockages_in(hand, notes).has(blockage)
+  claim 0 <= blockage.first < blockage.last < notes.size
+  claim any at in blockage.first..blockage.last { not can_take_step(hand, notes, choices, at) }
 
-  if every at in marked.first..marked.last { can_take_step(hand, notes, choices, at) } {
-    playing_arrives(hand, notes, choices, marked.first, marked.last)
+  if every at in blockage.first..blockage.last { can_take_step(hand, notes, choices, at) } {
+    playing_arrives(hand, notes, choices, blockage.first, blockage.last)
   }
 }
 

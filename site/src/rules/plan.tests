@@ -36,7 +36,7 @@ test "a join is where the editions part, after any fingers that are shared or th
   expect plan.joins == [Join { note: 4, to: :b }, Join { note: 6, to: :a }]
 }
 
-test "two pins with no join between them are marked, along with the notes that they trap" {
+test "two pins with no join between them are blocked, along with the notes that they trap" {
   var notes = scale([1, 2, 3, 4, 5], [1, 1, 2, 3, 4])
   notes[1].set_pin(:edition(:a))
   notes[3].set_pin(:edition(:b))
@@ -78,7 +78,7 @@ test "no fingering breaks the line less often" (seed: u64) {
   }
 }
 
-test "the marked runs are the shortest that no fingering can play" (seed: u64) {
+test "the blocked runs are the shortest that no fingering can play" (seed: u64) {
   for (hand, notes) in passages(seed) {
     var shortest = List<Blockage>()
     for last in 1..notes.size {

@@ -32,7 +32,7 @@ pub fn breaking_note(hand: Hand, notes: [Note], choices: [Choice], blockage: Blo
     if not move.is_playable { return at }
   }
 
-  panic("marks_are_deserved proves that a blockage has a break")
+  panic("blockages_are_deserved proves that a blockage has a break")
 }
 
 // Each of these clears the blockage, and makes no new one.

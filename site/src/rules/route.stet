@@ -21,8 +21,8 @@ fn Ways.on(self, track: Edition) -> Way? {
   if track == :a { @on_a } else { @on_b }
 }
 
-pub fn is_marked(blockages: [Blockage], step: Int) -> Bool {
-  // A step is marked if both of its notes are in one run.
+pub fn is_step_blocked(blockages: [Blockage], step: Int) -> Bool {
+  // A step is blocked if both of its notes are in one run.
   claim result == (any run in blockages { run.first <= step and step + 1 <= run.last })
 
   blockages.any(blockage => blockage.has_step(step))
@@ -32,11 +32,11 @@ pub fn is_marked(blockages: [Blockage], step: Int) -> Bool {
 pub spec fn is_honest(steps: [Step], blockages: [Blockage], route: [Edition]) -> Bool {
   route.size <= steps.size + 1
     and (every at in 0..route.size - 1 {
-      steps[at].link(route[at], route[at + 1]).is_open or is_marked(blockages, at)
+      steps[at].link(route[at], route[at + 1]).is_open or is_step_blocked(blockages, at)
     })
 }
 
-// Any way to this track after step `at` carries on from another, by an open link or a marked step.
+// Any way to this track after step `at` carries on from another, by an open link or a blocked step.
 spec fn carries_on(
   steps: [Step],
   blockages: [Blockage],
@@ -47,7 +47,7 @@ spec fn carries_on(
   if not (0 <= at < min(steps.size, ways.size - 1)) { return false }
   way = ways[at + 1].on(to) else return true
   ways[at].on(way.from) is not none
-    and (steps[at].link(way.from, to).is_open or is_marked(blockages, at))
+    and (steps[at].link(way.from, to).is_open or is_step_blocked(blockages, at))
 }
 
 // No way to this note has been open for longer than the one on this track.
@@ -83,7 +83,7 @@ pub fn easiest(
     invariant if is_longest_open(steps, at, :b) { ways[at].on_b is not none }
 
     proof one_is_longest_open(steps, at)
-    may_force = is_marked(blockages, at)
+    may_force = is_step_blocked(blockages, at)
     if not may_force {
       proof stays_passable(steps, at)
     }
@@ -108,7 +108,7 @@ pub fn easiest(
 
     // The route is read backward, and is honest as far as it has been read.
     invariant every later in at..steps.size {
-      steps[later].link(route[later], route[later + 1]).is_open or is_marked(blockages, later)
+      steps[later].link(route[later], route[later + 1]).is_open or is_step_blocked(blockages, later)
     }
 
     // The claims would hold without this step, but only because giving up would be a panic.

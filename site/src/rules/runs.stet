@@ -81,8 +81,8 @@ pub fn fingers_for(note: Note, is_freed: Bool) -> List<Finger> {
   [tried.choice(:a).finger, tried.choice(:b).finger]
 }
 
-// The runs that are marked are exactly the shortest ones that can't be played.
-pub proof fn marks_are_exact(hand: Hand, notes: [Note], run: Blockage) {
+// The blocked runs are exactly the shortest ones that can't be played.
+pub proof fn blockages_are_exact(hand: Hand, notes: [Note], run: Blockage) {
   claim blockages_in(hand, notes).has(run) == is_just_unplayable(hand, notes, run)
 
   if 0 <= run.first < run.last < notes.size {

@@ -50,7 +50,7 @@ test "two connected phrases from different editions may have no join" {
   pick(tab, 3, "All from B")
   expect text_of(tab, ".cause")
     == "Your pins on notes 32 and 33 leave no playable join between them."
-  expect text_of(tab, ".marked") == "32 / 33"
+  expect text_of(tab, ".blocked-note") == "32 / 33"
 }
 
 test "an edit keeps a pin on its note" {
@@ -168,7 +168,7 @@ test "her lift is still there after a rest has come and gone" {
   expect tab.count(css(".toast")) == 0
   tab.reload()
   retype(tab, 1, "C4 D E")
-  expect choices_in(tab) == "- - ^-" and tab.count(css(".marked, .toast")) == 0
+  expect choices_in(tab) == "- - ^-" and tab.count(css(".blocked-note, .toast")) == 0
 }
 
 test "a lift that only a rest gave goes with the rest, with no message" {

@@ -39,7 +39,7 @@ test "the fingers between the printed ones follow the pupil's reach, and aren't 
     and tab.value("Fingers in B") == "1 - - 5 - - -"
   tab.click("Cancel")
   set_hand(tab, "Age 5–6")
-  expect fingers_in(tab, 1) == "1355432" and text_of(tab, ".marked") == "3 / 4"
+  expect fingers_in(tab, 1) == "1355432" and text_of(tab, ".blocked-note") == "3 / 4"
   expect tab.is_visible("Some of these fingers are implied, not printed.")
   tab.click("Undo")
   expect fingers_in(tab, 1) == "1235432"
@@ -156,10 +156,10 @@ test "a passage that was saved earlier opens with just its pins, and its blank i
   expect tab.stored(:local, "notebook") == saved_earlier
 }
 
-test "a marked run speaks of implied fingers just if either edition has one there" {
+test "a blocked run speaks of implied fingers just if either edition has one there" {
   (b, is_said) = each(("15-", false), ("1-5", true), ("-55", true), ("", false))
   tab = open_on("C4 C5 C", "15-", b)
-  expect text_of(tab, ".marked") == "1 / 2"
+  expect text_of(tab, ".blocked-note") == "1 / 2"
   expect tab.is_visible("Some of these fingers are implied, not printed.") == is_said
 }
 

@@ -15,7 +15,7 @@ test "a new passage is for the same pupil, and is still there after a reload" {
   tab.reload()
   expect fingers_in(tab, 1) == "134" and tab.value("Name of edition B") == "Henle"
   choose(tab, "Für Elise · Chun Yin")
-  expect text_of(tab, ".marked") == "4 / 5"
+  expect text_of(tab, ".blocked-note") == "4 / 5"
   choose(tab, "茉莉花 · Hei Tung")
   expect text_of(tab, ".note-name") == "E4 / G4 / A4"
 }

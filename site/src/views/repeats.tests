@@ -138,7 +138,7 @@ test "the sheet doesn't print what a repeat says" {
   expect tab.screen().contains("Finger colours") and not tab.screen().contains("phrase 1")
 }
 
-test "a marked run in a repeat is explained, and mended, where its followed fingers break" {
+test "a blocked run in a repeat is explained, and mended, where its followed fingers break" {
   (pin, played, detail, at) = each(
     ("Note 2: A’s finger 5", "453 453", "At note 6, E4: Fingers 5 and 3 can’t cross.", 6),
     ("Note 2: B’s finger 2", "423 423", "At note 5, D4: Fingers 4 and 2 can’t cross.", 5),

@@ -14,7 +14,7 @@ h2 { margin: 0; font-family: var(--font-heading); font-size: 19px }
 .welcome p { max-width: 44ch; margin: 8px auto 0; color: var(--muted-foreground) }
 .system { display: block; width: 100%; margin-top: 6px; user-select: none }
 .note-name { fill: var(--muted-foreground); font-size: 11px; text-anchor: middle; pointer-events: none }
-.marked { fill: var(--trouble); font-weight: 700 }
+.blocked-note { fill: var(--trouble); font-weight: 700 }
 .wash { fill: var(--trouble-wash); shape-rendering: crispEdges }
 .blocked { background: var(--trouble-wash); color: var(--trouble) }
 .column { fill: var(--ink); fill-opacity: 0; cursor: pointer }

@@ -117,8 +117,8 @@ view System(staff: Staff, first: Int, notes: List<WrittenNote>) {
       }
       <Column at={at} x={head.x} top={@top} height={@height}/>
       <text class="note-name" x={head.x} y={@tracks_top - 22.0}>
-        // The findings speak of a marked note by its number.
-        if desk.is_blocked(at) { <tspan class="marked">"{at + 1} "</tspan> }
+        // The findings speak of a blocked note by its number.
+        if desk.is_blocked(at) { <tspan class="blocked-note">"{at + 1} "</tspan> }
         {notes[i].pitch.name()}
       </text>
     }
