@@ -1,7 +1,7 @@
 // What the printed sheet tells the pupil about lifting her hand.
 import ../rules/hand { Hand }
 import ../rules/note { Choice, Note }
-import ../rules/plan { can_play, move_between }
+import ../rules/steps { can_play, move_between }
 import ./slurs { Slur, slurs_over }
 
 // The sheet says to lift the hand before each of the notes in `breaks`.

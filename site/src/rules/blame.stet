@@ -1,7 +1,7 @@
 // Works out which of the teacher's pins cause a blockage.
 import ./hand { Hand }
+import ./links { blockages_in }
 import ./note { Note }
-import ./plan { blockages_in }
 import ./runs { is_just_unplayable, is_playable, plays_without }
 import ./tracks { Blockage }
 

@@ -2,7 +2,7 @@
 import ./hand { Finger, Hand }
 import ./moves { Move }
 import ./note { Note }
-import ./plan { can_play, move_between }
+import ./steps { can_play, move_between }
 import ./tracks { Edition }
 
 pub table Mark | label: Str {

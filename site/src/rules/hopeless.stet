@@ -1,8 +1,8 @@
 // Finds the runs of notes that can't be played whichever pins are freed.
 import ./hand { Finger, Hand }
 import ./note { Note }
-import ./plan { can_play, move_between }
 import ./runs { can_end_on, fingers_for, is_playable, may_take }
+import ./steps { can_play, move_between }
 import ./tracks { Blockage }
 
 spec fn is_stuck(hand: Hand, notes: [Note], first: Int, last: Int) -> Bool {

@@ -1,10 +1,11 @@
 import ../samples { child, notes_of, passages }
+import ./links { blockages_in }
 import ./model { hopeless_in }
 
 test "the run that's named is the first that trying every set of pins finds" (seed: u64) {
   for (hand, notes) in passages(seed) {
     hopeless = hopeless_in(hand, notes).map(((first, last)) => Blockage { first, last })
-    for blockage in plan.blockages_in(hand, notes) {
+    for blockage in blockages_in(hand, notes) {
       expect hopeless_run_around(hand, notes, blockage)
         == hopeless.first_where(run => run.first <= blockage.first and blockage.last <= run.last)
     }

@@ -3,7 +3,7 @@ import ../music/pitch { Pitch }
 import ./hand { Finger, Hand, Side }
 import ./moves { Move, Touch, effort_of, is_in_reach, judge }
 import ./note { Note }
-import ./plan { can_play }
+import ./steps { can_play }
 import ./tracks { Edition }
 
 // What an edition has on a note. A blank is `unnumbered` if it prints nothing in the whole phrase.

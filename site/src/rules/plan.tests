@@ -1,7 +1,9 @@
 import ../music/pitch { Letter, Pitch }
 import ../samples { child, passages }
+import ./hand { Finger }
 import ./model { count_breaks, fewest_breaks }
 import ./note { Pin }
+import ./steps { move_between }
 
 // White keys upward from middle C.
 fn scale(a: [Finger], b: [Finger]) -> List<Note> {

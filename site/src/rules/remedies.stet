@@ -3,9 +3,11 @@ import ./blame { pins_to_blame }
 import ./compare { marks_in }
 import ./hand { Finger, Hand }
 import ./implied { with_implied_fingers }
+import ./links { blockages_in }
 import ./note { Choice, Note }
-import ./plan { blockages_in, combine, move_between }
+import ./plan { combine }
 import ./repeats { Repeat }
+import ./steps { move_between }
 import ./tracks { Blockage }
 
 pub type Remedy = unpin(notes: List<Int>) | own(note: Int, finger: Finger) | lift(notes: List<Int>)

@@ -1,7 +1,7 @@
 // Has each repeated phrase follow its original.
+import ./fit { best_fit }
 import ./hand { Finger, Hand }
 import ./note { Note }
-import ./plan { best_fit }
 
 // The `size` notes from `first` on have the same keys as the earlier ones from `original` on.
 pub data Repeat { original: Int, first: Int, size: Int }

@@ -1,5 +1,7 @@
 // Chooses a track for every note.
-import ./tracks { Blockage, Edition, Link, Step, can_arrive, is_blockage, is_passable }
+import ./tracks {
+  Blockage, Edition, Link, Step, can_arrive, is_blockage, is_passable, is_step_blocked,
+}
 
 // Each count outweighs any amount of those after it. A stray is a note that's off its wanted track.
 data Cost { closed_links: Int = 0, strays: Int = 0, effort: Int = 0 }
@@ -19,13 +21,6 @@ data Ways { on_a: Way?, on_b: Way? }
 
 fn Ways.on(self, track: Edition) -> Way? {
   if track == :a { @on_a } else { @on_b }
-}
-
-pub fn is_step_blocked(blockages: [Blockage], step: Int) -> Bool {
-  // A step is blocked if both of its notes are in one run.
-  claim result == (any run in blockages { run.first <= step and step + 1 <= run.last })
-
-  blockages.any(blockage => blockage.has_step(step))
 }
 
 // A route takes a closed link only where a blockage says so.

@@ -1,7 +1,8 @@
 // What it means for a run of notes to be playable, as it's pinned or with some of its pins freed.
 import ./hand { Finger, Hand }
-import ./note { Note }
-import ./plan { blockages_in, can_play, move_between, steps_through }
+import ./links { blockages_in, steps_through }
+import ./note { Choice, Note }
+import ./steps { can_play, can_take_step, move_between }
 import ./tracks { Blockage, can_arrive, is_passable }
 
 pub spec fn may_take(note: Note, is_freed: Bool, finger: Finger) -> Bool {
@@ -105,6 +106,35 @@ proof fn playable_is_passable(hand: Hand, notes: [Note], first: Int, last: Int) 
   claim is_playable(hand, notes, [], first, last) == is_passable(steps, first, last)
 
   if first < last { playable_is_passable(hand, notes, first, last - 1) }
+}
+
+// There are no false alarms. However the fingers are chosen from the editions and the pins, each
+// blocked run has a step that's beyond the pupil.
+pub proof fn blockages_are_deserved(
+  hand: Hand,
+  notes: [Note],
+  choices: [Choice],
+  blockage: Blockage,
+) {
+  require choices.size == notes.size
+  require every at in 0..notes.size { notes[at].allows(choices[at]) }
+  require blockages_in(hand, notes).has(blockage)
+  claim 0 <= blockage.first < blockage.last < notes.size
+  claim any at in blockage.first..blockage.last { not can_take_step(hand, notes, choices, at) }
+
+  blockages_are_exact(hand, notes, blockage)
+  if every at in blockage.first..blockage.last { can_take_step(hand, notes, choices, at) } {
+    played_is_playable(hand, notes, choices, blockage.first, blockage.last)
+  }
+}
+
+proof fn played_is_playable(hand: Hand, notes: [Note], choices: [Choice], first: Int, last: Int) {
+  require choices.size == notes.size and 0 <= first <= last < notes.size
+  require every at in 0..notes.size { notes[at].allows(choices[at]) }
+  require every at in first..last { can_take_step(hand, notes, choices, at) }
+  claim can_end_on(hand, notes, [], first, last, choices[last].finger)
+
+  if first < last { played_is_playable(hand, notes, choices, first, last - 1) }
 }
 
 // Freeing a note changes nothing unless it's in the run, and pinned.

@@ -38,6 +38,13 @@ pub fn Blockage.has_run(self, run: Blockage) -> Bool {
   @first <= run.first and run.last <= @last
 }
 
+pub fn is_step_blocked(blockages: [Blockage], step: Int) -> Bool {
+  // A step is blocked if both of its notes are in one run.
+  claim result == (any run in blockages { run.first <= step and step + 1 <= run.last })
+
+  blockages.any(blockage => blockage.has_step(step))
+}
+
 // Whether open links lead from note `first`, on either track, to this track at note `last`.
 pub spec fn can_arrive(steps: [Step], first: Int, last: Int, track: Edition) -> Bool {
   decreases last

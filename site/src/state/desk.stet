@@ -5,8 +5,9 @@ import ../lesson/phrase { Pick }
 import ../rules/blame { pins_to_blame }
 import ../rules/moves { Move, Touch }
 import ../rules/note { Pin }
-import ../rules/plan { combine, move_between }
+import ../rules/plan { combine }
 import ../rules/remedies { Remedy }
+import ../rules/steps { move_between }
 import ./shelf
 
 pub live passage = shelf.notebook.passages[shelf.notebook.open]

@@ -3,7 +3,7 @@ import fields
 import extra/data_table
 import ../rules/compare { Mark, marks_in }
 import ../rules/hand { Finger }
-import ../rules/plan { Join }
+import ../rules/joins { Join }
 import ../state/cursor
 import ../state/desk
 import ./marks { MarkIcon }

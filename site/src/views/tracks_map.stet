@@ -5,7 +5,7 @@ import ../lesson/wording { describe_implied }
 import ../lesson/written { WrittenNote }
 import ../rules/compare { crossover, mark_for }
 import ../rules/note { Choice, Note, Pin, Source }
-import ../rules/plan { move_between }
+import ../rules/steps { move_between }
 import ../rules/tracks { Edition }
 import ../state/cursor
 import ../state/desk

@@ -1,8 +1,8 @@
 import test_tabs { BrowserTab, css, open_tab }
 import ../helpers { choose, fingers_in, open_on, open_saved, pick, select_note, text_of }
 import ../lesson/passage { Passage }
+import ../rules/links { blockages_in }
 import ../rules/model { hopeless_in }
-import ../rules/plan { blockages_in }
 import ../samples { as_written, in_crotchets, passages }
 
 with test_tabs
