@@ -67,6 +67,15 @@ pub fn Note.choice(self, track: Edition) -> Choice {
   Choice { finger, source: :edition(edition) }
 }
 
+// The finger that the note is pinned to, or none if it's free.
+pub fn Note.pinned_finger(self) -> Finger? {
+  match @pin {
+    :free => none
+    :edition(edition) => @finger_in(edition)
+    :own(finger) => finger
+  }
+}
+
 // Whether to show a choice as implied. It isn't if either edition prints that finger here.
 pub fn Note.is_implied(self, choice: Choice) -> Bool {
   claim (not result)

@@ -51,7 +51,10 @@ pub fn combine(hand: Hand, notes: [Note], repeats: [Repeat] = []) -> Plan {
 
   claim result.blockages == blockages_in(hand, notes)
 
+  // The wanted fingers were fitted to a copy with extra pins, so they're only a proposal. Fitting
+  // them to the teacher's own notes is what keeps the claims above, whatever is proposed.
+  proposal = wanted_fingers(hand, notes, repeats)
+  choices = best_fit(hand, notes, proposal)
   blockages = blockages_in(hand, notes)
-  choices = best_fit(hand, notes, wanted_fingers(hand, notes, repeats))
   Plan { joins: joins_in(notes, choices, blockages), choices, blockages }
 }

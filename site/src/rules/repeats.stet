@@ -21,15 +21,17 @@ pub fn wanted_fingers(hand: Hand, notes: [Note], repeats: [Repeat]) -> List<Fing
   for repeat in repeats {
     settle_original(hand, edit held, wanted, repeat)
     for i in 0..repeat.size {
-      wanted[repeat.first + i] = held[repeat.original + i].choice(:a).finger
+      wanted[repeat.first + i] = held[repeat.original + i].pinned_finger()
     }
   }
 
+  // A wanted finger can be outvoted, and a pin can't. So it's on the copy that the repeats and the
+  // other phrases are fitted around the originals.
   best_fit(hand, held, wanted).map(choice => some(choice.finger))
 }
 
-// Pins the original to the fingers that it would get if nothing were pinned from the repeat on, or
-// as nearly as the reach allows.
+// Pins every note of the original, to the fingers that it would get if nothing were pinned from the
+// repeat on, or as nearly as the reach allows.
 fn settle_original(hand: Hand, edit notes: List<Note>, wanted: [Finger?], repeat: Repeat) {
   (first, end) = (repeat.original, repeat.original + repeat.size)
   if notes[first..end].all(note => note.pin != :free) { return }
