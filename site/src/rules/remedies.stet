@@ -37,6 +37,9 @@ pub fn breaking_note(hand: Hand, notes: [Note], choices: [Choice], blockage: Blo
   panic("blockages_are_deserved proves that a blockage has a break")
 }
 
+// What a remedy is tried against. `others` has the passage's other blockages, which may stay.
+type Trial { hand: Hand, notes: [Note], repeats: [Repeat], others: List<Blockage> }
+
 // Each of these clears the blockage, and makes no new one.
 pub fn remedies_for(
   hand: Hand,
@@ -45,86 +48,73 @@ pub fn remedies_for(
   blockage: Blockage,
 ) -> List<Remedy> {
   others = blockages_in(hand, notes).filter(other => other != blockage)
+  trial = Trial { hand, notes, repeats, others }
   at = breaking_note(hand, notes, combine(hand, notes, repeats).choices, blockage)
-  found: List<Remedy?> = [
-    unpinning(hand, notes, blockage, others),
-    best_own_finger(hand, notes, repeats, at, others),
-    lifting(hand, notes, repeats, at, others),
-  ]
+  found: List<Remedy?> = [trial.unpinning(blockage), trial.best_own_finger(at), trial.lifting(at)]
   found.filter_map(remedy => remedy)
 }
 
-// A blockage that's there after the remedy, and isn't one of the `others`.
-fn left_by(remedy: Remedy, hand: Hand, notes: [Note], others: [Blockage]) -> Blockage? {
-  blockages_in(hand, remedy.tried_on(hand, notes)).first_where(left => not others.has(left))
+// A blockage that's there after the remedy, and isn't one of the others.
+fn Trial.left_by(self, remedy: Remedy) -> Blockage? {
+  blockages_in(@hand, remedy.tried_on(@hand, @notes)).first_where(left => not @others.has(left))
 }
 
-fn unpinning(hand: Hand, notes: [Note], blockage: Blockage, others: [Blockage]) -> Remedy? {
-  enough = try pins_in_the_way(hand, notes, blockage, others)
+fn Trial.unpinning(self, blockage: Blockage) -> Remedy? {
+  enough = try @pins_in_the_way(blockage)
 
   // A pin that was freed early on may be able to stay, now that later ones are free.
   var freed = enough.sorted()
   for at in enough {
     fewer = freed.filter(other => other != at)
-    if left_by(:unpin(copy fewer), hand, notes, others) is none { freed = fewer }
+    if @left_by(:unpin(copy fewer)) is none { freed = fewer }
   }
 
   :unpin(freed)
 }
 
 // Freeing a note may only move the blockage along to the next pin, so this follows it.
-fn pins_in_the_way(
-  hand: Hand,
-  notes: [Note],
-  blockage: Blockage,
-  others: [Blockage],
-) -> List<Int>? {
+fn Trial.pins_in_the_way(self, blockage: Blockage) -> List<Int>? {
   var freed = List<Int>(), current = blockage
   loop {
-    blamed = pins_to_blame(hand, Remedy.unpin(copy freed).tried_on(hand, notes), current)
+    blamed = pins_to_blame(@hand, Remedy.unpin(copy freed).tried_on(@hand, @notes), current)
     if blamed.is_empty() { return none }
     for at in blamed {
       tried = (copy freed) + [at]
-      if left_by(:unpin(copy tried), hand, notes, others) is none { return tried }
+      if @left_by(:unpin(copy tried)) is none { return tried }
     }
 
     freed.extend(blamed)
-    current = left_by(:unpin(copy freed), hand, notes, others) else return freed
+    current = @left_by(:unpin(copy freed)) else return freed
   }
 }
 
-fn best_own_finger(
-  hand: Hand,
-  notes: [Note],
-  repeats: [Repeat],
-  at: Int,
-  others: [Blockage],
-) -> Remedy? {
+fn Trial.best_own_finger(self, at: Int) -> Remedy? {
   var helpful = List<Remedy>()
   for place in [at, at - 1] {
     for finger in 1..=5 {
-      if notes[place].a == finger or notes[place].b == finger { continue }
+      if @notes[place].a == finger or @notes[place].b == finger { continue }
       remedy: Remedy = :own(place, finger)
-      if left_by(remedy, hand, notes, others) is none { helpful.push(remedy) }
+      if @left_by(remedy) is none { helpful.push(remedy) }
     }
   }
 
-  helpful.min_by(remedy => count_marks(hand, remedy.tried_on(hand, notes), repeats))
+  helpful.min_by(remedy => @count_marks_after(remedy))
+}
+
+fn Trial.count_marks_after(self, remedy: Remedy) -> Int {
+  tried = remedy.tried_on(@hand, @notes)
+  choices = combine(@hand, tried, @repeats).choices
+  marks_in(@hand, tried, choices.map(choice => some(choice.finger))).size
 }
 
 // A lift can change the implied fingers around it, and so block another run. That gets a lift too.
 // Each is at a step that was still connected, so this ends.
-fn lifting(hand: Hand, notes: [Note], repeats: [Repeat], first: Int, others: [Blockage]) -> Remedy {
+fn Trial.lifting(self, first: Int) -> Remedy {
   var lifts: List<Int> = [first]
   loop {
     remedy: Remedy = :lift(lifts.sorted())
-    left = left_by(remedy, hand, notes, others) else return remedy
-    tried = remedy.tried_on(hand, notes)
-    lifts.push(breaking_note(hand, tried, combine(hand, tried, repeats).choices, left))
+    left = @left_by(remedy) else return remedy
+    tried = remedy.tried_on(@hand, @notes)
+    lifts.push(breaking_note(@hand, tried, combine(@hand, tried, @repeats).choices, left))
   }
-}
-
-fn count_marks(hand: Hand, notes: [Note], repeats: [Repeat]) -> Int {
-  choices = combine(hand, notes, repeats).choices
-  marks_in(hand, notes, choices.map(choice => some(choice.finger))).size
 }
