@@ -6,6 +6,7 @@ import ../rules/implied { with_implied_fingers }
 import ../rules/note { Note, Pin }
 import ../rules/remedies { Remedy }
 import ../rules/tracks { Edition }
+import ../rules/unfilled { UnfilledNote }
 import ./phrase { Phrase }
 import ./written { WrittenNote }
 
@@ -51,12 +52,12 @@ pub fn Passage.notes(self) -> List<Note> {
   claim result.size == written.size
   claim every at, note in written { note.is_kept_in(result[at]) }
 
-  var notes = List<Note>()
+  var notes = List<UnfilledNote>()
   for i, phrase in @phrases {
     invariant notes.size == written_in(@phrases[..i]).size
-    invariant every at, note in written_in(@phrases[..i]) { note.is_kept_in(notes[at]) }
+    invariant every at, note in written_in(@phrases[..i]) { note.is_kept_unfilled(notes[at]) }
 
-    notes.append(phrase.notes_to_finger())
+    notes.append(phrase.unfilled_notes())
   }
 
   with_implied_fingers(@hand, notes)

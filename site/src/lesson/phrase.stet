@@ -2,9 +2,9 @@
 import json { Json }
 import ../music/notation { Melody, Restated }
 import ../music/rhythm { Symbol, connections, count_notes }
-import ../rules/hand { thumb }
-import ../rules/note { Note, Pin }
+import ../rules/note { Pin }
 import ../rules/tracks { Edition }
+import ../rules/unfilled { UnfilledNote, print_of }
 import ./written { WrittenNote, can_be_fingered, is_numbered }
 
 pub data Phrase { notes: List<WrittenNote>, rhythm: List<Symbol>, restated: List<Restated> = [] }
@@ -18,26 +18,23 @@ pub fn Phrase.melody(self) -> Melody {
   Melody { pitches: @notes.map(note => note.pitch), rhythm: @rhythm, restated: @restated }
 }
 
-// The notes for `with_implied_fingers` to work on. Until it has, each implied finger is the thumb.
-pub fn Phrase.notes_to_finger(self) -> List<Note> {
+pub fn Phrase.unfilled_notes(self) -> List<UnfilledNote> {
   claim result.size == @notes.size
-  claim every at, written in @notes { written.is_kept_in(result[at]) }
+  claim every at, written in @notes { written.is_kept_unfilled(result[at]) }
 
-  // An edition has a finger on every note if it prints any in the phrase, and otherwise on none.
+  // An edition gets a finger on every note if it prints any in the phrase, and otherwise on none.
   claim every note in result {
-    (note.a is not none) == (any written in @notes { written.a is not none })
-      and (note.b is not none) == (any written in @notes { written.b is not none })
+    (note.a != :unnumbered) == (any written in @notes { written.a is not none })
+      and (note.b != :unnumbered) == (any written in @notes { written.b is not none })
   }
 
   (in_a, in_b) = (is_numbered(@notes, :a), is_numbered(@notes, :b))
-  @notes.map(note => Note {
+  @notes.map(note => UnfilledNote {
     pitch: note.pitch,
-    a: if in_a { note.a else thumb } else { none },
-    b: if in_b { note.b else thumb } else { none },
+    a: print_of(note.a, in_a),
+    b: print_of(note.b, in_b),
     pin: note.pin,
     is_connected: note.is_connected,
-    is_a_implied: in_a and note.a is none,
-    is_b_implied: in_b and note.b is none,
   })
 }
 

@@ -4,6 +4,7 @@ import ../music/pitch { Pitch }
 import ../rules/hand { Finger }
 import ../rules/note { Note, Pin }
 import ../rules/tracks { Edition }
+import ../rules/unfilled { UnfilledNote }
 
 pub data WrittenNote {
   pitch: Pitch,
@@ -23,6 +24,13 @@ pub fn WrittenNote.printed(self, edition: Edition) -> Finger? {
 }
 
 pub fn WrittenNote.is_blank(self) -> Bool { @a is none and @b is none }
+
+// The note has all that was written, and no other finger.
+pub spec fn WrittenNote.is_kept_unfilled(self, note: UnfilledNote) -> Bool {
+  (note.pitch, note.pin, note.is_connected) == (@pitch, @pin, @is_connected)
+    and (if note.a is :printed(finger) { @a == finger } else { @a is none })
+    and (if note.b is :printed(finger) { @b == finger } else { @b is none })
+}
 
 // The note has all that was written, and any other finger that it has is known to be implied.
 pub spec fn WrittenNote.is_kept_in(self, note: Note) -> Bool {

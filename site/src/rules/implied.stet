@@ -5,12 +5,10 @@ import ./moves { Move, Touch, effort_of, is_in_reach, judge }
 import ./note { Note }
 import ./steps { can_play }
 import ./tracks { Edition }
-
-// What an edition has on a note. A blank is `unnumbered` if it prints nothing in the whole phrase.
-pub type Print = printed(Finger) | blank | unnumbered
+import ./unfilled { Print, UnfilledNote, fits }
 
 // A note as one edition has it. This holds no pin and nothing of the other edition.
-pub data Place { pitch: Pitch, is_connected: Bool, print: Print }
+pub data EditionNote { pitch: Pitch, is_connected: Bool, print: Print }
 
 // Each count outweighs any amount of those after it.
 data Cost { out_of_reach: Int = 0, crossings: Int = 0, hand_moves: Int = 0, effort: Int = 0 }
@@ -28,19 +26,9 @@ fn Cost.plus(self, other: Cost) -> Cost {
 // A finger for a note, and the least that getting there and playing on to the end can cost.
 data Way { finger: Finger?, cost: Cost }
 
-// The notes are the same, but that each implied finger may be any other.
-spec fn is_refilling(notes: [Note], other: [Note]) -> Bool {
-  other.size == notes.size
-    and (every at, note in notes {
-      other[at].pitch == note.pitch
-        and other[at].pin == note.pin
-        and other[at].is_connected == note.is_connected
-        and (every edition: Edition {
-          other[at].printed(edition) == note.printed(edition)
-            and other[at].is_implied_in(edition) == note.is_implied_in(edition)
-            and (other[at].finger_in(edition) is none) == (note.finger_in(edition) is none)
-        })
-    })
+// The notes are the unfilled ones, with their blanks filled in one way or another.
+spec fn is_filling(unfilled: [UnfilledNote], notes: [Note]) -> Bool {
+  notes.size == unfilled.size and (every at, note in unfilled { note.is_filled_as(notes[at]) })
 }
 
 // How many of the edition's steps are out of reach, from the step to note `at` on.
@@ -55,18 +43,14 @@ spec fn count_out_of_reach(hand: Hand, notes: [Note], edition: Edition, at: Int)
   count_out_of_reach(hand, notes, edition, at + 1) + (if is_out { 1 } else { 0 })
 }
 
-// Works out every implied finger afresh, whatever it was.
-pub fn with_implied_fingers(hand: Hand, notes: [Note]) -> List<Note> {
-  // No printed finger, pin or lift changes, and an implied finger is still known to be one.
-  claim is_refilling(notes, result)
-  claim if every note in notes { not note.is_a_implied and not note.is_b_implied } {
-    result == notes
-  }
+pub fn with_implied_fingers(hand: Hand, notes: [UnfilledNote]) -> List<Note> {
+  // No pitch, printed finger, pin or lift changes, and each blank's finger is known to be implied.
+  claim is_filling(notes, result)
 
   // No other way to fill an edition's blanks puts fewer of its steps out of reach.
   claim every edition: Edition {
     every other: [Note] {
-      if is_refilling(notes, other) {
+      if is_filling(notes, other) {
         count_out_of_reach(hand, result, edition, 0) <= count_out_of_reach(hand, other, edition, 0)
       }
     }
@@ -74,16 +58,25 @@ pub fn with_implied_fingers(hand: Hand, notes: [Note]) -> List<Note> {
 
   (line_a, line_b) = (line_of(notes, :a), line_of(notes, :b))
   (in_a, in_b) = (fill_blanks(hand, line_a), fill_blanks(hand, line_b))
-  filled = List.filled_by(notes.size, at => Note { ..notes[at], a: in_a[at], b: in_b[at] })
+  filled = List.filled_by(notes.size, at => Note {
+    pitch: notes[at].pitch,
+    a: in_a[at],
+    b: in_b[at],
+    pin: notes[at].pin,
+    is_connected: notes[at].is_connected,
+    is_a_implied: notes[at].a == :blank,
+    is_b_implied: notes[at].b == :blank,
+  })
+
   proof meets_the_fewest(hand, filled, :a, line_a, 0)
   proof meets_the_fewest(hand, filled, :b, line_b, 0)
   prove every other: [Note] {
-    if is_refilling(notes, other) {
+    if is_filling(notes, other) {
       count_out_of_reach(hand, other, :a, 0) >= fewest(hand, line_a, 0, none)
         and count_out_of_reach(hand, other, :b, 0) >= fewest(hand, line_b, 0, none)
     }
   } by {
-    if is_refilling(notes, other) {
+    if is_filling(notes, other) {
       none_has_fewer(hand, other, :a, line_a, 0)
       none_has_fewer(hand, other, :b, line_b, 0)
     }
@@ -92,19 +85,16 @@ pub fn with_implied_fingers(hand: Hand, notes: [Note]) -> List<Note> {
   filled
 }
 
-fn line_of(notes: [Note], edition: Edition) -> List<Place> {
-  notes.map(note => Place {
+fn line_of(notes: [UnfilledNote], edition: Edition) -> List<EditionNote> {
+  notes.map(note => EditionNote {
     pitch: note.pitch,
     is_connected: note.is_connected,
-    print: match note.finger_in(edition) {
-      none => :unnumbered
-      some(finger) => if note.is_implied_in(edition) { :blank } else { :printed(finger) }
-    },
+    print: note.print_in(edition),
   })
 }
 
 // The edition's finger for each note, with its blanks filled in the way that costs least.
-fn fill_blanks(hand: Hand, line: [Place]) -> List<Finger?> {
+fn fill_blanks(hand: Hand, line: [EditionNote]) -> List<Finger?> {
   claim result.size == line.size
   claim every at in 0..line.size {
     is_best_at(hand, line, at, if at > 0 { result[at - 1] } else { none }, result[at])
@@ -145,7 +135,7 @@ fn fingers_for(print: Print) -> List<Finger?> {
 }
 
 // Which of note `at`'s ways is best after the finger `before`. A tie goes to the lower finger.
-fn best_way(hand: Hand, line: [Place], at: Int, before: Finger?, ways: [Way]) -> Way {
+fn best_way(hand: Hand, line: [EditionNote], at: Int, before: Finger?, ways: [Way]) -> Way {
   proved require are_ways_on(hand, line, at, ways)
   claim is_best_at(hand, line, at, before, result.finger)
   claim result.cost.out_of_reach == fewest(hand, line, at, before)
@@ -177,7 +167,7 @@ fn best_way(hand: Hand, line: [Place], at: Int, before: Finger?, ways: [Way]) ->
 }
 
 // A step to or from a note with no finger can't be judged.
-fn step_cost(hand: Hand, line: [Place], at: Int, before: Finger?, finger: Finger?) -> Cost {
+fn step_cost(hand: Hand, line: [EditionNote], at: Int, before: Finger?, finger: Finger?) -> Cost {
   claim result.out_of_reach == misses(hand, line, at, before, finger)
 
   (some(first), some(second)) = (before, finger) else return Cost {}
@@ -204,23 +194,15 @@ fn steps_outward(side: Side, from: Pitch, to: Pitch) -> Int {
 // The rest is the proof that the search leaves the fewest steps out of reach.
 
 // This is 1 if the step to note `at` is out of reach with these fingers, and is otherwise 0.
-spec fn misses(hand: Hand, line: [Place], at: Int, before: Finger?, finger: Finger?) -> Int {
+spec fn misses(hand: Hand, line: [EditionNote], at: Int, before: Finger?, finger: Finger?) -> Int {
   (some(first), some(second)) = (before, finger) else return 0
   if not (0 < at < line.size and line[at].is_connected) { return 0 }
   from = Touch { key: line[at - 1].pitch.key(), finger: first }
   if is_in_reach(hand, from, Touch { key: line[at].pitch.key(), finger: second }) { 0 } else { 1 }
 }
 
-spec fn fits(print: Print, finger: Finger?) -> Bool {
-  match print {
-    :printed(printed) => finger == printed
-    :blank => finger is not none
-    :unnumbered => finger is none
-  }
-}
-
 // The fewest steps out of reach that there can be from the one to note `at` on, after this finger.
-spec fn fewest(hand: Hand, line: [Place], at: Int, before: Finger?) -> Int {
+spec fn fewest(hand: Hand, line: [EditionNote], at: Int, before: Finger?) -> Int {
   decreases line.size - at
 
   if not (0 <= at < line.size) { return 0 }
@@ -239,18 +221,30 @@ spec fn fewest(hand: Hand, line: [Place], at: Int, before: Finger?) -> Int {
 }
 
 // The same, if note `at` takes this finger.
-spec fn fewest_by(hand: Hand, line: [Place], at: Int, before: Finger?, finger: Finger?) -> Int {
+spec fn fewest_by(
+  hand: Hand,
+  line: [EditionNote],
+  at: Int,
+  before: Finger?,
+  finger: Finger?,
+) -> Int {
   misses(hand, line, at, before, finger) + fewest(hand, line, at + 1, finger)
 }
 
-spec fn is_best_at(hand: Hand, line: [Place], at: Int, before: Finger?, finger: Finger?) -> Bool {
+spec fn is_best_at(
+  hand: Hand,
+  line: [EditionNote],
+  at: Int,
+  before: Finger?,
+  finger: Finger?,
+) -> Bool {
   0 <= at < line.size
     and fits(line[at].print, finger)
     and fewest_by(hand, line, at, before, finger) == fewest(hand, line, at, before)
 }
 
 // There's a way for each finger that note `at` could have, and each knows the fewest that follow.
-spec fn are_ways_on(hand: Hand, line: [Place], at: Int, ways: [Way]) -> Bool {
+spec fn are_ways_on(hand: Hand, line: [EditionNote], at: Int, ways: [Way]) -> Bool {
   0 <= at < line.size
     and ways.size == (if line[at].print == :blank { 5 } else { 1 })
     and (every i, way in ways {
@@ -261,7 +255,7 @@ spec fn are_ways_on(hand: Hand, line: [Place], at: Int, ways: [Way]) -> Bool {
 }
 
 // The notes are this line's, with its blanks filled somehow.
-spec fn fills(notes: [Note], edition: Edition, line: [Place]) -> Bool {
+spec fn fills(notes: [Note], edition: Edition, line: [EditionNote]) -> Bool {
   notes.size == line.size
     and (every at, note in notes {
       note.pitch == line[at].pitch
@@ -274,7 +268,13 @@ spec fn finger_before(notes: [Note], edition: Edition, at: Int) -> Finger? {
   if 0 < at <= notes.size { notes[at - 1].finger_in(edition) } else { none }
 }
 
-proof fn meets_the_fewest(hand: Hand, notes: [Note], edition: Edition, line: [Place], at: Int) {
+proof fn meets_the_fewest(
+  hand: Hand,
+  notes: [Note],
+  edition: Edition,
+  line: [EditionNote],
+  at: Int,
+) {
   require 0 <= at and fills(notes, edition, line)
   require every i, note in notes {
     is_best_at(hand, line, i, finger_before(notes, edition, i), note.finger_in(edition))
@@ -287,7 +287,7 @@ proof fn meets_the_fewest(hand: Hand, notes: [Note], edition: Edition, line: [Pl
   if at < notes.size { meets_the_fewest(hand, notes, edition, line, at + 1) }
 }
 
-proof fn none_has_fewer(hand: Hand, notes: [Note], edition: Edition, line: [Place], at: Int) {
+proof fn none_has_fewer(hand: Hand, notes: [Note], edition: Edition, line: [EditionNote], at: Int) {
   require 0 <= at and fills(notes, edition, line)
   claim count_out_of_reach(hand, notes, edition, at)
     >= fewest(hand, line, at, finger_before(notes, edition, at))

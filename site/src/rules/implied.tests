@@ -9,7 +9,7 @@ import ./model { best_filling }
 fn filled(side: Side, age: Preset, notes: Str, printed: Str) -> Text {
   melody = notation.read(notes, Pitch { letter: :c, octave: 4 })
   fingers = fingering.read(printed)
-  line = List.filled_by(fingers.size, at => Place {
+  line = List.filled_by(fingers.size, at => EditionNote {
     pitch: melody.pitches[at],
     is_connected: true,
     print: if fingers[at] is some(finger) { :printed(finger) } else { :blank },
@@ -45,7 +45,7 @@ test "a tie goes to the lower finger, but not at the price of an awkward key" {
   expect filled(:right, :medium, "F# F#", "-4") == "24"
 }
 
-fn effort_to(hand: Hand, line: [Place], at: Int, first: Finger, second: Finger) -> Int {
+fn effort_to(hand: Hand, line: [EditionNote], at: Int, first: Finger, second: Finger) -> Int {
   from = Touch { key: line[at - 1].pitch.key(), finger: first }
   to = Touch { key: line[at].pitch.key(), finger: second }
   awkward = [from, to].count(touch => touch.is_awkward())
@@ -55,7 +55,7 @@ fn effort_to(hand: Hand, line: [Place], at: Int, first: Finger, second: Finger) 
 test "the filling is the one that trying every way finds" (seed: u64) {
   var dice = random.new(seed)
   for (hand, notes) in passages(seed)[..8] {
-    line = notes[..6].map(note => Place {
+    line = notes[..6].map(note => EditionNote {
       pitch: note.pitch,
       is_connected: note.is_connected,
       print: match note.a {

@@ -3,7 +3,7 @@
 import ../lesson/passage { Passage }
 import ../music/pitch { Pitch }
 import ./hand { Finger, Hand, Pair }
-import ./implied { Place }
+import ./implied { EditionNote }
 import ./note { Note }
 
 // Where the keys from C♭ up to B♯ lie, in halves of a white key from C.
@@ -139,12 +139,12 @@ pub fn hopeless_in(hand: Hand, notes: [Note]) -> List<(Int, Int)> {
 // best. README.md doesn't give the weights of effort, so `effort` has those for the step to a note.
 pub fn best_filling(
   hand: Hand,
-  line: [Place],
+  line: [EditionNote],
   effort: fn(Int, Finger, Finger) -> Int,
 ) -> List<Finger?> {
   var fillings: List<List<Finger?>> = [[]]
-  for place in line {
-    offered: List<Finger?> = match place.print {
+  for note in line {
+    offered: List<Finger?> = match note.print {
       :printed(finger) => [finger]
       :blank => [1, 2, 3, 4, 5]
       :unnumbered => [none]

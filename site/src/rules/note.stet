@@ -20,6 +20,8 @@ pub data Note {
   where (a is not none or b is not none)
     and (pin != :edition(:a) or a is not none)
     and (pin != :edition(:b) or b is not none)
+    and (not is_a_implied or a is not none)
+    and (not is_b_implied or b is not none)
 
 pub type Source = edition(Edition) | own
 

@@ -9,6 +9,7 @@ import ./plan { combine }
 import ./repeats { Repeat }
 import ./steps { move_between }
 import ./tracks { Blockage }
+import ./unfilled { without_implied_fingers }
 
 pub type Remedy = unpin(notes: List<Int>) | own(note: Int, finger: Finger) | lift(notes: List<Int>)
 
@@ -20,7 +21,7 @@ fn Remedy.tried_on(self, hand: Hand, notes: [Note]) -> List<Note> {
     :own(at, finger) => tried[at].set_pin(:own(finger))
     :lift(places) => {
       for at in places { tried[at].is_connected = false }
-      tried = with_implied_fingers(hand, tried)
+      tried = with_implied_fingers(hand, tried.map(without_implied_fingers))
     }
   }
 
