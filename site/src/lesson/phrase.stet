@@ -1,10 +1,11 @@
 // A phrase is what the teacher types in one go, and what she picks from an edition.
 import json { Json }
 import ../music/notation { Melody, Restated }
-import ../music/rhythm { Symbol, connections, count_notes }
+import ../music/rhythm { Symbol, count_notes }
 import ../rules/note { Pin }
 import ../rules/tracks { Edition }
 import ../rules/unfilled { UnfilledNote, print_of }
+import ./lifts { Approach, approaches_to, with_approach }
 import ./written { WrittenNote, can_be_fingered, is_numbered }
 
 pub data Phrase { notes: List<WrittenNote>, rhythm: List<Symbol>, restated: List<Restated> = [] }
@@ -48,19 +49,10 @@ pub fn Phrase.set_pin(edit self, at: Int, pin: Pin) {
   if @can_hold(pin) { @notes[at].pin = pin }
 }
 
-// For each note, whether the teacher has put in a lift before it.
-pub fn Phrase.own_lifts(self) -> List<Bool> {
-  usual = connections(@rhythm)
-  List.filled_by(
-    @notes.size,
-    at => not @notes[at].is_connected and (usual[at] or @notes[at].has_hidden_lift),
-  )
-}
+pub fn Phrase.approaches(self) -> List<Approach> { approaches_to(@notes, @rhythm) }
 
-// A lift that's put before the first note is the phrase's, and not that note's.
 pub fn Phrase.set_connected(edit self, at: Int, is_connected: Bool) {
-  @notes[at].is_connected = is_connected
-  @notes[at].has_hidden_lift = not is_connected and at > 0 and not connections(@rhythm)[at]
+  @notes[at] = with_approach(@notes[at], lifts.chosen(@approaches()[at].gap, is_connected))
 }
 
 // Pins every note to the edition, or frees them if it has no fingers here. The teacher's own stay.

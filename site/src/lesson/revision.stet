@@ -1,5 +1,6 @@
 // Carries the teacher's pins and lifts through an edit of their phrase.
 import ../music/rhythm { connections }
+import ./lifts { carried_over, is_lost, with_approach }
 import ./matching { origins }
 import ./phrase { Phrase }
 import ./written { WrittenNote }
@@ -62,20 +63,11 @@ pub fn with_choices_from(before: Phrase, after: Phrase) -> Phrase {
   }
 
   places = origins(before, after)
-  (usual, usual_now) = (connections(before.rhythm), connections(after.rhythm))
-  lifts = before.own_lifts()
+  (approaches, approaches_typed) = (before.approaches(), after.approaches())
   notes = List.filled_by(after.notes.size, now => {
-    var note = after.notes[now]
-    if places[now] is some(was) {
-      earlier = before.notes[was]
-      if after.can_hold(earlier.pin) { note.pin = earlier.pin }
-
-      // It's the form that says whether the first note is connected.
-      is_chosen = lifts[was] or (was > 0 and earlier.is_connected != usual[was])
-      if is_chosen and now > 0 { note.is_connected = earlier.is_connected }
-      note.has_hidden_lift = lifts[was] and not note.is_connected and not usual_now[now]
-    }
-
+    was = places[now] else return after.notes[now]
+    var note = with_approach(after.notes[now], carried_over(approaches[was], approaches_typed[now]))
+    if after.can_hold(before.notes[was].pin) { note.pin = before.notes[was].pin }
     note
   })
 
@@ -107,20 +99,15 @@ pub fn choices_lost(before: Phrase, kept: Phrase) -> List<Int> {
   }
 
   places = origins(before, kept)
-  (usual, lifts, lifts_kept) = (connections(before.rhythm), before.own_lifts(), kept.own_lifts())
+  (approaches, approaches_kept) = (before.approaches(), kept.approaches())
   is_still_picked = before.picked() is some(pick) and kept.picked() == pick
   var lost = List<Int>()
   for was, earlier in before.notes {
     place = places.find(was)
-    later: WrittenNote? = place.map(now => kept.notes[now])
-    has_left_pick = is_still_picked and later is none
+    has_left_pick = is_still_picked and place is none
     had_pin = earlier.pin is :own(_) or (earlier.pin is :edition(_) and not has_left_pick)
-    is_connected_in_form = was == 0 and place == 0 and kept.notes[0].is_connected
-    had_lift = lifts[was] and not is_connected_in_form
-    had_connection = was > 0 and earlier.is_connected and not usual[was]
-    if (had_pin and later?.pin != earlier.pin)
-        or (had_lift and not (place is some(now) and lifts_kept[now]))
-        or (had_connection and later?.is_connected != true) {
+    is_pin_lost = had_pin and place.map(now => kept.notes[now].pin) != earlier.pin
+    if is_pin_lost or is_lost(approaches[was], place.map(now => approaches_kept[now])) {
       lost.push(was)
     }
   }

@@ -14,6 +14,7 @@ pub data WrittenNote {
   // This is false if the hand lifts before the note.
   is_connected: Bool = true,
   // The teacher put that lift in, though a rest or the start of the phrase would give one anyway.
+  // lifts.stet reads and writes this.
   has_hidden_lift: Bool = false,
 }
 

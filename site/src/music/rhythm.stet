@@ -27,6 +27,7 @@ pub fn count_notes(rhythm: [Symbol]) -> Int { rhythm.count(symbol => symbol is :
 // Until the teacher says otherwise, the hand lifts only before a phrase and at a rest.
 pub fn connections(rhythm: [Symbol]) -> List<Bool> {
   claim result.size == count_notes(rhythm)
+  claim result.first() != true
 
   var connected = List<Bool>(), is_sounding = false
   for symbol in rhythm {
