@@ -3,27 +3,29 @@ import ../music/rhythm { Length, Symbol }
 import ./phrase { Phrase }
 import ./written { WrittenNote }
 
-// A note, with its length and what's just before and after it in its phrase.
-data Placed { note: WrittenNote, length: Length, left: Beside, right: Beside }
+// For each note after the edit, its place before it, or none if it's new. These are the three steps
+// that README.md gives under "Which note is which".
+pub fn origins(original: Phrase, edited: Phrase) -> List<Int?> {
+  claim result.size == edited.notes.size
 
-type Beside = note | rest | bar | nothing
-
-table beside(symbol: Symbol?) -> Beside {
-  some(:note(_)) => :note
-  some(:rest(_)) => :rest
-  some(:bar)     => :bar
-  none           => :nothing
+  (before, after) = (original.notes[..], edited.notes[..])
+  if is_correction(before, after) { return List.filled_by(after.size, at => some(Int(at))) }
+  partners = pair_off(in_context(original), in_context(edited))
+  List.filled_by(after.size, now => {
+    was = try partners[now]
+    if is_same_note(before, after, partners, was, now) { was } else { none }
+  })
 }
 
-fn place_notes(phrase: Phrase) -> List<Placed> {
-  var placed = List<Placed>()
-  for at, symbol in phrase.rhythm {
-    :note(length) = symbol else continue
-    (left, right) = (beside(phrase.rhythm.get(at - 1)), beside(phrase.rhythm.get(at + 1)))
-    placed.push(Placed { note: phrase.notes[placed.size], length, left, right })
+// Step 1. A correction leaves every note where it stands.
+
+fn is_correction(before: [WrittenNote], after: [WrittenNote]) -> Bool {
+  if before.size != after.size { return false }
+  for at, earlier in before {
+    if not is_recognizable(earlier, after[at]) { return false }
   }
 
-  placed
+  true
 }
 
 // A note is still itself after its pitch is corrected, or its printed fingers are. Octaves don't
@@ -37,102 +39,152 @@ fn has_same_fingers(earlier: WrittenNote, later: WrittenNote) -> Bool {
   not earlier.is_blank() and earlier.a == later.a and earlier.b == later.b
 }
 
-// For each note after the edit, its place before it, or none if it's new.
-pub fn origins(original: Phrase, edited: Phrase) -> List<Int?> {
-  claim result.size == edited.notes.size
+// Step 2. After any other edit the notes are paired off in order, for the best total score.
 
-  (before, after) = (original.notes[..], edited.notes[..])
-  places = List.filled_by(after.size, at => Int(at))
-  if before.size == after.size and places.all(at => is_recognizable(before[at], after[at])) {
-    return places.map(at => some(at))
-  }
+// Each count outweighs any amount of those after it.
+data Score { points: Int = 0, same_lengths: Int = 0, sides_alike: Int = 0 }
+Score is Ordered
 
-  found = line_up(place_notes(original), place_notes(edited))
-  places.map(now => if found[now] is none {
-    between_neighbours(before, after, found, now)
-  } else {
-    found[now]
-  })
-}
-
-// When the letter of a note with no printed finger is corrected, it's known by the notes beside it.
-fn between_neighbours(
-  before: [WrittenNote],
-  after: [WrittenNote],
-  found: [Int?],
-  now: Int,
-) -> Int? {
-  left = if now == 0 { -1 } else { try found[now - 1] }
-  right = if now == after.size - 1 { before.size } else { try found[now + 1] }
-  was = left + 1
-  if right == was + 1 and before[was].is_blank() and after[now].is_blank() { was } else { none }
-}
+// Points are added up over the phrase, so several weak signs can outweigh a strong one.
+const same_letter_points = 8
+const same_fingers_points = 6
+const same_pitch_points = 1
+const same_letter_and_no_fingers_points = 1
 
 // Any two notes score a little, so that a tie doesn't shift the neighbours of a replaced note.
-fn likeness(earlier: WrittenNote, later: WrittenNote) -> Int {
-  var score = 1
-  if earlier.pitch.letter == later.pitch.letter { score += 8 }
-  if has_same_fingers(earlier, later) { score += 6 }
-  if earlier.pitch.letter == later.pitch.letter and earlier.is_blank() and later.is_blank() {
-    score += 1
+const any_pair_points = 1
+
+fn points_for(earlier: WrittenNote, later: WrittenNote) -> Int {
+  var points = any_pair_points
+  if has_same_fingers(earlier, later) { points += same_fingers_points }
+  if earlier.pitch.letter == later.pitch.letter {
+    points += same_letter_points
+    if earlier.pitch == later.pitch { points += same_pitch_points }
+    if earlier.is_blank() and later.is_blank() { points += same_letter_and_no_fingers_points }
   }
 
-  if earlier.pitch == later.pitch { score += 1 }
-  score
+  points
 }
 
-// On how many of their two sides the bar lines let these be the same note.
-fn sides_alike(earlier: Placed, later: Placed) -> Int {
-  is_left_alike = (earlier.left == :bar) == (later.left == :bar)
+// Adds a pair's length and bar lines to a score. They count only if the pair is recognizable.
+fn with_tie_breaks(take score: Score, earlier: NoteInContext, later: NoteInContext) -> Score {
+  if not is_recognizable(earlier.note, later.note) { return score }
+  Score {
+    points: score.points,
+    same_lengths: score.same_lengths + (if earlier.length == later.length { 1 } else { 0 }),
+    sides_alike: score.sides_alike + count_sides_alike(earlier, later),
+  }
+}
 
-  // "G G |" is "G |" without either G, so a bar line that comes up to a note in the middle of a bar
-  // tells nothing. Nor does one that comes or goes with the end of the phrase.
-  is_right_alike = (earlier.right == :bar) == (later.right == :bar)
-    or (earlier.left == later.left and earlier.left != :bar)
-    or earlier.right == :nothing
-    or later.right == :nothing
+// A side is alike if both notes have a bar line there, or neither has.
+fn count_sides_alike(earlier: NoteInContext, later: NoteInContext) -> Int {
+  is_left_alike = (earlier.left == :bar) == (later.left == :bar)
+  is_right_alike =
+    (earlier.right == :bar) == (later.right == :bar) or not does_right_side_tell(earlier, later)
   (if is_left_alike { 1 } else { 0 }) + (if is_right_alike { 1 } else { 0 })
 }
 
-// Lengths only break a tie in likeness, and bar lines only a tie in lengths. For that, `base` is
-// more than either can add up to in the whole phrase.
-fn pair_score(earlier: Placed, later: Placed, base: Int) -> Int {
-  score = likeness(earlier.note, later.note) * base * base
-  if not is_recognizable(earlier.note, later.note) { return score }
-  score + (if earlier.length == later.length { base } else { 0 }) + sides_alike(earlier, later)
+fn does_right_side_tell(earlier: NoteInContext, later: NoteInContext) -> Bool {
+  // A phrase's last bar line may be typed or not.
+  ends_phrase = earlier.right == :nothing or later.right == :nothing
+
+  // "G G |" is "G |" without either G, so a bar line may come up to a note in the middle of a bar.
+  stays_mid_bar = earlier.left == later.left and earlier.left != :bar
+  not ends_phrase and not stays_mid_bar
 }
 
-// Pairs the notes off in order, so that the pairs are as alike as they can be.
-fn line_up(before: [Placed], after: [Placed]) -> List<Int?> {
+// A note, with its length and what's just before and after it in its phrase.
+data NoteInContext { note: WrittenNote, length: Length, left: Beside, right: Beside }
+
+type Beside = note | rest | bar | nothing
+
+table beside(symbol: Symbol?) -> Beside {
+  some(:note(_)) => :note
+  some(:rest(_)) => :rest
+  some(:bar)     => :bar
+  none           => :nothing
+}
+
+fn in_context(phrase: Phrase) -> List<NoteInContext> {
+  var notes = List<NoteInContext>()
+  for at, symbol in phrase.rhythm {
+    :note(length) = symbol else continue
+    (left, right) = (beside(phrase.rhythm.get(at - 1)), beside(phrase.rhythm.get(at + 1)))
+    notes.push(NoteInContext { note: phrase.notes[notes.size], length, left, right })
+  }
+
+  notes
+}
+
+// What to do with the next note from before the edit, and the next from after it.
+type Turn = pair | skip_earlier | skip_later
+
+// For each note after the edit, the place of its partner before it, if it has one.
+fn pair_off(before: [NoteInContext], after: [NoteInContext]) -> List<Int?> {
   claim result.size == after.size
 
-  base = 2 * before.size + 1
-  best = best_scores(before, after, base)
-  var found: List<Int?> = List.filled(after.size, none)
+  turns = best_turns(before, after)
+  var partners: List<Int?> = List.filled(after.size, none)
   var was: Int = 0, now: Int = 0
   while was < before.size and now < after.size {
-    if best[was][now] == pair_score(before[was], after[now], base) + best[was + 1][now + 1] {
-      if is_recognizable(before[was].note, after[now].note) { found[now] = was }
-      (was, now) = (was + 1, now + 1)
-    } else if best[was][now] == best[was + 1][now] {
-      was += 1
-    } else {
-      now += 1
+    match turns[was][now] {
+      :pair => {
+        partners[now] = was
+        (was, now) = (was + 1, now + 1)
+      }
+      :skip_earlier => was += 1
+      :skip_later => now += 1
     }
   }
 
-  found
+  partners
 }
 
-// At [was][now] is the most that the notes from those two places on can score.
-fn best_scores(before: [Placed], after: [Placed], base: Int) -> List<List<Int>> {
-  var best: List<List<Int>> = List.filled(before.size + 1, List.filled(after.size + 1, 0))
+// At [was][now] is the turn that scores most from those two places on. A tie goes to pairing, so of
+// two notes that nothing tells apart, it's the later that's left over.
+fn best_turns(before: [NoteInContext], after: [NoteInContext]) -> List<List<Turn>> {
+  var turns: List<List<Turn>> = List.filled_by(before.size, _ => List.filled(after.size, Turn.pair))
+
+  // For each `now`, these have the best score from `was` on, and from the note after `was` on.
+  var best = List.filled(after.size + 1, Score {}), next = List.filled(after.size + 1, Score {})
   for was in reverse 0..before.size {
+    (best, next) = (next, best)
     for now in reverse 0..after.size {
-      paired = pair_score(before[was], after[now], base) + best[was + 1][now + 1]
-      best[was][now] = max(paired, max(best[was + 1][now], best[was][now + 1]))
+      var score = next[now], turn = Turn.skip_earlier
+      if best[now + 1] > score { (score, turn) = (best[now + 1], :skip_later) }
+
+      // Most pairs lose on points alone, and a long phrase is slower if the rest is worked out.
+      points = next[now + 1].points + points_for(before[was].note, after[now].note)
+      if points >= score.points {
+        paired = with_tie_breaks(Score { ..next[now + 1], points }, before[was], after[now])
+        if paired >= score { (score, turn) = (paired, :pair) }
+      }
+
+      (best[now], turns[was][now]) = (score, turn)
     }
   }
 
-  best
+  turns
+}
+
+// Step 3. A pair is one note if it's recognizable. With no printed finger it can't be, once its
+// letter is corrected, and then it's known by standing between the same neighbours.
+
+fn is_same_note(
+  before: [WrittenNote],
+  after: [WrittenNote],
+  partners: [Int?],
+  was: Int,
+  now: Int,
+) -> Bool {
+  if is_recognizable(before[was], after[now]) { return true }
+  before[was].is_blank()
+    and after[now].is_blank()
+    and [-1, 1].all(side => match (before.get(was + side), after.get(now + side)) {
+      (some(earlier), some(later)) =>
+        partners[now + side] == was + side and is_recognizable(earlier, later)
+      // The end of the phrase is a neighbour too.
+      (none, none) => true
+      else => false
+    })
 }

@@ -1,4 +1,5 @@
 // Which note is which after an edit, as it shows in where her pins end up.
+import random
 import ../music/pitch { Letter, Octave, Pitch }
 import ../rules/note { Pin }
 import ../samples { in_crotchets, typed }
@@ -179,5 +180,92 @@ test "whichever note comes or goes, no pin moves, but to the earlier of two that
       expect places_pinned(kept) == [if at < extra { at } else { at - 1 }]
       expect places_pinned(with_choices_from(kept, longer)) == [at]
     }
+  }
+}
+
+// The rest is a slow model of README.md's three steps, which tries every pairing.
+
+// A note as it's typed, with the words on each side. Those are "n" for a note, and "" for none.
+data Word { pitch: Text, length: Text, finger: Text, left: Text, right: Text }
+
+// Up to five notes that are easily mistaken, of which the first has a printed finger.
+fn draw_words(edit dice: random.Rng) -> (Phrase, List<Word>) {
+  (gaps, pitches) = (["n", "n", "|", "r"], ["G4", "G4", "G5", "A4", "B4"])
+  var words = List<Word>(), left = ["", "|", "r"][dice.below(3)], text = Text(left)
+  size = 1 + dice.below(5)
+  for at in 0..size {
+    right = if at == size - 1 { ["", "|", "r"][dice.below(3)] } else { gaps[dice.below(4)] }
+    (pitch, length) = (pitches[dice.below(5)], ["/4", "/2"][dice.below(2)])
+    finger = ["1", "2", "-", "-", "-"][dice.below(if at == 0 { 2 } else { 5 })]
+    words.push(Word { pitch, length, finger, left, right })
+    text.add(" {pitch}{length} {right.replace("n", "")}")
+    left = right
+  }
+
+  (typed(text, words.map(word => word.finger).join(""), "").phrase(), words)
+}
+
+fn looks_the_same(one: Word, other: Word) -> Bool {
+  one.pitch[0] == other.pitch[0] or (one.finger != "-" and one.finger == other.finger)
+}
+
+fn worth_of(one: Word, other: Word) -> (Int, Int, Int) {
+  if not looks_the_same(one, other) { return (1, 0, 0) }
+  same_letter = one.pitch[0] == other.pitch[0]
+  signs = [
+    (8, same_letter),
+    (6, one.finger != "-" and one.finger == other.finger),
+    (1, one.pitch == other.pitch),
+    (1, same_letter and one.finger == "-" and other.finger == "-"),
+  ]
+  sides = [
+    (one.left == "|") == (other.left == "|"),
+    (one.right == "|") == (other.right == "|")
+      or one.right == ""
+      or other.right == ""
+      or (one.left == other.left and one.left != "|"),
+  ]
+  points = 1 + signs.sum(((worth, holds)) => if holds { worth } else { 0 })
+  (points, if one.length == other.length { 1 } else { 0 }, sides.count(is_alike => is_alike))
+}
+
+// Those that pair the notes soonest come first.
+fn every_pairing(was: Int, before: Int, now: Int, after: Int) -> List<List<(Int, Int)>> {
+  if was == before or now == after { return [[]] }
+  every_pairing(was + 1, before, now + 1, after).map(rest => [(was, now)] + rest)
+    + every_pairing(was + 1, before, now, after)
+    + every_pairing(was, before, now + 1, after)
+}
+
+fn model_origins(before: [Word], after: [Word]) -> List<Int?> {
+  places = List.filled_by(after.size, at => Int(at))
+  if before.size == after.size and places.all(at => looks_the_same(before[at], after[at])) {
+    return places.map(at => some(at))
+  }
+
+  best = every_pairing(0, before.size, 0, after.size).min_by(pairs => {
+    worths = pairs.map(((was, now)) => worth_of(before[was], after[now]))
+    (-worths.sum(it => it.0), -worths.sum(it => it.1), -worths.sum(it => it.2))
+  })
+
+  pairs = best else panic("there's always a pairing")
+  known = pairs.filter(((was, now)) => looks_the_same(before[was], after[now]))
+    + [(-1, -1), (before.size, after.size)]
+  var found: List<Int?> = List.filled(after.size, none)
+  for (was, now) in pairs {
+    has_no_finger = before[was].finger == "-" and after[now].finger == "-"
+    has_same_neighbours = known.has((was - 1, now - 1)) and known.has((was + 1, now + 1))
+    if known.has((was, now)) or (has_no_finger and has_same_neighbours) { found[now] = was }
+  }
+
+  found
+}
+
+test "which note is which is what trying every pairing finds" (seed: u64) {
+  var dice = random.new(seed)
+  for _ in 0..20 {
+    (original, before) = draw_words(edit dice)
+    (edited, after) = draw_words(edit dice)
+    expect origins(original, edited) == model_origins(before, after)
   }
 }
