@@ -8,16 +8,16 @@ pub data Notebook { passages: List<Passage>, open: Int = 0 } where 0 <= open < p
 pub Notebook is Json { passages as "sheets" }
 
 // Where a passage is now, if it hasn't been changed or deleted since it was at `was`.
-pub fn Notebook.place_of(self, passage: Passage, was: Int) -> Int? {
-  claim if result is some(place) {
-    @passages.get(place) == passage
+pub fn Notebook.index_of(self, passage: Passage, was: Int) -> Int? {
+  claim if result is some(index) {
+    @passages.get(index) == passage
   } else {
     not @passages.has(passage)
   }
 
   claim if @passages.get(was) == passage { result == was }
 
-  if @passages.get(was) == passage { was } else { @passages.find(passage).map(place => Int(place)) }
+  if @passages.get(was) == passage { was } else { @passages.find(passage).map(index => Int(index)) }
 }
 
 pub fn Notebook.add(edit self, take passage: Passage) {

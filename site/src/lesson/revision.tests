@@ -121,22 +121,23 @@ test "a note of a picked phrase is reported if it has to take the other edition'
 }
 
 // The teacher's work on the notes from C to F. A toggle is an edit that adds or removes something.
-type Work = lift(Step) | connect(Step) | toggle_rest(Step) | toggle_note(Step)
-type Step = Int where 0 <= it < 4
+type Work = lift(Degree) | connect(Degree) | toggle_rest(Degree) | toggle_note(Degree)
+type Degree = Int where 0 <= it < 4
 
 // What she has done at one of those notes. The rest comes before it.
 data Slot { is_typed: Bool = true, has_rest: Bool = false, has_her_lift: Bool = false }
 
-fn steps_typed(slots: [Slot]) -> List<Int> {
-  List.filled_by(slots.size, step => Int(step)).filter(step => slots[step].is_typed)
+fn degrees_typed(slots: [Slot]) -> List<Int> {
+  List.filled_by(slots.size, degree => Int(degree)).filter(degree => slots[degree].is_typed)
 }
 
 // The phrase ends on a G. No two notes have the same letter or finger, so none is mistaken.
 fn phrase_from(slots: [Slot]) -> Phrase {
-  steps = steps_typed(slots)
-  notes =
-    steps.map(step => (if slots[step].has_rest { "r " } else { "" }) + "{Letter.all[step].name}4")
-  typed("{notes.join(" ")} G4", "{steps.map(step => "{step + 1}").join("")}5", "").phrase()
+  degrees = degrees_typed(slots)
+  notes = degrees.map(
+    degree => (if slots[degree].has_rest { "r " } else { "" }) + "{Letter.all[degree].name}4"
+  )
+  typed("{notes.join(" ")} G4", "{degrees.map(degree => "{degree + 1}").join("")}5", "").phrase()
 }
 
 test "through any edits her lift stays until she removes it, or is reported as its note goes" (
@@ -146,34 +147,34 @@ test "through any edits her lift stays until she removes it, or is reported as i
   var passage = Passage { hand: child, phrases: [phrase_from(slots)] }
   for work in all_work {
     match work {
-      :lift(step) | :connect(step) => {
+      :lift(degree) | :connect(degree) => {
         // The panel's box changes what it shows, and is off for the first note.
-        at = steps_typed(slots).find(step) else continue
+        at = degrees_typed(slots).find(degree) else continue
         if at == 0 or passage.phrases[0].notes[at].is_connected != (work is :lift(_)) { continue }
         passage.set_connected(at, work is :connect(_))
-        slots[step].has_her_lift = work is :lift(_)
+        slots[degree].has_her_lift = work is :lift(_)
       }
-      :toggle_rest(step) | :toggle_note(step) => {
-        (before, steps, earlier) = (copy passage.phrases[0], steps_typed(slots), slots[step])
+      :toggle_rest(degree) | :toggle_note(degree) => {
+        (before, degrees, earlier) = (copy passage.phrases[0], degrees_typed(slots), slots[degree])
         if work is :toggle_rest(_) {
-          slots[step].has_rest = not earlier.has_rest
+          slots[degree].has_rest = not earlier.has_rest
         } else {
-          slots[step] = Slot { is_typed: not earlier.is_typed }
+          slots[degree] = Slot { is_typed: not earlier.is_typed }
         }
 
         kept = with_choices_from(before, phrase_from(slots))
-        lost = choices_lost(before, kept).map(at => steps[at])
-        for other in steps {
+        lost = choices_lost(before, kept).map(at => degrees[at])
+        for other in degrees {
           if slots[other].has_her_lift { expect not lost.has(other) }
         }
 
-        if earlier.has_her_lift and not slots[step].is_typed { expect lost.has(step) }
+        if earlier.has_her_lift and not slots[degree].is_typed { expect lost.has(degree) }
         passage.phrases[0] = json.decode<Phrase>(json.encode(kept))
       }
     }
 
-    for at, step in steps_typed(slots) {
-      slot = slots[step]
+    for at, degree in degrees_typed(slots) {
+      slot = slots[degree]
       is_connected = passage.phrases[0].notes[at].is_connected
       if slot.has_her_lift { expect not is_connected }
       if at > 0 and not slot.has_her_lift and not slot.has_rest { expect is_connected }

@@ -7,21 +7,21 @@ import ./implied { EditionNote }
 import ./note { Note }
 
 // Where the keys from C♭ up to B♯ lie, in halves of a white key from C.
-const places: [Int; 14] = [-2, 0, 1, 2, 3, 4, 6, 7, 8, 9, 10, 11, 12, 14]
+const positions: [Int; 14] = [-2, 0, 1, 2, 3, 4, 6, 7, 8, 9, 10, 11, 12, 14]
 const white_keys: [Int; 7] = [1, 3, 5, 6, 8, 10, 12]
 
-fn place_of(pitch: Pitch) -> Int {
+fn position_of(pitch: Pitch) -> Int {
   shift = match pitch.accidental {
     :flat => -1
     :natural => 0
     :sharp => 1
   }
 
-  14 * pitch.octave + places[white_keys[Int(pitch.letter)] + shift]
+  14 * pitch.octave + positions[white_keys[Int(pitch.letter)] + shift]
 }
 
 pub fn reaches(hand: Hand, from: Pitch, first: Int, to: Pitch, second: Int) -> Bool {
-  rise = place_of(to) - place_of(from)
+  rise = position_of(to) - position_of(from)
   if rise == 0 { return true }
   outward = if hand.side == :right { rise } else { -rise }
   shape = if outward * (second - first) > 0 { "spread" } else { "crossed" }
@@ -45,7 +45,7 @@ pub fn slurs_in(
     if is_joined { runs[runs.size - 1].push(at) } else { runs.push([at]) }
   }
 
-  moving = runs.filter(run => Set.of(run.map(at => place_of(notes[at].pitch))).size > 1)
+  moving = runs.filter(run => Set.of(run.map(at => position_of(notes[at].pitch))).size > 1)
   moving.map(run => (run[0] + 1, run[run.size - 1] + 1))
 }
 
@@ -93,7 +93,7 @@ pub fn least_breaking(hand: Hand, notes: [Note]) -> List<List<Finger>> {
 pub fn repeated_notes(passage: Passage) -> List<(Int, Int)> {
   var pairs = List<(Int, Int)>(), first_heard = Map<List<Int>, Int>(), start = 0
   for phrase in passage.phrases {
-    keys = phrase.notes.map(note => place_of(note.pitch))
+    keys = phrase.notes.map(note => position_of(note.pitch))
     original = copy first_heard.get_or_insert(copy keys, start)
     if original != start {
       for i in 0..keys.size { pairs.push((original + i, start + i)) }
@@ -160,7 +160,7 @@ pub fn best_filling(
       (from, to) = (line[at - 1].pitch, line[at].pitch)
       direction = if hand.side == :right { 1 } else { -1 }
       fits = reaches(hand, from, first, to, second)
-      crosses = (place_of(to) - place_of(from)) * direction * (second - first) < 0
+      crosses = (position_of(to) - position_of(from)) * direction * (second - first) < 0
       letters = 7 * (to.octave - from.octave) + Int(to.letter) - Int(from.letter)
       if line[at].is_connected and not fits { breaks += 1 }
       if line[at].print == :blank {

@@ -12,14 +12,14 @@ import ./cursor
 import ./desk
 import ./shelf
 
-// `index` is none for a new phrase. `passage` was open when the typing began, at this `place`.
-pub data Session { index: Int?, opened_with: Draft, passage: Passage, place: Int }
+// `index` is none for a new phrase. `passage` was open when the typing began, at `passage_index`.
+pub data Session { index: Int?, opened_with: Draft, passage: Passage, passage_index: Int }
 
 pub var session: Session? = none
 
 // Where the phrase's own passage is now. This is none if another tab has changed or deleted it.
 live home: Int? = if @session is some(open) {
-  shelf.notebook.place_of(open.passage, open.place)
+  shelf.notebook.index_of(open.passage, open.passage_index)
 } else {
   none
 }
@@ -60,14 +60,19 @@ pub fn add_phrase() {
 pub fn edit_phrase(index: Int) { begin(index, Draft.of(desk.passage.phrases[index])) }
 
 fn begin(index: Int?, opened_with: Draft) {
-  @session = Session { index, opened_with, passage: desk.passage, place: shelf.notebook.open }
+  @session = Session {
+    index,
+    opened_with,
+    passage: desk.passage,
+    passage_index: shelf.notebook.open,
+  }
 }
 
 // Returns true once the passage that's open is the phrase's own, or one that the teacher agrees to.
 fn open_destination(verb: Str) -> Bool {
   if shelf.catch_up() { return false }
-  if @home is some(place) {
-    shelf.open(place)
+  if @home is some(home) {
+    shelf.open(home)
     return true
   }
 

@@ -179,10 +179,10 @@ test "a bar line at the start of a phrase is printed once, unless it starts the 
   expect tab.value("Notes") == "| G4 F E D |"
   expect signs_on(tab, [".preview svg"]) == "nnnn|"
   tab.click("Cancel")
-  places = attributes(tab, ".sheet .head", "cx")
+  heads = attributes(tab, ".sheet .head", "cx")
   retype(tab, 1, "| C4 D E F |")
   expect signs_on(tab, printed_lines(tab)) == "nnnn|nnnn|"
-  expect attributes(tab, ".sheet .head", "cx") == places
+  expect attributes(tab, ".sheet .head", "cx") == heads
 }
 
 test "the sheet has one bar line wherever any were typed after a note or a rest, and no other" {
