@@ -1,5 +1,5 @@
 import test_tabs { css, open_tab }
-import ./helpers { fingers_in, pick, select_note }
+import ./helpers { fingers_in, line_in, open_on, pick, select_note, text_of }
 
 with test_tabs
 
@@ -9,6 +9,15 @@ test "the page opens on a passage that takes fingers from both editions" {
   expect fingers_in(tab, 1) == "51234511" + "53123411"
   expect fingers_in(tab, 2) == "4543234321212312"
   expect tab.count(css("#phrase-1 .head")) == 16 and tab.count(css("#phrase-1 .slur")) == 1
+}
+
+test "README.md's example works as shown" {
+  tab = open_on("G4 A B C D G4 E5 D", "1 - - - - 1 3 -", "1 - - 1 3 1 5 -")
+  expect line_in(tab, :a) == "12345132" and line_in(tab, :b) == "12313154"
+  expect tab.count(css(".step[data-to='7'] .from-a .beyond")) == 1
+  expect tab.count(css(".step[data-to='6'] .from-b .beyond")) == 1
+  expect fingers_in(tab, 1) == "12345154"
+  expect text_of(tab, ".joins li") == "A → B Note 7, E5, smoothly"
 }
 
 test "each phrase can be picked from either edition, and given back" {
